@@ -1,0 +1,44 @@
+// The forest floor: what's on each square, and the prey that lives there.
+import ./grid { Cell, Direction, cell_count, neighbor }
+
+pub type Terrain =
+  | litter  // Open ground, and the only kind that has prey.
+  | roots
+  | log
+  | vine  // A natural crossing of a stream.
+  | stream
+  | trunk
+  | rivals  // A nest of ants that attack passing trails.
+
+pub type Prey = Int where 0 <= it <= 1000
+pub type CrewSize = Int where 0 <= it <= 900
+
+pub data Tile {
+  terrain: Terrain = :litter,
+  crew_needed: CrewSize = 0,  // How many ants it takes to build here.
+  richness: Prey = 0,         // The prey that it has when it's left alone.
+  prey: Prey = 0,
+}
+
+pub data Forest { tiles: [Tile; cell_count] }
+
+// Returns the open ground that a swarm covers when it fans out two steps from `center`. It crosses
+// nothing on the way, so it never hunts on the far side of a stream.
+pub fn Forest.patch(self, center: Cell) -> List<Cell> {
+  var patch = List<Cell>()
+  if @tiles[center].terrain is :litter { patch.push(center) }
+  for _ in 0..2 {
+    for cell in copy patch {
+      for direction in Direction.all {
+        next = neighbor(cell, direction) else continue
+        if @tiles[next].terrain is :litter { patch.push_unique(next) }
+      }
+    }
+  }
+
+  patch
+}
+
+pub fn Forest.prey_around(self, center: Cell) -> Int {
+  @patch(center).sum(cell => Int(@tiles[cell].prey))
+}
