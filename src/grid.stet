@@ -32,13 +32,22 @@ pub fn neighbor(cell: Cell, direction: Direction) -> Cell? {
   cell_at(column_of(cell) + direction.across, row_of(cell) + direction.down)
 }
 
-pub fn cells_within(steps: Int, center: Cell) -> List<Cell> {
+// Returns the cells that pass a test, in reading order.
+pub fn cells_where(is_wanted: fn(Cell) -> Bool) -> List<Cell> {
+  claim every cell: Cell { result.has(cell) == is_wanted(cell) }
+
   var cells = List<Cell>()
-  for cell in 0..cell_count {
-    if steps_between(cell, center) <= steps { cells.push(cell) }
+  for next in 0..cell_count {
+    invariant every cell: Cell { cells.has(cell) == (cell < next and is_wanted(cell)) }
+
+    if is_wanted(next) { cells.push(next) }
   }
 
   cells
+}
+
+pub fn cells_within(steps: Int, center: Cell) -> List<Cell> {
+  cells_where(cell => steps_between(cell, center) <= steps)
 }
 
 pub fn column_letter(column: Int) -> Char {
