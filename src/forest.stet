@@ -22,6 +22,8 @@ pub data Tile {
 
 pub data Forest { tiles: [Tile; cell_count] }
 
+pub fn Forest.crew_needed(self, cell: Cell) -> Size { @tiles[cell].crew_needed }
+
 // Returns the open ground that a swarm covers when it fans out two steps from `center`. It crosses
 // nothing on the way, so it never hunts on the far side of a stream.
 pub fn Forest.patch(self, center: Cell) -> List<Cell> {

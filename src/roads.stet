@@ -1,0 +1,57 @@
+// Where ants can walk, given the ground and what the colony has built on it.
+import ./colony { Colony }
+import ./forest { Forest, Terrain }
+import ./grid { Cell, cell_count }
+
+pub type Minutes = Int where 1 <= it <= 1000
+
+pub data Passage {
+  minutes: Minutes,  // To cross the square.
+  width: Size?,      // How many raiders it takes in a day. Open ground has no limit.
+}
+
+// A square with no passage can't be crossed.
+pub data Roads { passages: [Passage?; cell_count] }
+
+pub const level_minutes = 10
+pub const raiders_per_builder = 6
+
+pub fn survey(forest: Forest, colony: Colony) -> Roads {
+  // A stream is open exactly when enough ants hold it.
+  claim every cell in 0..cell_count {
+    if forest.tiles[cell].terrain is :stream {
+      (result.passages[cell] is not none) == (colony.ants(:crew(cell)) >= forest.crew_needed(cell))
+    }
+  }
+
+  var passages: [Passage?; cell_count] = [none; cell_count]
+  for cell in 0..cell_count {
+    invariant every done in 0..cell {
+      if forest.tiles[done].terrain is :stream {
+        (passages[done] is not none) == (colony.ants(:crew(done)) >= forest.crew_needed(done))
+      }
+    }
+
+    passages[cell] = passage(forest, cell, colony.ants(:crew(cell)))
+  }
+
+  Roads { passages }
+}
+
+// Returns the way across a square that has this many builders on it.
+pub fn passage(forest: Forest, cell: Cell, crew: Size) -> Passage? {
+  terrain = forest.tiles[cell].terrain
+  bare = bare_passage(terrain)
+  if terrain is not :stream | :log | :roots or crew < forest.crew_needed(cell) { return bare }
+
+  bare_width = if bare is some(ground) { ground.width else panic("it's a narrow place") } else { 0 }
+  Passage { minutes: level_minutes, width: bare_width + raiders_per_builder * crew }
+}
+
+table bare_passage(terrain: Terrain) -> Passage? {
+  :litter                      => Passage { minutes: level_minutes, width: none }
+  :roots                       => Passage { minutes: 25, width: 1500 }
+  :vine                        => Passage { minutes: 30, width: 1200 }
+  :log                         => Passage { minutes: 50, width: 1000 }
+  :stream or :trunk or :rivals => none
+}
