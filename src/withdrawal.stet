@@ -1,0 +1,31 @@
+// Takes living structures apart in an order that leaves nobody behind.
+import ./grid { Cell }
+import ./roads { Roads }
+import ./ways { joins }
+
+// A crew lets go of the square `from`, and walks over the squares of `trail`.
+pub data Walk { from: Cell, trail: List<Cell> }
+
+// Brings the crews to `home` one after another, beginning with the one that's farthest from it.
+// Each of them must have a way there before the first lets go.
+pub fn rear_first(roads: Roads, crews: [Cell], home: Cell) -> List<Walk> {
+  // Every crew walks.
+  claim result.size == crews.size
+  claim every crew in crews { result.any(walk => walk.from == crew) }
+
+  // Each walk leads all the way home, over squares that were open at the start.
+  claim every walk in result { joins(walk.from, walk.trail, home) }
+  claim every walk in result {
+    every cell in walk.trail { roads.passages[cell] is not none }
+  }
+
+  // Nobody sets foot on a square whose crew has already let go.
+  claim every later in 0..result.size {
+    every earlier in 0..=later { not result[later].trail.has(result[earlier].from) }
+  }
+
+  to_home = ways.quickest(home, roads)
+  if crews.any(crew => not to_home.reaches(crew)) { panic("a crew has no way home") }
+  order = crews.sorted_by(crew => -to_home.cost(crew))
+  order.map(crew => Walk { from: crew, trail: to_home.trail(crew) })
+}
