@@ -10,6 +10,15 @@ pub type Terrain =
   | trunk
   | rivals  // A nest of ants that attack passing trails.
 
+pub type Structure = bridge | ramp | wall
+
+pub table structure_for(terrain: Terrain) -> Structure? {
+  :stream                    => :bridge
+  :log or :roots             => :ramp
+  :rivals                    => :wall
+  :litter or :vine or :trunk => none
+}
+
 pub type Prey = Int where 0 <= it <= 1000
 pub type CrewSize = Int where 0 <= it <= 900
 
