@@ -1,9 +1,26 @@
 // Draws the forest floor, three characters to a square.
-import ./forest { Forest, Tile }
+import ./forest { Tile, structure_for }
+import ./game { Game }
 import ./grid { Cell, column_letter, columns, rows }
 
-pub fn map(forest: Forest, home: Cell) -> Text {
-  framed(cell => if cell == home { "(@)" } else { ground(forest.tiles[cell]) })
+pub const legend = """
+  (@) home    . : * prey, thin to thick    ~4~ stream, needs 400 ants to bridge
+  === log     %%% roots    -+- vine    ### trunk    !X! rivals
+  [B] bridge  [R] ramp     [b] [r] with too few ants
+  """
+
+pub fn map(game: Game) -> Text {
+  framed(cell => colony_mark(game, cell) else ground(game.forest.tiles[cell]))
+}
+
+fn colony_mark(game: Game, cell: Cell) -> Text? {
+  if cell == game.home { return "(@)" }
+  crew = game.colony.ants(:crew(cell))
+  if crew == 0 { return none }
+
+  structure = try structure_for(game.forest.tiles[cell].terrain)
+  initial = structure.name[..1]
+  if crew < game.forest.crew_needed(cell) { "[{initial}]" } else { "[{initial.upper_ascii()}]" }
 }
 
 fn framed(square: fn(Cell) -> Text) -> Text {

@@ -1,0 +1,68 @@
+// Reads what the player types.
+import ./forest { Structure }
+import ./game { Amount }
+import ./grid { Cell, parse_cell }
+
+pub type Command = build(Structure, Cell, Amount) | release(Cell) | map | help | quit
+
+pub table Misread | message: Str {
+  unknown         | "That isn't an order. Type help to see them all."
+  no_cell         | "Name a square from A1 to X16, such as K7."
+  bad_amount      | "Give a number of ants, such as 500, or the word all."
+  extra_words     | "That order has too many words. Type help to see how it goes."
+}
+
+// Returns none for a blank line.
+pub fn parse(line: Str) -> Command? {
+  lowered = line.lower_ascii()
+  words = lowered.words().list()
+  verb = try words.first()
+  rest = words[1..]
+  if Structure.from_name(verb) is some(structure) {
+    return :build(structure, first_cell(rest), only_amount(rest[1..]))
+  }
+
+  match verb {
+    "release" => :release(only_cell(rest))
+    "map" => alone(:map, rest)
+    "help" | "?" => alone(:help, rest)
+    "quit" => alone(:quit, rest)
+    else => fail Misread.unknown
+  }
+}
+
+fn alone(command: Command, rest: [Str]) -> Command {
+  if not rest.is_empty() { fail Misread.extra_words }
+  command
+}
+
+fn first_cell(words: [Str]) -> Cell {
+  word = words.first() else fail Misread.no_cell
+  parse_cell(word) else fail Misread.no_cell
+}
+
+fn only_cell(words: [Str]) -> Cell {
+  if words.size > 1 { fail Misread.extra_words }
+  first_cell(words)
+}
+
+fn only_amount(words: [Str]) -> Amount {
+  if words.size > 1 { fail Misread.extra_words }
+  word = words.first() else return :usual
+  if word == "all" { return :all }
+
+  // Reports print their numbers with commas, so they may be typed that way.
+  number = word.replace(",", "").parse_digits(10) else fail Misread.bad_amount
+  :exactly(Size.of(number) else fail Misread.bad_amount)
+}
+
+expect parse(" \t") is none
+expect parse("Bridge b1") == :build(:bridge, 1, :usual)
+expect parse("  ramp  A2 1,200 ") == :build(:ramp, 24, :exactly(1200))
+expect parse("bridge b1 all") == :build(:bridge, 1, :all)
+expect parse("dance") fails :unknown
+expect parse("bridge") fails :no_cell
+expect parse("release z9") fails :no_cell
+expect parse("bridge b1 -5") fails :bad_amount
+expect parse("bridge b1 99999999999999999999") fails :bad_amount
+expect parse("map b1") fails :extra_words

@@ -1,0 +1,69 @@
+// A conversation with the player: each line that's typed gets some lines in reply.
+import unicode/wrapping
+import ./chart
+import ./command { Command, Misread }
+import ./game { Game, Refusal }
+import ./report
+
+const help: [u8] = embed "help.txt"
+const line_width = 79
+
+pub type Session { game: Game, has_quit: Bool = false }
+
+pub fn Session.new(take game: Game) -> Session { Session { game } }
+
+pub fn Session.is_over(self) -> Bool { @has_quit }
+
+pub fn Session.opening(self) -> List<Text> {
+  fitted([chart.map(@game), report.census(@game), "Type help to see the orders."])
+}
+
+pub fn Session.reply(edit self, line: Str) -> List<Text> {
+  paragraphs = {
+    order = command.parse(line) else return []
+    @obey(order)
+  } catch e {
+    match e {
+      Misread(mistake) => [mistake.message]
+      Refusal(reason) => [report.refusal(reason)]
+    }
+  }
+
+  fitted(paragraphs)
+}
+
+fn Session.obey(edit self, order: Command) -> List<Text> {
+  before = @game
+  match order {
+    :build(structure, cell, amount) => {
+      walks = @game.build(structure, cell, amount)
+      report.walks(before, walks) + [report.crew(@game, cell), report.census(@game)]
+    }
+    :release(cell) => {
+      walks = @game.release(cell)
+      report.walks(before, walks) + [report.census(@game)]
+    }
+    :map => [chart.map(@game), chart.legend]
+    :help => [help.utf8_lossy().trim_end()]
+    :quit => {
+      @has_quit = true
+      ["You leave the colony to the forest."]
+    }
+  }
+}
+
+// Splits paragraphs into lines, and wraps those that are too long for a terminal.
+fn fitted(paragraphs: [Text]) -> List<Text> {
+  var lines = List<Text>()
+  for paragraph in paragraphs {
+    for line in paragraph.split('\n') {
+      if line.size <= line_width {
+        lines.push(line)
+      } else {
+        lines.append(wrapping.at_spaces(line, F64(line_width), text => F64(text.size)))
+      }
+    }
+  }
+
+  lines
+}

@@ -1,0 +1,23 @@
+import ./sketch { at, sketch }
+
+fn session_in(lines: [Str]) -> Session { Session.new(Game.starting_in(sketch(lines), at("A1"))) }
+
+fn Session.say(edit self, line: Str) -> ignorable Text { @reply(line).join("\n") }
+
+test "a bridge is reported, drawn and given up" {
+  var session = session_in([".~.~*"])
+  expect session.say("bridge b1").contains("has 400 ants. It takes 2,400 raiders a day.")
+  expect session.say("bridge d1 399").contains("It needs 400, so it doesn't hold.")
+  expect session.say("map").contains(" 1 (@)[B]   [b] * ###")
+  expect session.reply("release b1")[..2] == [
+    "The bridge at D1 comes apart, and 399 ants come home.",
+    "The bridge at B1 comes apart, and 400 ants come home.",
+  ]
+}
+
+test "a mistake is explained, and a blank line is ignored" {
+  var session = session_in([".~.~*"])
+  expect session.say("bridge d1") == "The ants have no way to get there."
+  expect session.say("bridge") == "Name a square from A1 to X16, such as K7."
+  expect session.reply("").is_empty()
+}
