@@ -1,6 +1,8 @@
 // The forest floor: what's on each square, and the prey that lives there.
 import ./grid { Cell, Direction, cell_count, neighbor }
 
+pub const full_scent = 100
+
 pub type Terrain =
   | litter  // Open ground, and the only kind that has prey.
   | roots
@@ -20,6 +22,7 @@ pub table structure_for(terrain: Terrain) -> Structure? {
 }
 
 pub type Prey = Int where 0 <= it <= 1000
+pub type Scent = Int where 0 <= it <= full_scent
 pub type CrewSize = Int where 0 <= it <= 900
 
 pub data Tile {
@@ -27,6 +30,7 @@ pub data Tile {
   crew_needed: CrewSize = 0,  // How many ants it takes to build here.
   richness: Prey = 0,         // The prey that it has when it's left alone.
   prey: Prey = 0,
+  scent: Scent = 0,
 }
 
 pub data Forest { tiles: [Tile; cell_count] }
@@ -53,3 +57,6 @@ pub fn Forest.patch(self, center: Cell) -> List<Cell> {
 pub fn Forest.prey_around(self, center: Cell) -> Int {
   @patch(center).sum(cell => Int(@tiles[cell].prey))
 }
+
+// Returns how strongly a square smells once this many more ants have crossed it.
+pub fn Tile.scent_after(self, ants: Size) -> Scent { min(@scent + ants / 20, full_scent) }

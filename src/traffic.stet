@@ -1,0 +1,164 @@
+// Sends the day's raids out along their trails.
+//
+// Raiders leave in waves. Each wave follows the scent of those before it, so trails merge. It turns
+// aside from a narrow place that's full if there's another way close by, and otherwise jams there.
+import ./colony { Colony }
+import ./forest { Forest, full_scent }
+import ./grid { Cell, cell_count }
+import ./roads { Minutes, Passage, Roads }
+import ./ways { joins }
+
+const waves = 6
+const longest_detour_minutes = 60
+const percent_saved_by_scent = 40
+
+// One wave of one raid.
+pub data Column {
+  target: Cell,
+  trail: List<Cell>,  // From the target back to the shelter.
+  minutes: Size,      // One way.
+  through: Size,      // The ants that reached the target.
+  stuck: Size,        // The ants that spent the day in a jam.
+  jam: Cell?,
+}
+
+// How many raiders have crossed each square.
+pub type Load = [Size; cell_count]
+
+pub data Traffic { columns: List<Column>, load: Load }
+
+pub fn flow(forest: Forest, colony: Colony, home: Cell) -> Traffic {
+  // Every trail is unbroken, and crosses a stream only where enough ants hold it.
+  claim every column in result.columns { joins(column.target, column.trail, home) }
+  claim every column in result.columns {
+    every cell in column.trail {
+      if forest.tiles[cell].terrain is :stream {
+        colony.ants(:crew(cell)) >= forest.crew_needed(cell)
+      }
+    }
+  }
+
+  flow_on(roads.survey(forest, colony), forest, colony, home)
+}
+
+fn flow_on(roads: Roads, forest: Forest, colony: Colony, home: Cell) -> Traffic {
+  claim every column in result.columns { follows_roads(column, roads, home) }
+
+  // No more ants get through a narrow place than it has room for.
+  claim fits(result, roads)
+
+  var traffic = Traffic { columns: [], load: [0; cell_count] }
+  targets = colony.raids()
+  for wave in 0..waves {
+    invariant fits(traffic, roads)
+    invariant every column in traffic.columns { follows_roads(column, roads, home) }
+
+    for target in targets {
+      invariant fits(traffic, roads)
+      invariant every column in traffic.columns { follows_roads(column, roads, home) }
+
+      ants = wave_size(colony.ants(:raid(target)), wave)
+      if ants == 0 { continue }
+      traffic.add(next_column(roads, forest, traffic.load, home, target, ants))
+    }
+  }
+
+  traffic
+}
+
+spec fn follows_roads(column: Column, roads: Roads, home: Cell) -> Bool {
+  joins(column.target, column.trail, home)
+    and every cell in column.trail { roads.passages[cell] is not none }
+}
+
+spec fn fits(traffic: Traffic, roads: Roads) -> Bool {
+  every cell in 0..cell_count {
+    traffic.load[cell] == crossing(traffic.columns, cell)
+      and if roads.passages[cell]?.width is some(width) { traffic.load[cell] <= width }
+  }
+}
+
+spec fn crossing(columns: [Column], cell: Cell) -> Int {
+  columns.sum(column => if column.trail.has(cell) { column.through } else { 0 })
+}
+
+fn wave_size(ants: Size, wave: Int) -> Size { ants * (wave + 1) / waves - ants * wave / waves }
+
+fn next_column(
+  roads: Roads,
+  forest: Forest,
+  load: Load,
+  home: Cell,
+  target: Cell,
+  ants: Size,
+) -> Column {
+  claim follows_roads(result, roads, home)
+  claim result.through + result.stuck == ants
+  claim every cell in result.trail {
+    if roads.passages[cell]?.width is some(width) and load[cell] <= width {
+      load[cell] + result.through <= width
+    }
+  }
+
+  var tolls: [Minutes?; cell_count] = [none; cell_count]
+  for cell in 0..cell_count {
+    invariant every open in 0..cell_count {
+      tolls[open] is none or roads.passages[open] is not none
+    }
+
+    passage = roads.passages[cell] else continue
+    is_full = room(passage, load[cell], ants) < ants
+    tolls[cell] = pace(passage, forest.tiles[cell].scent_after(load[cell]))
+      + if is_full { longest_detour_minutes } else { 0 }
+  }
+
+  trail = ways.cheapest(home, tolls).trail(target)
+  var minutes: Size = 0, through = ants, jam: Cell? = none
+  for step, cell in trail {
+    invariant through <= ants
+    invariant every passed in trail[..step] {
+      if roads.passages[passed]?.width is some(width) and load[passed] <= width {
+        load[passed] + through <= width
+      }
+    }
+
+    passage = roads.passages[cell] else panic("a trail keeps to the roads")
+    minutes += pace(passage, forest.tiles[cell].scent_after(load[cell]))
+    fitting = room(passage, load[cell], through)
+    if fitting < through { jam = cell }
+    through = fitting
+  }
+
+  Column { target, trail, minutes, through, stuck: ants - through, jam }
+}
+
+// Ants run faster where they needn't cast about for the trail.
+fn pace(passage: Passage, scent: Int) -> Minutes {
+  passage.minutes - passage.minutes * scent * percent_saved_by_scent / (full_scent * 100)
+}
+
+// Returns how many of these ants still fit through.
+fn room(passage: Passage, load: Size, ants: Size) -> Size {
+  width = passage.width else return ants
+  min(ants, width - load)
+}
+
+fn Traffic.add(edit self, take column: Column) {
+  claim @columns == old @columns + [old column]
+  claim every cell in 0..cell_count {
+    @load[cell]
+      == (old @load)[cell] + if (old column).trail.has(cell) { (old column).through } else { 0 }
+  }
+
+  for cell in 0..cell_count {
+    invariant every other in 0..cell_count {
+      @load[other]
+        == (old @load)[other]
+          + if other < cell and column.trail.has(other) { column.through } else { 0 }
+    }
+
+    if column.trail.has(cell) { @load[cell] += column.through }
+  }
+
+  @columns.push(column)
+}

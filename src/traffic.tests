@@ -1,0 +1,47 @@
+import ./sketch { at, sketch }
+
+fn raid_on(forest: Forest, target: Str, ants: Size, bridge: Str = "A1", crew: Size = 0) -> Traffic {
+  var colony = Colony.new(20_000)
+  colony.assign(:raid(at(target)), ants)
+  colony.assign(:crew(at(bridge)), crew)
+  flow(forest, colony, at("A1"))
+}
+
+test "every raider goes out, and either gets through or is stuck" (ants: u16) {
+  sent = ants % 5000
+  traffic = raid_on(sketch([".+*"]), "C1", sent)
+  expect traffic.columns.sum(column => column.through) == min(sent, 1200)
+  expect traffic.columns.sum(column => column.through + column.stuck) == sent
+}
+
+test "a jam is blamed on the narrowest place" {
+  traffic = raid_on(sketch([".+=+*"]), "E1", 1100)
+  expect traffic.columns.filter_map(column => column.jam) == [at("C1")]
+}
+
+test "traffic follows an old scent where the ways are equal" {
+  var forest = sketch(["..", ".*"])
+  marked = each("B1", "A2")
+  forest.tiles[at(marked)].scent = 50
+  expect raid_on(forest, "B2", 3000).load[at(marked)] == 3000
+}
+
+test "a strong scent even beats a way that's a little shorter" {
+  var forest = sketch(["......*", "......."])
+  for column in 0..7 { forest.tiles[at("A2") + column].scent = 100 }
+  expect raid_on(forest, "G1", 600).load[at("D2")] == 600
+}
+
+test "later waves run faster on the scent of the first" {
+  traffic = raid_on(sketch(["....*"]), "E1", 3000)
+  expect traffic.columns.map(column => column.minutes) == [40, 36, 32, 28, 24, 24]
+}
+
+test "a full bridge spills over onto a vine nearby" {
+  traffic = raid_on(sketch([".~*", ".+."]), "C1", 3600, "B1", 400)
+  expect traffic.load[at("B1")] == 2400 and traffic.load[at("B2")] == 1200
+}
+
+test "nobody crosses a bridge that's one ant short" {
+  expect raid_on(sketch([".~*", ".+."]), "C1", 3600, "B1", 399).load[at("B1")] == 0
+}
