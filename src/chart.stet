@@ -6,15 +6,36 @@ import ./grid { Cell, column_letter, columns, rows }
 pub const legend = """
   (@) home    . : * prey, thin to thick    ~4~ stream, needs 400 ants to bridge
   === log     %%% roots    -+- vine    ### trunk    !X! rivals
-  [B] bridge  [R] ramp     [b] [r] with too few ants
+  [B] bridge  [R] ramp     [b] [r] with too few ants    >R< raid    o trail
   """
 
 pub fn map(game: Game) -> Text {
-  framed(cell => colony_mark(game, cell) else ground(game.forest.tiles[cell]))
+  load = game.traffic().load
+  framed(cell => {
+    tile = game.forest.tiles[cell]
+    square = ground(tile)
+    colony_mark(game, cell) else if load[cell] > 0 { "{square[..1]}o{square[2..]}" } else { square }
+  })
+}
+
+pub const scent_legend = "Scent runs from 1, faint, to 5, a busy trail of yesterday's."
+
+pub fn scent(game: Game) -> Text {
+  framed(cell => {
+    tile = game.forest.tiles[cell]
+    if cell == game.home { return "(@)" }
+    if tile.scent >= 10 { return "({tile.scent / 10})" }
+    match tile.terrain {
+      :litter => "   "
+      :stream => "~~~"
+      else => ground(tile)
+    }
+  })
 }
 
 fn colony_mark(game: Game, cell: Cell) -> Text? {
   if cell == game.home { return "(@)" }
+  if game.colony.ants(:raid(cell)) > 0 { return ">R<" }
   crew = game.colony.ants(:crew(cell))
   if crew == 0 { return none }
 

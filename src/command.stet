@@ -3,7 +3,16 @@ import ./forest { Structure }
 import ./game { Amount }
 import ./grid { Cell, parse_cell }
 
-pub type Command = build(Structure, Cell, Amount) | release(Cell) | map | help | quit
+pub type Command =
+  | raid(Cell, Amount)
+  | build(Structure, Cell, Amount)
+  | release(Cell)
+  | go
+  | jobs
+  | map
+  | scent
+  | help
+  | quit
 
 pub table Misread | message: Str {
   unknown         | "That isn't an order. Type help to see them all."
@@ -23,8 +32,12 @@ pub fn parse(line: Str) -> Command? {
   }
 
   match verb {
+    "raid" => :raid(first_cell(rest), only_amount(rest[1..]))
     "release" => :release(only_cell(rest))
+    "go" => alone(:go, rest)
+    "jobs" => alone(:jobs, rest)
     "map" => alone(:map, rest)
+    "scent" => alone(:scent, rest)
     "help" | "?" => alone(:help, rest)
     "quit" => alone(:quit, rest)
     else => fail Misread.unknown
@@ -61,7 +74,7 @@ expect parse("Bridge b1") == :build(:bridge, 1, :usual)
 expect parse("  ramp  A2 1,200 ") == :build(:ramp, 24, :exactly(1200))
 expect parse("bridge b1 all") == :build(:bridge, 1, :all)
 expect parse("dance") fails :unknown
-expect parse("bridge") fails :no_cell
+expect parse(each("bridge", "raid")) fails :no_cell
 expect parse("release z9") fails :no_cell
 expect parse("bridge b1 -5") fails :bad_amount
 expect parse("bridge b1 99999999999999999999") fails :bad_amount

@@ -2,6 +2,7 @@
 import ./grid { Cell, Direction, cell_count, neighbor }
 
 pub const full_scent = 100
+pub const nights_to_recover = 28
 
 pub type Terrain =
   | litter  // Open ground, and the only kind that has prey.
@@ -60,3 +61,35 @@ pub fn Forest.prey_around(self, center: Cell) -> Int {
 
 // Returns how strongly a square smells once this many more ants have crossed it.
 pub fn Tile.scent_after(self, ants: Size) -> Scent { min(@scent + ants / 20, full_scent) }
+
+pub spec fn Forest.all_prey(self) -> Int { @tiles.sum(tile => Int(tile.prey)) }
+
+// Catches up to `most` prey in the patch around `center`, from the middle outward.
+pub fn Forest.hunt(edit self, center: Cell, most: Size) -> Size {
+  claim result <= most
+  claim @all_prey() == (old self).all_prey() - result
+
+  var caught: Size = 0
+  for cell in @patch(center) {
+    invariant caught <= most and @all_prey() == (old self).all_prey() - caught
+
+    taken = min(@tiles[cell].prey, most - caught)
+    @tiles[cell].prey -= taken
+    caught += taken
+  }
+
+  caught
+}
+
+// Lays down the scent of the day's traffic, and lets the night pass: scent fades, and prey returns.
+pub fn Forest.pass_night(edit self, day: Size, load: [Size; cell_count]) {
+  for cell in 0..cell_count {
+    edit tile = @tiles[cell]
+    tile.scent = tile.scent_after(load[cell]) / 2
+
+    // The rounding depends on the day, so that poor ground recovers in the same time as rich.
+    regrown =
+      tile.richness * (day + 1) / nights_to_recover - tile.richness * day / nights_to_recover
+    tile.prey = min(tile.prey + regrown, tile.richness)
+  }
+}

@@ -1,16 +1,26 @@
 // The state of a game, and the orders that change it.
 import random
 import ./colony { Colony, Job }
+import ./forage { Haul }
 import ./forest { Forest, Structure, structure_for }
 import ./generate
 import ./grid { Cell }
 import ./roads { Roads }
+import ./traffic { Traffic }
 import ./ways { Ways }
 import ./withdrawal { Walk }
 
 pub const first_size = 10_000
 
-pub type Game { pub readonly forest: Forest, pub readonly colony: Colony, pub readonly home: Cell }
+pub type Game {
+  pub readonly forest: Forest,
+  pub readonly colony: Colony,
+  pub readonly home: Cell,
+  pub readonly day: Size = 1,
+  pub readonly daylight: Size = forage.day_minutes,  // The minutes that are left for raiding.
+}
+
+pub data Evening { day: Size, hauls: List<Haul>, food: Size }
 
 // How many ants an order asks for. What's usual depends on the job.
 pub type Amount = usual | all | exactly(Size)
@@ -18,6 +28,8 @@ pub type Amount = usual | all | exactly(Size)
 pub type Refusal =
   | too_few_ants(available: Int)
   | wrong_ground(Structure)
+  | not_open_ground
+  | no_prey
   | no_way_there
   | nobody_there
 
@@ -32,6 +44,24 @@ pub fn Game.starting_in(forest: Forest, home: Cell) -> Game {
 
 pub fn Game.roads(self) -> Roads { roads.survey(@forest, @colony) }
 pub fn Game.ways(self) -> Ways { ways.quickest(@home, @roads()) }
+pub fn Game.traffic(self) -> Traffic { traffic.flow(@forest, @colony, @home) }
+
+// Sets the size of one of today's raids. The usual size is enough to strip its patch, or else as
+// many ants as are free.
+pub fn Game.raid(edit self, target: Cell, amount: Amount) {
+  claim if fails { identical(self, old self) }
+  claim @colony.size == old @colony.size
+
+  if @forest.tiles[target].terrain is not :litter { fail Refusal.not_open_ground }
+  from_home = @ways()
+  if not from_home.reaches(target) { fail Refusal.no_way_there }
+
+  enough = forage.ants_to_clear(@forest.prey_around(target), from_home.cost(target), @daylight)
+  free = @available(:raid(target))
+  if amount is :usual and enough == 0 { fail Refusal.no_prey }
+  if amount is not :exactly(_) and free == 0 { fail Refusal.too_few_ants(0) }
+  @assign(:raid(target), @count(:raid(target), amount, usual: min(enough, free)))
+}
 
 // Sets the size of a crew. If that closes a bridge, the crews beyond it come home first, and it
 // returns their walks.
@@ -52,10 +82,15 @@ pub fn Game.build(edit self, structure: Structure, cell: Cell, amount: Amount) -
   @bring_home(crews, before)
 }
 
-// Calls a crew home, after any that depend on it.
+// Calls off a raid, or calls a crew home after any that depend on it.
 pub fn Game.release(edit self, cell: Cell) -> List<Walk> {
   claim if fails { identical(self, old self) }
   claim @colony.size == old @colony.size
+
+  if @colony.ants(:raid(cell)) > 0 {
+    @colony.dismiss(:raid(cell))
+    return []
+  }
 
   if @colony.ants(:crew(cell)) == 0 { fail Refusal.nobody_there }
   before = @roads()
@@ -64,10 +99,31 @@ pub fn Game.release(edit self, cell: Cell) -> List<Walk> {
   @bring_home(crews, before)
 }
 
+// Runs the day's raids, and lets the night pass. Raiders come home, and crews stay where they are.
+pub fn Game.end_day(edit self) -> Evening {
+  // The colony loses only the ants that the report counts as dead.
+  claim @colony.size == old @colony.size - result.hauls.sum(haul => haul.dead)
+
+  flow = @traffic()
+  hauls = forage.gather(edit @forest, @colony.raids(), flow.columns, @daylight)
+  for done, haul in hauls {
+    invariant @colony.size == old @colony.size - hauls[..done].sum(earlier => earlier.dead)
+
+    @colony.dismiss(:raid(haul.target), dead: haul.dead)
+  }
+
+  food = hauls.sum(haul => haul.food)
+  @forest.pass_night(@day, flow.load)
+  @day += 1
+  Evening { day: @day - 1, hauls, food }
+}
+
+fn Game.available(self, job: Job) -> Size { @colony.resting + @colony.ants(job) }
+
 fn Game.count(self, job: Job, amount: Amount, usual: Size) -> Size {
   match amount {
     :usual => usual
-    :all => @colony.resting + @colony.ants(job)
+    :all => @available(job)
     :exactly(ants) => ants
   }
 }
@@ -78,11 +134,15 @@ fn Game.assign(edit self, job: Job, ants: Size) {
 
 // Anything that may close a road has to call this, with the crews and the roads as they were, so
 // that every crew always has a way home. Those that were dismissed, or would now be cut off, leave
-// by the old roads before they close.
+// by the old roads before they close. A raid that would be cut off is called off.
 fn Game.bring_home(edit self, crews: [Cell], before: Roads) -> List<Walk> {
   claim @colony.size == old @colony.size
 
   after = @ways()
+  for target in @colony.raids() {
+    if not after.reaches(target) { @colony.dismiss(:raid(target)) }
+  }
+
   leaving = crews.filter(cell => @colony.ants(:crew(cell)) == 0 or not after.reaches(cell))
   walks = withdrawal.rear_first(before, leaving, @home)
   for walk in walks { @colony.dismiss(:crew(walk.from)) }

@@ -42,3 +42,42 @@ test "a crew with another way home stays" {
   expect game.release(at("B1")).size == 1
   expect game.colony.crews() == [at("D1")]
 }
+
+test "a raid needs open ground, a way there and some ants" {
+  var game = game_in(["*~*", ".", ".", ".", "."])
+  expect game.raid(at("B1"), :usual) fails :not_open_ground
+  expect game.raid(at("C1"), :usual) fails :no_way_there
+  expect game.raid(at("A5"), :usual) fails :no_prey
+  game.raid(at("A5"), :all)
+  expect game.raid(at("A1"), :usual) fails :too_few_ants(0)
+}
+
+test "a raid of the usual size strips its patch, and its survivors rest at night" {
+  var game = game_in([".....*"])
+  resting = game.colony.resting
+  game.raid(at("F1"), :usual)
+  expect game.colony.ants(:raid(at("F1"))) == 1867
+  expect game.end_day().food == 280
+  expect game.colony.resting == resting - 18
+}
+
+test "a raid is called off when its bridge is given up" {
+  var game = game_in([".~*"])
+  game.bridge("B1")
+  game.raid(at("C1"), :usual)
+  _ = game.release(at("B1"))
+  expect game.end_day().hauls.is_empty()
+}
+
+fn food_with(ground: Str, structure: Structure, crew: Amount) -> Int {
+  var game = game_in([ground, "#####**"])
+  _ = game.build(structure, at("B1"), crew)
+  game.raid(at("F1"), :all)
+  game.end_day().food
+}
+
+test "a ramp pays for itself, but a huge one leaves too few to carry" {
+  bare = food_with(".=..****", :ramp, :exactly(0))
+  expect food_with(".=..****", :ramp, :exactly(700)) > 3 * bare
+  expect food_with(".=..****", :ramp, :exactly(game_in(["."]).colony.resting - 200)) < bare
+}

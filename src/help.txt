@@ -1,6 +1,10 @@
 ORDERS (K7 stands for any square. N is a number of ants, or all, or left out.)
+  raid K7 N     Hunt around K7 today. With no N, send enough to strip it.
   bridge K7 N   Span a stream. More ants than it needs make it wider.
   ramp K7 N     Smooth the way over a log or roots.
   release K7    Call those ants home.
-  map           Draw the forest floor.
+  go            Set the raids going, and end the day.
+  jobs          List every job, with its ants.
+  map           Draw the forest floor, with today's trails.
+  scent         Draw the scent that's left from earlier days.
   quit          Give up the game.

@@ -1,8 +1,11 @@
 // Puts the state of the game into words.
+import unicode
+import ./forage { Haul }
 import ./forest { Structure, structure_for }
-import ./game { Game, Refusal }
+import ./game { Evening, Game, Refusal }
 import ./grid { Cell, cell_name }
 import ./roads
+import ./traffic { Traffic }
 import ./withdrawal { Walk }
 
 // Shows how the jobs add up to the colony.
@@ -14,8 +17,57 @@ pub fn census(game: Game) -> Text {
     if builders > 0 { parts.push("{builders.with_commas()} in {structure.name}s") }
   }
 
+  raiders = game.colony.raids().sum(cell => game.colony.ants(:raid(cell)))
+  if raiders > 0 { parts.push("{raiders.with_commas()} raiding") }
   parts.push("{game.colony.resting.with_commas()} resting")
   "{ants(game.colony.size)} = {parts.join(" + ")}"
+}
+
+pub fn morning(game: Game) -> List<Text> { ["--- Day {game.day} ---", census(game)] }
+
+pub fn jobs(game: Game) -> List<Text> {
+  flow = game.traffic()
+  game.colony.crews().map(cell => crew(game, cell))
+    + game.colony.raids().map(cell => raid(game, flow, cell))
+    + [census(game)]
+}
+
+// `flow` is the traffic that today's orders would make.
+pub fn raid(game: Game, flow: Traffic, target: Cell) -> Text {
+  waves = flow.columns.filter(column => column.target == target)
+  first = waves.first() else return "Nobody will raid {cell_name(target)}."
+  var text = "{ants(game.colony.ants(:raid(target)))} will raid {cell_name(target)}"
+  text.add(
+    ", {first.minutes} minutes away, for {game.forest.prey_around(target).with_commas()} prey."
+  )
+  if waves.filter_map(wave => wave.jam).first() is some(jam) {
+    text.add("\n  {ants(waves.sum(wave => wave.stuck))} will jam at {cell_name(jam)}.")
+  }
+
+  text
+}
+
+pub fn evening(report: Evening) -> List<Text> {
+  var lines: List<Text> = ["--- Evening of day {report.day} ---"]
+  if not report.hauls.is_empty() { lines.push(haul_table(report.hauls)) }
+  lines.push("Food brought home: {report.food.with_commas()}.")
+  lines
+}
+
+fn haul_table(hauls: [Haul]) -> Text {
+  var rows: List<List<Text>> = [["Raid", "Ants", "Minutes", "Food", "Died"]]
+  for haul in hauls {
+    var notes = List<Text>()
+    if haul.jam is some(jam) {
+      notes.push("{haul.stuck.with_commas()} jammed at {cell_name(jam)}")
+    }
+
+    if haul.food < haul.could_carry { notes.push("stripped bare") }
+    numbers = [haul.sent, haul.minutes, haul.food, haul.dead].map(number => number.with_commas())
+    rows.push([cell_name(haul.target)] + numbers + [notes.join(", ")])
+  }
+
+  unicode.format_table(rows, [:left, :right, :right, :right, :right]).trim_end()
 }
 
 pub fn crew(game: Game, cell: Cell) -> Text {
@@ -40,6 +92,12 @@ pub fn walks(game: Game, order: [Walk]) -> List<Text> {
   })
 }
 
+// Names the raids that an order has cut off.
+pub fn called_off(before: Game, after: Game) -> List<Text> {
+  dropped = before.colony.raids().filter(cell => after.colony.ants(:raid(cell)) == 0)
+  dropped.map(cell => "The raid on {cell_name(cell)} is called off.")
+}
+
 pub fn refusal(reason: Refusal) -> Text {
   match reason {
     :too_few_ants(available) =>
@@ -47,6 +105,8 @@ pub fn refusal(reason: Refusal) -> Text {
     :wrong_ground(:bridge) => "A bridge goes on a stream (~)."
     :wrong_ground(:ramp) => "A ramp goes on a log (=) or on roots (%)."
     :wrong_ground(:wall) => "A wall goes on a nest of rivals (X)."
+    :not_open_ground => "That has to be open ground."
+    :no_prey => "There's no prey around there."
     :no_way_there => "The ants have no way to get there."
     :nobody_there => "No ants have a job there."
   }

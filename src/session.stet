@@ -15,7 +15,9 @@ pub fn Session.new(take game: Game) -> Session { Session { game } }
 pub fn Session.is_over(self) -> Bool { @has_quit }
 
 pub fn Session.opening(self) -> List<Text> {
-  fitted([chart.map(@game), report.census(@game), "Type help to see the orders."])
+  fitted(
+    [chart.map(@game), chart.legend, "Type help to see the orders.", ""] + report.morning(@game)
+  )
 }
 
 pub fn Session.reply(edit self, line: Str) -> List<Text> {
@@ -35,14 +37,26 @@ pub fn Session.reply(edit self, line: Str) -> List<Text> {
 fn Session.obey(edit self, order: Command) -> List<Text> {
   before = @game
   match order {
+    :raid(target, amount) => {
+      @game.raid(target, amount)
+      [report.raid(@game, @game.traffic(), target), report.census(@game)]
+    }
     :build(structure, cell, amount) => {
       walks = @game.build(structure, cell, amount)
-      report.walks(before, walks) + [report.crew(@game, cell), report.census(@game)]
+      report.walks(before, walks)
+        + report.called_off(before, @game)
+        + [report.crew(@game, cell), report.census(@game)]
     }
     :release(cell) => {
       walks = @game.release(cell)
-      report.walks(before, walks) + [report.census(@game)]
+      report.walks(before, walks) + report.called_off(before, @game) + [report.census(@game)]
     }
+    :go => {
+      evening = @game.end_day()
+      report.evening(evening) + [""] + report.morning(@game)
+    }
+    :jobs => report.jobs(@game)
+    :scent => [chart.scent(@game), chart.scent_legend]
     :map => [chart.map(@game), chart.legend]
     :help => [help.utf8_lossy().trim_end()]
     :quit => {

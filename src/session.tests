@@ -21,3 +21,17 @@ test "a mistake is explained, and a blank line is ignored" {
   expect session.say("bridge") == "Name a square from A1 to X16, such as K7."
   expect session.reply("").is_empty()
 }
+
+test "a jam is foretold, counted in the evening, and leaves its scent" {
+  var session = session_in([".+..*"])
+  expect session.say("raid e1 3000").contains("1,800 ants will jam at B1.")
+  expect session.say("jobs").contains("3,000 ants will raid E1, 60 minutes away, for 280 prey.")
+  expect session.say("map").contains(" 1 (@)-o- o  o >R<###")
+  expect session.reply("go")[..4] == [
+    "--- Evening of day 1 ---",
+    "Raid   Ants  Minutes  Food  Died",
+    "E1    3,000       47   168    30  1,800 jammed at B1",
+    "Food brought home: 168.",
+  ]
+  expect session.say("scent").contains(" 1 (@)(3)(3)(3)   ###")
+}

@@ -1,0 +1,69 @@
+// Turns the day's traffic into food.
+import ./forest { Forest }
+import ./grid { Cell }
+import ./traffic { Column }
+
+pub const day_minutes = 12 * 60
+const hunting_minutes = 60  // On each trip.
+const ants_per_prey = 30
+const raiders_per_death = 100
+
+// What came of one raid.
+pub data Haul {
+  target: Cell,
+  sent: Size,
+  minutes: Size,  // One way, for its last wave.
+  stuck: Size,
+  jam: Cell?,
+  could_carry: Size,
+  food: Size,
+  dead: Size,
+}
+
+// Raids take their turns in the order of `targets`, which matters only where their patches overlap.
+pub fn gather(
+  edit forest: Forest,
+  targets: [Cell],
+  columns: [Column],
+  daylight: Size,
+) -> List<Haul> {
+  // All of the food that's counted was taken from the ground, and nothing else was.
+  claim result.sum(haul => haul.food) == (old forest).all_prey() - forest.all_prey()
+
+  var hauls = List<Haul>()
+  for target in targets {
+    invariant hauls.sum(haul => haul.food) == (old forest).all_prey() - forest.all_prey()
+
+    hauls.push(raid(edit forest, columns.filter(column => column.target == target), daylight))
+  }
+
+  hauls
+}
+
+fn raid(edit forest: Forest, waves: [Column], daylight: Size) -> Haul {
+  claim result.food == (old forest).all_prey() - forest.all_prey()
+
+  last = waves.last() else panic("every raid has at least one ant")
+  sent = waves.sum(wave => wave.through + wave.stuck)
+  trips = waves.sum(wave => wave.through * daylight / round_trip(wave.minutes))
+  could_carry = trips / ants_per_prey
+  Haul {
+    target: last.target,
+    sent,
+    minutes: last.minutes,
+    stuck: waves.sum(wave => wave.stuck),
+    jam: waves.filter_map(wave => wave.jam).first(),
+    could_carry,
+    food: forest.hunt(last.target, could_carry),
+    dead: sent / raiders_per_death,
+  }
+}
+
+// Returns how many raiders can carry all of this prey home, if nothing holds them up.
+pub fn ants_to_clear(prey: Size, minutes: Size, daylight: Size) -> Size {
+  require daylight > 0
+
+  (prey * ants_per_prey * round_trip(minutes)).ceil_div(daylight)
+}
+
+fn round_trip(minutes: Size) -> Size { 2 * minutes + hunting_minutes }
