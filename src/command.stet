@@ -6,6 +6,7 @@ import ./grid { Cell, parse_cell }
 pub type Command =
   | raid(Cell, Amount)
   | build(Structure, Cell, Amount)
+  | shelter(Amount)
   | release(Cell)
   | go
   | jobs
@@ -33,6 +34,7 @@ pub fn parse(line: Str) -> Command? {
 
   match verb {
     "raid" => :raid(first_cell(rest), only_amount(rest[1..]))
+    "shelter" => :shelter(only_amount(rest))
     "release" => :release(only_cell(rest))
     "go" => alone(:go, rest)
     "jobs" => alone(:jobs, rest)

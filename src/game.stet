@@ -1,5 +1,6 @@
 // The state of a game, and the orders that change it.
 import random
+import ./brood { Brood, Night }
 import ./colony { Colony, Job }
 import ./forage { Haul }
 import ./forest { Forest, Structure, structure_for }
@@ -11,16 +12,21 @@ import ./ways { Ways }
 import ./withdrawal { Walk }
 
 pub const first_size = 10_000
+pub const size_to_divide = 20_000
+pub const last_day = 3 * brood.nights_to_grow
 
 pub type Game {
   pub readonly forest: Forest,
   pub readonly colony: Colony,
+  pub readonly brood: Brood,
   pub readonly home: Cell,
   pub readonly day: Size = 1,
   pub readonly daylight: Size = forage.day_minutes,  // The minutes that are left for raiding.
 }
 
-pub data Evening { day: Size, hauls: List<Haul>, food: Size }
+pub data Evening { day: Size, hauls: List<Haul>, food: Size, night: Night }
+
+pub type Ending = divided | too_small
 
 // How many ants an order asks for. What's usual depends on the job.
 pub type Amount = usual | all | exactly(Size)
@@ -39,7 +45,26 @@ pub fn Game.new(seed: u64) -> Game {
 }
 
 pub fn Game.starting_in(forest: Forest, home: Cell) -> Game {
-  Game { forest, colony: Colony.new(first_size), home }
+  var game = Game { forest, colony: Colony.new(first_size), brood: Brood.new(first_size), home }
+  game.form_shelter()
+  game
+}
+
+pub fn Game.ending(self) -> Ending? {
+  if @day <= last_day {
+    none
+  } else if @colony.size >= size_to_divide {
+    :divided
+  } else {
+    :too_small
+  }
+}
+
+// Returns the day on which the brood will force a move, if this much food comes home every day.
+// Returns none if the season would end first.
+pub fn Game.forced_move_day(self, food: Size) -> Size? {
+  if @day > last_day { return none }
+  @day + try @brood.nights_until_move(food, @colony.size, last_day - @day)
 }
 
 pub fn Game.roads(self) -> Roads { roads.survey(@forest, @colony) }
@@ -82,6 +107,14 @@ pub fn Game.build(edit self, structure: Structure, cell: Cell, amount: Amount) -
   @bring_home(crews, before)
 }
 
+// Sets the size of the shelter for the coming night.
+pub fn Game.shelter(edit self, amount: Amount) {
+  claim if fails { identical(self, old self) }
+  claim @colony.size == old @colony.size
+
+  @assign(:shelter, @count(:shelter, amount, usual: @brood.shelter_needed()))
+}
+
 // Calls off a raid, or calls a crew home after any that depend on it.
 pub fn Game.release(edit self, cell: Cell) -> List<Walk> {
   claim if fails { identical(self, old self) }
@@ -101,8 +134,9 @@ pub fn Game.release(edit self, cell: Cell) -> List<Walk> {
 
 // Runs the day's raids, and lets the night pass. Raiders come home, and crews stay where they are.
 pub fn Game.end_day(edit self) -> Evening {
-  // The colony loses only the ants that the report counts as dead.
-  claim @colony.size == old @colony.size - result.hauls.sum(haul => haul.dead)
+  // The colony changes by just the births and deaths that are reported.
+  claim @colony.size
+    == old @colony.size - result.hauls.sum(haul => haul.dead) + (result.night.hatched else 0)
 
   flow = @traffic()
   hauls = forage.gather(edit @forest, @colony.raids(), flow.columns, @daylight)
@@ -114,8 +148,18 @@ pub fn Game.end_day(edit self) -> Evening {
 
   food = hauls.sum(haul => haul.food)
   @forest.pass_night(@day, flow.load)
+  night = @brood.pass_night(food, @colony.ants(:shelter), @colony.size)
+  if night.hatched is some(workers) { @colony.hatch(workers) }
+
   @day += 1
-  Evening { day: @day - 1, hauls, food }
+  @form_shelter()
+  Evening { day: @day - 1, hauls, food, night }
+}
+
+// Each dawn the shelter takes the ants that the brood needs, or else all that are free.
+fn Game.form_shelter(edit self) {
+  ants = min(@brood.shelter_needed(), @available(:shelter))
+  @colony.assign(:shelter, ants) catch _ { panic("those ants are free") }
 }
 
 fn Game.available(self, job: Job) -> Size { @colony.resting + @colony.ants(job) }

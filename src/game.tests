@@ -54,11 +54,10 @@ test "a raid needs open ground, a way there and some ants" {
 
 test "a raid of the usual size strips its patch, and its survivors rest at night" {
   var game = game_in([".....*"])
-  resting = game.colony.resting
   game.raid(at("F1"), :usual)
   expect game.colony.ants(:raid(at("F1"))) == 1867
   expect game.end_day().food == 280
-  expect game.colony.resting == resting - 18
+  expect game.colony.resting + game.colony.ants(:shelter) == first_size - 18
 }
 
 test "a raid is called off when its bridge is given up" {
@@ -80,4 +79,24 @@ test "a ramp pays for itself, but a huge one leaves too few to carry" {
   bare = food_with(".=..****", :ramp, :exactly(0))
   expect food_with(".=..****", :ramp, :exactly(700)) > 3 * bare
   expect food_with(".=..****", :ramp, :exactly(game_in(["."]).colony.resting - 200)) < bare
+}
+
+test "a thinned shelter frees ants and chills the brood, and forms again at dawn" {
+  var game = game_in(["."])
+  expect game.colony.resting == 7000
+  game.shelter(:exactly(0))
+  expect game.colony.resting == 10_000
+  expect game.end_day().night.chilled == 400
+  expect game.colony.ants(:shelter) == game.brood.shelter_needed()
+}
+
+test "a colony that never raids is too small when the season ends" {
+  var game = game_in(["."])
+  expect game.forced_move_day(0) == 4
+  for _ in 0..36 {
+    expect game.ending() is none
+    _ = game.end_day()
+  }
+
+  expect game.ending() == :too_small
 }

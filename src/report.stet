@@ -1,8 +1,9 @@
 // Puts the state of the game into words.
 import unicode
+import ./brood { Night, hungry_nights_to_move, nights_to_grow }
 import ./forage { Haul }
 import ./forest { Structure, structure_for }
-import ./game { Evening, Game, Refusal }
+import ./game { Ending, Evening, Game, Refusal, last_day, size_to_divide }
 import ./grid { Cell, cell_name }
 import ./roads
 import ./traffic { Traffic }
@@ -10,7 +11,7 @@ import ./withdrawal { Walk }
 
 // Shows how the jobs add up to the colony.
 pub fn census(game: Game) -> Text {
-  var parts = List<Text>()
+  var parts: List<Text> = ["{game.colony.ants(:shelter).with_commas()} sheltering"]
   for structure in Structure.all {
     sites = game.colony.crews().filter(cell => structure_at(game, cell) == structure)
     builders = sites.sum(cell => game.colony.ants(:crew(cell)))
@@ -23,11 +24,31 @@ pub fn census(game: Game) -> Text {
   "{ants(game.colony.size)} = {parts.join(" + ")}"
 }
 
-pub fn morning(game: Game) -> List<Text> { ["--- Day {game.day} ---", census(game)] }
+pub fn morning(game: Game) -> List<Text> {
+  young = game.brood
+  due = game.day + nights_to_grow - young.age - 1
+  [
+    "--- Day {game.day} of {last_day}, at {cell_name(game.home)} ---",
+    "{young.larvae.with_commas()} larvae hatch on day {due}. They need {young.appetite().with_commas()}"
+      + " food tonight, and {young.larder.with_commas()} is stored.",
+    census(game),
+  ]
+}
+
+pub fn shelter(game: Game) -> Text {
+  size = game.colony.ants(:shelter)
+  needed = game.brood.shelter_needed()
+  if size >= needed {
+    return "The shelter has {ants(size)}, and the brood will be warm."
+  }
+
+  "The shelter has {ants(size)} but needs {needed.with_commas()}, so some larvae will die of cold."
+}
 
 pub fn jobs(game: Game) -> List<Text> {
   flow = game.traffic()
-  game.colony.crews().map(cell => crew(game, cell))
+  [shelter(game)]
+    + game.colony.crews().map(cell => crew(game, cell))
     + game.colony.raids().map(cell => raid(game, flow, cell))
     + [census(game)]
 }
@@ -47,11 +68,59 @@ pub fn raid(game: Game, flow: Traffic, target: Cell) -> Text {
   text
 }
 
-pub fn evening(report: Evening) -> List<Text> {
+// `game` is the game on the morning after.
+pub fn evening(report: Evening, game: Game) -> List<Text> {
   var lines: List<Text> = ["--- Evening of day {report.day} ---"]
   if not report.hauls.is_empty() { lines.push(haul_table(report.hauls)) }
-  lines.push("Food brought home: {report.food.with_commas()}.")
+  lines.push("Food brought home: {report.food.with_commas()}. {meal(report.night)}")
+  if report.night.chilled > 0 {
+    lines.push("Larvae lost to cold: {report.night.chilled.with_commas()}.")
+  }
+
+  if report.night.hatched is some(workers) {
+    lines.push("The brood hatches, and the colony gains {ants(workers)}.")
+  }
+
+  if game.ending() is none { lines.push(forecast(game, report.food)) }
   lines
+}
+
+fn meal(night: Night) -> Text {
+  eaten = night.eaten.with_commas()
+  if night.eaten < night.appetite {
+    return "The brood got {eaten} of the {night.appetite.with_commas()} it needed."
+      + "\nLarvae lost to hunger: {night.starved.with_commas()}."
+  }
+
+  "The brood ate its fill of {eaten}, and {night.spoiled.with_commas()} spoiled."
+}
+
+fn forecast(game: Game, food: Size) -> Text {
+  count = "Hungry nights here: {game.brood.hungry_nights}"
+  if game.brood.forces_move() { return "{count}. The brood forces a move tomorrow." }
+
+  likely = move_day(game.forced_move_day(food))
+  soonest = move_day(game.forced_move_day(0))
+  "{count} of {hungry_nights_to_move}. The brood will force a move:"
+    + "\n  {likely} at today's haul, or {soonest} if no more food comes."
+}
+
+fn move_day(day: Size?) -> Text {
+  if day is some(number) { "on day {number}" } else { "not this season" }
+}
+
+pub fn ending(outcome: Ending, game: Game) -> List<Text> {
+  size = ants(game.colony.size)
+  verdict = match outcome {
+    :divided =>
+      "With {size}, the colony divides. A young queen leads half of it away into the forest."
+        + " You win."
+    :too_small =>
+      "With {size}, the colony is short of the {size_to_divide.with_commas()} that it needs to"
+        + " divide. No young queen leaves this year."
+  }
+
+  ["--- The season ends ---", verdict]
 }
 
 fn haul_table(hauls: [Haul]) -> Text {

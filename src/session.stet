@@ -12,7 +12,7 @@ pub type Session { game: Game, has_quit: Bool = false }
 
 pub fn Session.new(take game: Game) -> Session { Session { game } }
 
-pub fn Session.is_over(self) -> Bool { @has_quit }
+pub fn Session.is_over(self) -> Bool { @has_quit or @game.ending() is not none }
 
 pub fn Session.opening(self) -> List<Text> {
   fitted(
@@ -47,13 +47,23 @@ fn Session.obey(edit self, order: Command) -> List<Text> {
         + report.called_off(before, @game)
         + [report.crew(@game, cell), report.census(@game)]
     }
+    :shelter(amount) => {
+      @game.shelter(amount)
+      [report.shelter(@game), report.census(@game)]
+    }
     :release(cell) => {
       walks = @game.release(cell)
       report.walks(before, walks) + report.called_off(before, @game) + [report.census(@game)]
     }
     :go => {
       evening = @game.end_day()
-      report.evening(evening) + [""] + report.morning(@game)
+      next = if @game.ending() is some(ending) {
+        report.ending(ending, @game)
+      } else {
+        report.morning(@game)
+      }
+
+      report.evening(evening, @game) + [""] + next
     }
     :jobs => report.jobs(@game)
     :scent => [chart.scent(@game), chart.scent_legend]

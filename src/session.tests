@@ -27,11 +27,22 @@ test "a jam is foretold, counted in the evening, and leaves its scent" {
   expect session.say("raid e1 3000").contains("1,800 ants will jam at B1.")
   expect session.say("jobs").contains("3,000 ants will raid E1, 60 minutes away, for 280 prey.")
   expect session.say("map").contains(" 1 (@)-o- o  o >R<###")
-  expect session.reply("go")[..4] == [
+  expect session.reply("go")[..7] == [
     "--- Evening of day 1 ---",
     "Raid   Ants  Minutes  Food  Died",
     "E1    3,000       47   168    30  1,800 jammed at B1",
-    "Food brought home: 168.",
+    "Food brought home: 168. The brood got 168 of the 400 it needed.",
+    "Larvae lost to hunger: 580.",
+    "Hungry nights here: 1 of 3. The brood will force a move:",
+    "  on day 4 at today's haul, or on day 4 if no more food comes.",
   ]
   expect session.say("scent").contains(" 1 (@)(3)(3)(3)   ###")
+}
+
+test "the game is over after the last evening" {
+  var session = session_in(["."])
+  for _ in 0..35 { session.say("go") }
+  expect not session.is_over()
+  expect session.say("go").contains("short of the 20,000")
+  expect session.is_over()
 }

@@ -1,0 +1,83 @@
+// The colony's young, and the food that's kept for them.
+
+pub const nights_to_grow = 12
+pub const hungry_nights_to_move = 3
+
+pub type Brood {
+  pub readonly larvae: Size,
+  pub readonly age: Size = 0,  // In nights.
+  pub readonly larder: Size = 0,
+  pub readonly hungry_nights: Size = 0,  // Since the colony last moved.
+}
+
+pub data Night {
+  appetite: Size,
+  eaten: Size,
+  spoiled: Size,
+  starved: Size,
+  chilled: Size,
+  hatched: Size?,  // The new workers, on the night that a brood is grown.
+}
+
+pub fn Brood.new(workers: Size) -> Brood { Brood { larvae: eggs_for(workers) } }
+
+fn eggs_for(workers: Size) -> Size { workers * 2 / 5 }
+
+// Larvae eat more as they grow: about twice as much on their last night as on their first.
+pub fn Brood.appetite(self) -> Size { (@larvae * (10 + @age)).ceil_div(100) }
+
+pub fn Brood.shelter_needed(self) -> Size { @larvae * 3 / 4 }
+
+pub fn Brood.forces_move(self) -> Bool { @hungry_nights >= hungry_nights_to_move }
+
+// Feeds the larvae. If they're grown they become workers, and the queen lays the next brood.
+pub fn Brood.pass_night(edit self, food: Size, shelter: Size, workers: Size) -> Night {
+  // All food is eaten, spoils or is kept, and the brood never goes hungry while there's some left.
+  claim old @larder + food == result.eaten + result.spoiled + @larder
+  claim result.eaten == min(old @larder + food, (old self).appetite())
+  claim @hungry_nights == old @hungry_nights + if result.eaten < result.appetite { 1 } else { 0 }
+
+  // Every larva is accounted for, and none dies if it's fed and sheltered.
+  claim old @larvae == result.starved + result.chilled + (result.hatched else @larvae)
+  claim if result.eaten == result.appetite { result.starved == 0 }
+  claim if shelter >= (old self).shelter_needed() { result.chilled == 0 }
+
+  appetite = @appetite()
+  eaten = min(@larder + food, appetite)
+  left_over = @larder + food - eaten
+  spoiled = left_over.ceil_div(3)
+  @larder = left_over - spoiled
+  if eaten < appetite { @hungry_nights += 1 }
+
+  starved = losses(@larvae / 4, given: eaten, needed: appetite)
+  chilled = losses(@larvae / 10, given: shelter, needed: @shelter_needed())
+  @larvae -= starved + chilled
+  @age += 1
+
+  var hatched: Size? = none
+  if @age == nights_to_grow {
+    hatched = @larvae
+    @larvae = eggs_for(workers + @larvae)
+    @age = 0
+  }
+
+  Night { appetite, eaten, spoiled, starved, chilled, hatched }
+}
+
+// Deaths are in proportion to what's lacking, and reach `worst` when nothing is given.
+fn losses(worst: Size, given: Size, needed: Size) -> Size {
+  if given >= needed { 0 } else { worst * (needed - given) / needed }
+}
+
+// Returns after how many more nights the brood will force a move, if it's sheltered and gets `food`
+// each day. Returns none if that would take more than `limit` nights.
+pub fn Brood.nights_until_move(self, food: Size, workers: Size, limit: Size) -> Size? {
+  var future = copy self, future_workers = workers
+  for nights in 0..=limit {
+    if future.forces_move() { return nights }
+    future_workers += future.pass_night(food, future.shelter_needed(), future_workers).hatched
+      else 0
+  }
+
+  none
+}
