@@ -30,6 +30,9 @@ pub fn Brood.shelter_needed(self) -> Size { @larvae * 3 / 4 }
 
 pub fn Brood.forces_move(self) -> Bool { @hungry_nights >= hungry_nights_to_move }
 
+// A move quiets the brood.
+pub fn Brood.settle(edit self) { @hungry_nights = 0 }
+
 // Feeds the larvae. If they're grown they become workers, and the queen lays the next brood.
 pub fn Brood.pass_night(edit self, food: Size, shelter: Size, workers: Size) -> Night {
   // All food is eaten, spoils or is kept, and the brood never goes hungry while there's some left.

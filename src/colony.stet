@@ -52,6 +52,14 @@ pub fn Colony.dismiss(edit self, job: Job, dead: Size = 0) {
   _ = @jobs.swap_remove(job)
 }
 
+pub fn Colony.recall_all(edit self) {
+  claim @size == old @size and @resting == @size
+  claim every job: Job { @ants(job) == 0 }
+
+  @jobs.clear()
+  @resting = @size
+}
+
 pub fn Colony.hatch(edit self, workers: Size) {
   claim @size == old @size + workers
   claim identical(@jobs, old @jobs)

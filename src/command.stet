@@ -8,6 +8,8 @@ pub type Command =
   | build(Structure, Cell, Amount)
   | shelter(Amount)
   | release(Cell)
+  | move(Cell)
+  | sites
   | go
   | jobs
   | map
@@ -36,6 +38,7 @@ pub fn parse(line: Str) -> Command? {
     "raid" => :raid(first_cell(rest), only_amount(rest[1..]))
     "shelter" => :shelter(only_amount(rest))
     "release" => :release(only_cell(rest))
+    "move" => if rest.is_empty() { :sites } else { :move(only_cell(rest)) }
     "go" => alone(:go, rest)
     "jobs" => alone(:jobs, rest)
     "map" => alone(:map, rest)

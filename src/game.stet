@@ -5,7 +5,8 @@ import ./colony { Colony, Job }
 import ./forage { Haul }
 import ./forest { Forest, Structure, structure_for }
 import ./generate
-import ./grid { Cell }
+import ./grid { Cell, cell_count }
+import ./march { BadSite, March }
 import ./roads { Roads }
 import ./traffic { Traffic }
 import ./ways { Ways }
@@ -24,7 +25,7 @@ pub type Game {
   pub readonly daylight: Size = forage.day_minutes,  // The minutes that are left for raiding.
 }
 
-pub data Evening { day: Size, hauls: List<Haul>, food: Size, night: Night }
+pub data Evening { day: Size, forced_march: March?, hauls: List<Haul>, food: Size, night: Night }
 
 pub type Ending = divided | too_small
 
@@ -38,6 +39,10 @@ pub type Refusal =
   | no_prey
   | no_way_there
   | nobody_there
+  | must_move
+  | has_moved
+  | no_daylight
+  | bad_site(BadSite)
 
 pub fn Game.new(seed: u64) -> Game {
   var rng = random.new(seed)
@@ -77,6 +82,8 @@ pub fn Game.raid(edit self, target: Cell, amount: Amount) {
   claim if fails { identical(self, old self) }
   claim @colony.size == old @colony.size
 
+  if @brood.forces_move() { fail Refusal.must_move }
+  if @daylight == 0 { fail Refusal.no_daylight }
   if @forest.tiles[target].terrain is not :litter { fail Refusal.not_open_ground }
   from_home = @ways()
   if not from_home.reaches(target) { fail Refusal.no_way_there }
@@ -132,12 +139,54 @@ pub fn Game.release(edit self, cell: Cell) -> List<Walk> {
   @bring_home(crews, before)
 }
 
+// Moves the colony, which takes part of the day. Nothing that it has built is left standing.
+pub fn Game.move(edit self, site: Cell) -> March {
+  claim if fails { identical(self, old self) } else { @home == site and not @brood.forces_move() }
+  claim @colony.size == old @colony.size
+
+  // No ant is still in a crew afterward, and each one that was has walked to the new home.
+  claim if succeeds {
+    every cell in 0..cell_count {
+      @colony.ants(:crew(cell)) == 0
+        and if (old @colony).ants(:crew(cell)) > 0 { result.crews.any(walk => walk.from == cell) }
+    }
+  }
+
+  claim if succeeds {
+    every walk in result.crews { march.arrives(walk, site, old @forest, old @colony) }
+  }
+
+  if @daylight < forage.day_minutes { fail Refusal.has_moved }
+  if march.objection(@forest, @ways(), site) is some(reason) { fail Refusal.bad_site(reason) }
+  journey = march.plan(@forest, @colony, @home, site)
+
+  @colony.recall_all()
+  @form_shelter()
+  @brood.settle()
+  @home = site
+  @daylight -= journey.minutes
+  journey
+}
+
+// If the player won't move a brood that forces it, the colony spends the day moving by itself.
+// Returns none if it needn't move, or has nowhere to go.
+fn Game.move_if_forced(edit self) -> March? {
+  claim @colony.size == old @colony.size
+
+  if not @brood.forces_move() { return none }
+  site = try march.sites(@forest, @ways()).first()
+  @move(site) catch _ {
+    panic("the site is good, and a brood that has moved today is settled")
+  }
+}
+
 // Runs the day's raids, and lets the night pass. Raiders come home, and crews stay where they are.
 pub fn Game.end_day(edit self) -> Evening {
   // The colony changes by just the births and deaths that are reported.
   claim @colony.size
     == old @colony.size - result.hauls.sum(haul => haul.dead) + (result.night.hatched else 0)
 
+  forced_march = @move_if_forced()
   flow = @traffic()
   hauls = forage.gather(edit @forest, @colony.raids(), flow.columns, @daylight)
   for done, haul in hauls {
@@ -152,8 +201,9 @@ pub fn Game.end_day(edit self) -> Evening {
   if night.hatched is some(workers) { @colony.hatch(workers) }
 
   @day += 1
+  @daylight = forage.day_minutes
   @form_shelter()
-  Evening { day: @day - 1, hauls, food, night }
+  Evening { day: @day - 1, forced_march, hauls, food, night }
 }
 
 // Each dawn the shelter takes the ants that the brood needs, or else all that are free.

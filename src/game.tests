@@ -100,3 +100,47 @@ test "a colony that never raids is too small when the season ends" {
 
   expect game.ending() == :too_small
 }
+
+test "a move folds the bridges from the rear, and takes part of the day" {
+  var game = game_in([".~.~.", "~", "~"])
+  for name in ["B1", "D1", "A2", "A3"] { game.bridge(name) }
+  game.raid(at("C1"), :exactly(100))
+  journey = game.move(at("E1"))
+  expect journey.crews.map(walk => walk.from) == [at("A3"), at("A2"), at("B1"), at("D1")]
+  expect game.colony.resting == 7000 and game.colony.ants(:shelter) == 3000
+  expect game.daylight == 720 - (120 + 40 + 125)
+  expect game.move(at("A1")) fails :has_moved
+}
+
+test "a site has to be open ground, neither too near nor too far, with a way there" {
+  var game = game_in([".....===.~."])
+  expect game.move(at("F1")) fails :bad_site(:not_open_ground)
+  expect game.move(at("D1")) fails :bad_site(:too_near)
+  expect game.move(at("I1")) fails :bad_site(:too_far)
+  game.bridge("J1", :exactly(399))
+  expect game.move(at("K1")) fails :bad_site(:no_way_there)
+}
+
+test "three hungry nights force a move, which the colony makes by itself if it has to" {
+  var game = game_in(["..........*"])
+  for _ in 0..3 { expect game.end_day().forced_march is none }
+  expect game.raid(at("K1"), :usual) fails :must_move
+  expect game.end_day().forced_march is not none
+  expect game.home == at("G1") and game.brood.hungry_nights == 1
+}
+
+test "a colony that's penned in can bridge its way out" {
+  var game = game_in(["..~.*"])
+  for _ in 0..5 { expect game.end_day().forced_march is none }
+  game.bridge("C1")
+  _ = game.move(at("E1"))
+  game.raid(at("E1"), :usual)
+}
+
+test "a march that takes all day leaves no time to raid" {
+  var game = game_in([".=..*"])
+  game.colony.hatch(20_000)
+  _ = game.move(at("E1"))
+  expect game.raid(at("E1"), :usual) fails :no_daylight
+  expect game.end_day().food == 0
+}

@@ -50,6 +50,17 @@ pub fn cells_within(steps: Int, center: Cell) -> List<Cell> {
   cells_where(cell => steps_between(cell, center) <= steps)
 }
 
+// Picks the first `count` of these cells that are at least `steps` from each other.
+pub fn spread_out(cells: [Cell], steps: Int, count: Size) -> List<Cell> {
+  var picked = List<Cell>()
+  for cell in cells {
+    if picked.size == count { break }
+    if picked.all(other => steps_between(cell, other) >= steps) { picked.push(cell) }
+  }
+
+  picked
+}
+
 pub fn column_letter(column: Int) -> Char {
   require 0 <= column < columns
 

@@ -4,6 +4,7 @@ ORDERS (K7 stands for any square. N is a number of ants, or all, or left out.)
   ramp K7 N     Smooth the way over a log or roots.
   shelter N     Size the shelter for tonight. If it's thin, larvae die of cold.
   release K7    Call those ants home.
+  move K7       March to a new home now. By itself, move lists good sites.
   go            Set the raids going, and end the day.
   jobs          List every job, with its ants.
   map           Draw the forest floor, with today's trails.

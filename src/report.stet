@@ -4,7 +4,8 @@ import ./brood { Night, hungry_nights_to_move, nights_to_grow }
 import ./forage { Haul }
 import ./forest { Structure, structure_for }
 import ./game { Ending, Evening, Game, Refusal, last_day, size_to_divide }
-import ./grid { Cell, cell_name }
+import ./grid { Cell, cell_name, spread_out }
+import ./march { March }
 import ./roads
 import ./traffic { Traffic }
 import ./withdrawal { Walk }
@@ -27,12 +28,14 @@ pub fn census(game: Game) -> Text {
 pub fn morning(game: Game) -> List<Text> {
   young = game.brood
   due = game.day + nights_to_grow - young.age - 1
-  [
+  var lines: List<Text> = [
     "--- Day {game.day} of {last_day}, at {cell_name(game.home)} ---",
     "{young.larvae.with_commas()} larvae hatch on day {due}. They need {young.appetite().with_commas()}"
       + " food tonight, and {young.larder.with_commas()} is stored.",
     census(game),
   ]
+  if young.forces_move() { lines.push(refusal(:must_move)) }
+  lines
 }
 
 pub fn shelter(game: Game) -> Text {
@@ -66,6 +69,32 @@ pub fn raid(game: Game, flow: Traffic, target: Cell) -> Text {
   }
 
   text
+}
+
+pub fn sites(game: Game) -> Text {
+  from_home = game.ways()
+  best = spread_out(march.sites(game.forest, from_home), 4, 5)
+  if best.is_empty() {
+    return "There's no site within reach. Build a way out first."
+  }
+
+  var rows: List<List<Text>> = [["Site", "Prey nearby", "Minutes to move"]]
+  for site in best {
+    minutes = march.plan(game.forest, game.colony, game.home, site).minutes
+    rows.push([cell_name(site), march.prey_in_range(game.forest, site).with_commas(), "{minutes}"])
+  }
+
+  unicode.format_table(rows, [:left, :right, :right]).trim_end()
+}
+
+// `before` is the game before the colony set out.
+pub fn journey(before: Game, moved: March) -> List<Text> {
+  route = moved.column.trail.map(cell => cell_name(cell)).join(" ")
+  ["The shelter unlinks, and the column carries the brood by {route}."] + walks(before, moved.crews)
+}
+
+pub fn arrival(game: Game) -> Text {
+  "Every ant has reached {cell_name(game.home)}, with {game.daylight} minutes of daylight left."
 }
 
 // `game` is the game on the morning after.
@@ -157,7 +186,7 @@ pub fn crew(game: Game, cell: Cell) -> Text {
 pub fn walks(game: Game, order: [Walk]) -> List<Text> {
   order.map(walk => {
     walkers = ants(game.colony.ants(:crew(walk.from)))
-    "The {site(game, walk.from)} comes apart, and {walkers} come home."
+    "The {site(game, walk.from)} comes apart, and {walkers} walk home."
   })
 }
 
@@ -174,9 +203,15 @@ pub fn refusal(reason: Refusal) -> Text {
     :wrong_ground(:bridge) => "A bridge goes on a stream (~)."
     :wrong_ground(:ramp) => "A ramp goes on a log (=) or on roots (%)."
     :wrong_ground(:wall) => "A wall goes on a nest of rivals (X)."
-    :not_open_ground => "That has to be open ground."
+    :not_open_ground | :bad_site(:not_open_ground) => "That has to be open ground."
     :no_prey => "There's no prey around there."
-    :no_way_there => "The ants have no way to get there."
+    :no_way_there | :bad_site(:no_way_there) => "The ants have no way to get there."
+    :must_move => "The hungry brood allows no raids until the colony moves. Type move for sites,"
+      + " or go to let the ants spend the day finding their own."
+    :has_moved => "The colony has already moved today."
+    :no_daylight => "The march took all day, so it's too late to raid."
+    :bad_site(:too_near) => "A new home has to be at least {march.fewest_steps} steps away."
+    :bad_site(:too_far) => "The brood can't be carried for more than {march.most_minutes} minutes."
     :nobody_there => "No ants have a job there."
   }
 }

@@ -55,6 +55,13 @@ fn Session.obey(edit self, order: Command) -> List<Text> {
       walks = @game.release(cell)
       report.walks(before, walks) + report.called_off(before, @game) + [report.census(@game)]
     }
+    :move(site) => {
+      journey = @game.move(site)
+      report.called_off(before, @game)
+        + report.journey(before, journey)
+        + [report.arrival(@game), report.census(@game)]
+    }
+    :sites => [report.sites(@game)]
     :go => {
       evening = @game.end_day()
       next = if @game.ending() is some(ending) {
@@ -63,7 +70,8 @@ fn Session.obey(edit self, order: Command) -> List<Text> {
         report.morning(@game)
       }
 
-      report.evening(evening, @game) + [""] + next
+      march = evening.forced_march.map(journey => report.journey(before, journey)) else []
+      march + report.evening(evening, @game) + [""] + next
     }
     :jobs => report.jobs(@game)
     :scent => [chart.scent(@game), chart.scent_legend]

@@ -10,8 +10,8 @@ test "a bridge is reported, drawn and given up" {
   expect session.say("bridge d1 399").contains("It needs 400, so it doesn't hold.")
   expect session.say("map").contains(" 1 (@)[B]   [b] * ###")
   expect session.reply("release b1")[..2] == [
-    "The bridge at D1 comes apart, and 399 ants come home.",
-    "The bridge at B1 comes apart, and 400 ants come home.",
+    "The bridge at D1 comes apart, and 399 ants walk home.",
+    "The bridge at B1 comes apart, and 400 ants walk home.",
   ]
 }
 
@@ -45,4 +45,26 @@ test "the game is over after the last evening" {
   expect not session.is_over()
   expect session.say("go").contains("short of the 20,000")
   expect session.is_over()
+}
+
+test "a move is told in the order that it happens" {
+  var session = session_in([".~.~*"])
+  expect session.say("move") == "There's no site within reach. Build a way out first."
+  session.say("bridge b1")
+  session.say("bridge d1")
+  expect session.say("move").ends_with("E1            280              285")
+  expect session.reply("move e1") == [
+    "The shelter unlinks, and the column carries the brood by B1 C1 D1 E1.",
+    "The bridge at B1 comes apart, and 400 ants walk home.",
+    "The bridge at D1 comes apart, and 400 ants walk home.",
+    "Every ant has reached E1, with 435 minutes of daylight left.",
+    "10,000 ants = 3,000 sheltering + 7,000 resting",
+  ]
+}
+
+test "a forced move is announced, and told if the ants make it themselves" {
+  var session = session_in(["....*"])
+  for _ in 0..2 { session.say("go") }
+  expect session.say("go").contains("The brood forces a move tomorrow.")
+  expect session.say("go").starts_with("The shelter unlinks")
 }

@@ -1,0 +1,81 @@
+// Plans the colony's move to a new home.
+import ./colony { Colony }
+import ./forage
+import ./forest { Forest }
+import ./grid { Cell, cell_count, cells_where, cells_within, steps_between }
+import ./roads { Roads }
+import ./ways { Ways, joins }
+import ./withdrawal { Walk }
+
+pub const fewest_steps = 4
+pub const most_minutes = 150
+const minutes_to_pack = 120
+const hunting_range = 4  // In steps.
+
+pub type BadSite = not_open_ground | too_near | no_way_there | too_far
+
+// The column goes first, with the brood and every ant that isn't in a crew, while all that's built
+// still stands. Then the crews follow in order.
+pub data March { column: Walk, crews: List<Walk>, minutes: Size }
+
+pub fn objection(forest: Forest, from_home: Ways, site: Cell) -> BadSite? {
+  if forest.tiles[site].terrain is not :litter { return :not_open_ground }
+  if steps_between(from_home.origin, site) < fewest_steps { return :too_near }
+  if not from_home.reaches(site) { return :no_way_there }
+  if from_home.cost(site) > most_minutes { return :too_far }
+  none
+}
+
+// Returns every square that the colony can move to, with the best hunting first.
+pub fn sites(forest: Forest, from_home: Ways) -> List<Cell> {
+  possible = cells_where(site => objection(forest, from_home, site) is none)
+  ranked = possible.map(site => (-prey_in_range(forest, site), site)).sorted()
+  ranked.map(((_, site)) => site)
+}
+
+pub fn prey_in_range(forest: Forest, site: Cell) -> Int {
+  cells_within(hunting_range, site).sum(cell => Int(forest.tiles[cell].prey))
+}
+
+pub fn plan(forest: Forest, colony: Colony, home: Cell, site: Cell) -> March {
+  // The column and every crew walk all the way to the new home.
+  claim result.column.from == home and arrives(result.column, site, forest, colony)
+  claim every cell in 0..cell_count {
+    if colony.ants(:crew(cell)) > 0 { result.crews.any(walk => walk.from == cell) }
+  }
+
+  claim every walk in result.crews { arrives(walk, site, forest, colony) }
+
+  // Nobody sets foot on a square whose crew has already let go.
+  claim every later in 0..result.crews.size {
+    every earlier in 0..=later {
+      not result.crews[later].trail.has(result.crews[earlier].from)
+    }
+  }
+
+  standing = roads.survey(forest, colony)
+  to_site = ways.quickest(site, standing)
+  trail = to_site.trail(home)
+  minutes =
+    minutes_to_pack + to_site.cost(home) + minutes_in_single_file(standing, trail, colony.size)
+  March {
+    column: Walk { from: home, trail },
+    crews: withdrawal.rear_first(standing, colony.crews(), site),
+    minutes: min(minutes, forage.day_minutes),  // A longer march goes on into the night.
+  }
+}
+
+// The walk is unbroken, ends at the site, and crosses only streams that enough ants hold.
+pub spec fn arrives(walk: Walk, site: Cell, forest: Forest, colony: Colony) -> Bool {
+  joins(walk.from, walk.trail, site) and every cell in walk.trail {
+    if forest.tiles[cell].terrain is :stream {
+      colony.ants(:crew(cell)) >= forest.crew_needed(cell)
+    }
+  }
+}
+
+// The whole colony has to file through the narrowest place on its way.
+fn minutes_in_single_file(roads: Roads, trail: [Cell], ants: Size) -> Size {
+  narrowest = trail.filter_map(cell => roads.passages[cell]?.width).min() else return 0
+  ants * 30 / narrowest
+}
