@@ -1,5 +1,5 @@
 // Draws the forest floor, three characters to a square.
-import ./forest { Tile, structure_for }
+import ./forest { Forest, structure_for }
 import ./game { Game }
 import ./grid { Cell, column_letter, columns, rows }
 
@@ -12,8 +12,7 @@ pub const legend = """
 pub fn map(game: Game) -> Text {
   load = game.traffic().load
   framed(cell => {
-    tile = game.forest.tiles[cell]
-    square = ground(tile)
+    square = ground(game.forest, cell)
     colony_mark(game, cell) else if load[cell] > 0 { "{square[..1]}o{square[2..]}" } else { square }
   })
 }
@@ -28,7 +27,7 @@ pub fn scent(game: Game) -> Text {
     match tile.terrain {
       :litter => "   "
       :stream => "~~~"
-      else => ground(tile)
+      else => ground(game.forest, cell)
     }
   })
 }
@@ -59,13 +58,14 @@ fn framed(square: fn(Cell) -> Text) -> Text {
   lines.join("\n")
 }
 
-fn ground(tile: Tile) -> Text {
+fn ground(forest: Forest, cell: Cell) -> Text {
+  tile = forest.tiles[cell]
   match tile.terrain {
     :litter => prey_mark(tile.prey)
     :roots => "%%%"
     :log => "==="
     :vine => "-+-"
-    :stream => "~{tile.crew_needed / 100}~"
+    :stream => "~{forest.crew_needed(cell).ceil_div(100)}~"[..3]
     :trunk => "###"
     :rivals => "!X!"
   }

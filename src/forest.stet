@@ -28,15 +28,23 @@ pub type CrewSize = Int where 0 <= it <= 900
 
 pub data Tile {
   terrain: Terrain = :litter,
-  crew_needed: CrewSize = 0,  // How many ants it takes to build here.
+  crew_needed: CrewSize = 0,  // How many ants it takes to build here in dry weather.
   richness: Prey = 0,         // The prey that it has when it's left alone.
   prey: Prey = 0,
   scent: Scent = 0,
 }
 
-pub data Forest { tiles: [Tile; cell_count] }
+pub data Forest { tiles: [Tile; cell_count], is_raining: Bool = false }
 
-pub fn Forest.crew_needed(self, cell: Cell) -> Size { @tiles[cell].crew_needed }
+// Rain swells the streams by half.
+pub fn Forest.crew_needed(self, cell: Cell) -> Size {
+  tile = @tiles[cell]
+  if @is_raining and tile.terrain is :stream {
+    Int(tile.crew_needed) * 3 / 2
+  } else {
+    tile.crew_needed
+  }
+}
 
 // Returns the open ground that a swarm covers when it fans out two steps from `center`. It crosses
 // nothing on the way, so it never hunts on the far side of a stream.
@@ -81,11 +89,18 @@ pub fn Forest.hunt(edit self, center: Cell, most: Size) -> Size {
   caught
 }
 
-// Lays down the scent of the day's traffic, and lets the night pass: scent fades, and prey returns.
-pub fn Forest.pass_night(edit self, day: Size, load: [Size; cell_count]) {
+// Lays down the scent of the day's traffic, and lets the night pass. Prey returns, and scent fades,
+// or is washed away if rain sets in.
+pub fn Forest.pass_night(
+  edit self,
+  day: Size,
+  load: [Size; cell_count],
+  brings_rain: Bool = false,
+) {
+  @is_raining = brings_rain
   for cell in 0..cell_count {
     edit tile = @tiles[cell]
-    tile.scent = tile.scent_after(load[cell]) / 2
+    tile.scent = if brings_rain { 0 } else { tile.scent_after(load[cell]) / 2 }
 
     // The rounding depends on the day, so that poor ground recovers in the same time as rich.
     regrown =

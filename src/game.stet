@@ -21,11 +21,19 @@ pub type Game {
   pub readonly colony: Colony,
   pub readonly brood: Brood,
   pub readonly home: Cell,
+  pub readonly rainy_days: List<Size>,
   pub readonly day: Size = 1,
   pub readonly daylight: Size = forage.day_minutes,  // The minutes that are left for raiding.
 }
 
-pub data Evening { day: Size, forced_march: March?, hauls: List<Haul>, food: Size, night: Night }
+pub data Evening {
+  day: Size,
+  forced_march: March?,
+  hauls: List<Haul>,
+  food: Size,
+  night: Night,
+  evacuated: List<Walk>,  // The crews that came home before rain could cut them off.
+}
 
 pub type Ending = divided | too_small
 
@@ -46,11 +54,19 @@ pub type Refusal =
 
 pub fn Game.new(seed: u64) -> Game {
   var rng = random.new(seed)
-  Game.starting_in(generate.forest_from(edit rng), generate.first_home)
+  forest = generate.forest_from(edit rng)
+  Game.starting_in(forest, generate.first_home, generate.rainy_days(edit rng, last_day))
 }
 
-pub fn Game.starting_in(forest: Forest, home: Cell) -> Game {
-  var game = Game { forest, colony: Colony.new(first_size), brood: Brood.new(first_size), home }
+pub fn Game.starting_in(forest: Forest, home: Cell, take rainy_days: List<Size> = []) -> Game {
+  var game = Game {
+    forest,
+    colony: Colony.new(first_size),
+    brood: Brood.new(first_size),
+    home,
+    rainy_days,
+  }
+
   game.form_shelter()
   game
 }
@@ -196,14 +212,17 @@ pub fn Game.end_day(edit self) -> Evening {
   }
 
   food = hauls.sum(haul => haul.food)
-  @forest.pass_night(@day, flow.load)
+  before_rain = @roads()
+  @forest.pass_night(@day, flow.load, brings_rain: @rainy_days.has(@day + 1))
+  evacuated = @bring_home(@colony.crews(), before_rain)
+
   night = @brood.pass_night(food, @colony.ants(:shelter), @colony.size)
   if night.hatched is some(workers) { @colony.hatch(workers) }
 
   @day += 1
   @daylight = forage.day_minutes
   @form_shelter()
-  Evening { day: @day - 1, forced_march, hauls, food, night }
+  Evening { day: @day - 1, forced_march, hauls, food, night, evacuated }
 }
 
 // Each dawn the shelter takes the ants that the brood needs, or else all that are free.

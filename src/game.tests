@@ -144,3 +144,16 @@ test "a march that takes all day leaves no time to raid" {
   expect game.raid(at("E1"), :usual) fails :no_daylight
   expect game.end_day().food == 0
 }
+
+test "rain closes a thin bridge, and the crews beyond it come home first" {
+  var game = Game.starting_in(sketch([".~.~.~*"]), at("A1"), rainy_days: [2])
+  game.bridge("B1", :exactly(600))
+  for name in ["D1", "F1"] { game.bridge(name) }
+  game.raid(at("G1"), :usual)
+  expect game.end_day().evacuated.map(walk => walk.from) == [at("F1")]
+  expect game.forest.tiles.all(tile => tile.scent == 0)
+  expect game.ways().reaches(at("C1")) and not game.ways().reaches(at("E1"))
+
+  _ = game.end_day()
+  expect game.ways().reaches(at("E1"))
+}

@@ -27,6 +27,16 @@ pub fn forest_from(edit rng: Rng) -> Forest {
   forest
 }
 
+// It rains on about one day in six, but never in the first three.
+pub fn rainy_days(edit rng: Rng, last_day: Size) -> List<Size> {
+  var days = List<Size>()
+  for day in 4..=last_day {
+    if rng.below(6) == 0 { days.push(day) }
+  }
+
+  days
+}
+
 // Runs a stream across the map, within two squares of the column or row `course`, with two vines
 // over it.
 fn add_stream(edit forest: Forest, edit rng: Rng, flow: Direction, course: Int) {

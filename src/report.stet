@@ -34,6 +34,17 @@ pub fn morning(game: Game) -> List<Text> {
       + " food tonight, and {young.larder.with_commas()} is stored.",
     census(game),
   ]
+  if game.forest.is_raining {
+    lines.push("Rain has washed the scent away, and bridges need half as many ants again.")
+  }
+
+  if game.rainy_days.has(game.day + 1) { lines.push("It will rain tomorrow.") }
+  for cell in game.colony.crews() {
+    if game.colony.ants(:crew(cell)) < game.forest.crew_needed(cell) {
+      lines.push(crew(game, cell))
+    }
+  }
+
   if young.forces_move() { lines.push(refusal(:must_move)) }
   lines
 }
@@ -97,9 +108,10 @@ pub fn arrival(game: Game) -> Text {
   "Every ant has reached {cell_name(game.home)}, with {game.daylight} minutes of daylight left."
 }
 
-// `game` is the game on the morning after.
-pub fn evening(report: Evening, game: Game) -> List<Text> {
-  var lines: List<Text> = ["--- Evening of day {report.day} ---"]
+// `before` is the game as the day began, and `game` is the game on the morning after.
+pub fn evening(report: Evening, before: Game, game: Game) -> List<Text> {
+  var lines = report.forced_march.map(moved => journey(before, moved)) else []
+  lines.push("--- Evening of day {report.day} ---")
   if not report.hauls.is_empty() { lines.push(haul_table(report.hauls)) }
   lines.push("Food brought home: {report.food.with_commas()}. {meal(report.night)}")
   if report.night.chilled > 0 {
@@ -108,6 +120,11 @@ pub fn evening(report: Evening, game: Game) -> List<Text> {
 
   if report.night.hatched is some(workers) {
     lines.push("The brood hatches, and the colony gains {ants(workers)}.")
+  }
+
+  if not report.evacuated.is_empty() {
+    lines.push("The streams are rising, and the outlying crews leave while they can.")
+    lines.append(walks(before, report.evacuated))
   }
 
   if game.ending() is none { lines.push(forecast(game, report.food)) }

@@ -70,8 +70,7 @@ fn Session.obey(edit self, order: Command) -> List<Text> {
         report.morning(@game)
       }
 
-      march = evening.forced_march.map(journey => report.journey(before, journey)) else []
-      march + report.evening(evening, @game) + [""] + next
+      report.evening(evening, before, @game) + [""] + next
     }
     :jobs => report.jobs(@game)
     :scent => [chart.scent(@game), chart.scent_legend]

@@ -68,3 +68,14 @@ test "a forced move is announced, and told if the ants make it themselves" {
   expect session.say("go").contains("The brood forces a move tomorrow.")
   expect session.say("go").starts_with("The shelter unlinks")
 }
+
+test "rain is announced a day ahead, and so is what it does" {
+  var session = Session.new(Game.starting_in(sketch([".~.~*"]), at("A1"), rainy_days: [2]))
+  expect session.opening().has("It will rain tomorrow.")
+  session.say("bridge b1")
+  session.say("bridge d1")
+  lines = session.reply("go")
+  expect lines.has("The bridge at D1 comes apart, and 400 ants walk home.")
+  expect lines.has("The bridge at B1 has 400 ants. It needs 600, so it doesn't hold.")
+  expect session.say("map").contains(" 1 (@)[b]   ~6~ * ")
+}
