@@ -6,7 +6,7 @@ import ./grid { Cell, column_letter, columns, rows }
 pub const legend = """
   (@) home    . : * prey, thin to thick    ~4~ stream, needs 400 ants to bridge
   === log     %%% roots    -+- vine    ### trunk    !X! rivals
-  [B] bridge  [R] ramp     [b] [r] with too few ants    >R< raid    o trail
+  [B] bridge  [R] ramp    [W] wall ([b] [r] [w] too few ants)   >R< raid  o trail
   """
 
 pub fn map(game: Game) -> Text {

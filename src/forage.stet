@@ -1,6 +1,8 @@
 // Turns the day's traffic into food.
+import ./colony { Colony }
 import ./forest { Forest }
 import ./grid { Cell }
+import ./rivals
 import ./traffic { Column }
 
 pub const day_minutes = 12 * 60
@@ -15,15 +17,16 @@ pub data Haul {
   minutes: Size,  // One way, for its last wave.
   stuck: Size,
   jam: Cell?,
+  attacker: Cell?,
   could_carry: Size,
   food: Size,
   dead: Size,
 }
 
-// Raids take their turns in the order of `targets`, which matters only where their patches overlap.
+// Raids take their turns in reading order, which matters only where their patches overlap.
 pub fn gather(
   edit forest: Forest,
-  targets: [Cell],
+  colony: Colony,
   columns: [Column],
   daylight: Size,
 ) -> List<Haul> {
@@ -31,21 +34,34 @@ pub fn gather(
   claim result.sum(haul => haul.food) == (old forest).all_prey() - forest.all_prey()
 
   var hauls = List<Haul>()
-  for target in targets {
+  for target in colony.raids() {
     invariant hauls.sum(haul => haul.food) == (old forest).all_prey() - forest.all_prey()
 
-    hauls.push(raid(edit forest, columns.filter(column => column.target == target), daylight))
+    hauls.push(
+      raid(edit forest, colony, columns.filter(column => column.target == target), daylight)
+    )
   }
 
   hauls
 }
 
-fn raid(edit forest: Forest, waves: [Column], daylight: Size) -> Haul {
+fn raid(edit forest: Forest, colony: Colony, waves: [Column], daylight: Size) -> Haul {
   claim result.food == (old forest).all_prey() - forest.all_prey()
 
   last = waves.last() else panic("every raid has at least one ant")
   sent = waves.sum(wave => wave.through + wave.stuck)
-  trips = waves.sum(wave => wave.through * daylight / round_trip(wave.minutes))
+  var trips: Size = 0, killed: Size = 0, attacker: Cell? = none
+  for wave in waves {
+    var carriers = wave.through
+    if rivals.ambush(forest, colony, wave.target, wave.trail, wave.through) is some(ambush) {
+      carriers -= ambush.killed
+      killed += ambush.killed
+      attacker = ambush.nest
+    }
+
+    trips += carriers * daylight / round_trip(wave.minutes)
+  }
+
   could_carry = trips / ants_per_prey
   Haul {
     target: last.target,
@@ -53,9 +69,10 @@ fn raid(edit forest: Forest, waves: [Column], daylight: Size) -> Haul {
     minutes: last.minutes,
     stuck: waves.sum(wave => wave.stuck),
     jam: waves.filter_map(wave => wave.jam).first(),
+    attacker,
     could_carry,
     food: forest.hunt(last.target, could_carry),
-    dead: sent / raiders_per_death,
+    dead: killed + (sent - killed) / raiders_per_death,
   }
 }
 

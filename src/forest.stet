@@ -46,11 +46,10 @@ pub fn Forest.crew_needed(self, cell: Cell) -> Size {
   }
 }
 
-// Returns the open ground that a swarm covers when it fans out two steps from `center`. It crosses
-// nothing on the way, so it never hunts on the far side of a stream.
+// Returns the open ground that ants cover when they fan out two steps from `center`. They cross
+// nothing on the way, so they never hunt on the far side of a stream.
 pub fn Forest.patch(self, center: Cell) -> List<Cell> {
-  var patch = List<Cell>()
-  if @tiles[center].terrain is :litter { patch.push(center) }
+  var patch: List<Cell> = [center]
   for _ in 0..2 {
     for cell in copy patch {
       for direction in Direction.all {
@@ -60,7 +59,7 @@ pub fn Forest.patch(self, center: Cell) -> List<Cell> {
     }
   }
 
-  patch
+  patch.filter(cell => @tiles[cell].terrain is :litter)
 }
 
 pub fn Forest.prey_around(self, center: Cell) -> Int {

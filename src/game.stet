@@ -204,7 +204,7 @@ pub fn Game.end_day(edit self) -> Evening {
 
   forced_march = @move_if_forced()
   flow = @traffic()
-  hauls = forage.gather(edit @forest, @colony.raids(), flow.columns, @daylight)
+  hauls = forage.gather(edit @forest, @colony, flow.columns, @daylight)
   for done, haul in hauls {
     invariant @colony.size == old @colony.size - hauls[..done].sum(earlier => earlier.dead)
 

@@ -157,3 +157,22 @@ test "rain closes a thin bridge, and the crews beyond it come home first" {
   _ = game.end_day()
   expect game.ways().reaches(at("E1"))
 }
+
+fn deaths_with(wall: Size) -> Int {
+  var game = game_in([".....*", "##X"])
+  _ = game.build(:wall, at("C2"), :exactly(wall))
+  game.raid(at("F1"), :exactly(3000))
+  game.end_day().hauls[0].dead
+}
+
+test "rivals kill a tenth of the raiders that pass, less what a wall stops" {
+  expect deaths_with(0) == 300 + 27
+  expect deaths_with(150) == 150 + 28
+  expect deaths_with(300) == 30
+}
+
+test "rivals don't attack over a stream" {
+  var game = game_in(["...*", "~~~~", ".X.."])
+  game.raid(at("D1"), :exactly(3000))
+  expect game.end_day().hauls[0].dead == 30
+}

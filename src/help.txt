@@ -2,6 +2,7 @@ ORDERS (K7 stands for any square. N is a number of ants, or all, or left out.)
   raid K7 N     Hunt around K7 today. With no N, send enough to strip it.
   bridge K7 N   Span a stream. More ants than it needs make it wider.
   ramp K7 N     Smooth the way over a log or roots.
+  wall K7 N     Shut in a nest of rivals. Half a wall stops half of them.
   shelter N     Size the shelter for tonight. If it's thin, larvae die of cold.
   release K7    Call those ants home.
   move K7       March to a new home now. By itself, move lists good sites.

@@ -6,6 +6,7 @@ import ./forest { Structure, structure_for }
 import ./game { Ending, Evening, Game, Refusal, last_day, size_to_divide }
 import ./grid { Cell, cell_name, spread_out }
 import ./march { March }
+import ./rivals
 import ./roads
 import ./traffic { Traffic }
 import ./withdrawal { Walk }
@@ -77,6 +78,16 @@ pub fn raid(game: Game, flow: Traffic, target: Cell) -> Text {
   )
   if waves.filter_map(wave => wave.jam).first() is some(jam) {
     text.add("\n  {ants(waves.sum(wave => wave.stuck))} will jam at {cell_name(jam)}.")
+  }
+
+  attacks = waves.filter_map(
+    wave => rivals.ambush(game.forest, game.colony, target, wave.trail, wave.through)
+  )
+  if attacks.first() is some(attack) {
+    killed = ants(attacks.sum(each => each.killed))
+    text.add(
+      "\n  Rivals from {cell_name(attack.nest)} will kill {killed}, unless they're walled in."
+    )
   }
 
   text
@@ -177,7 +188,8 @@ fn haul_table(hauls: [Haul]) -> Text {
       notes.push("{haul.stuck.with_commas()} jammed at {cell_name(jam)}")
     }
 
-    if haul.food < haul.could_carry { notes.push("stripped bare") }
+    if haul.attacker is some(nest) { notes.push("attacked from {cell_name(nest)}") }
+    if haul.food < haul.could_carry { notes.push("stripped") }
     numbers = [haul.sent, haul.minutes, haul.food, haul.dead].map(number => number.with_commas())
     rows.push([cell_name(haul.target)] + numbers + [notes.join(", ")])
   }

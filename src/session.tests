@@ -79,3 +79,12 @@ test "rain is announced a day ahead, and so is what it does" {
   expect lines.has("The bridge at B1 has 400 ants. It needs 600, so it doesn't hold.")
   expect session.say("map").contains(" 1 (@)[b]   ~6~ * ")
 }
+
+test "an attack is foretold until the nest is walled in" {
+  var session = session_in(["...*", "#X"])
+  expect session.say("raid d1 3000").contains("Rivals from B2 will kill 300 ants")
+  expect session.say("wall b2").starts_with("The wall at B2 has 300 ants. It holds.")
+  expect not session.say("jobs").contains("Rivals")
+  session.say("release b2")
+  expect session.say("go").contains("attacked from B2")
+}
