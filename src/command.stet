@@ -11,6 +11,7 @@ pub type Command =
   | move(Cell)
   | sites
   | go
+  | scout
   | jobs
   | map
   | scent
@@ -40,6 +41,7 @@ pub fn parse(line: Str) -> Command? {
     "release" => :release(only_cell(rest))
     "move" => if rest.is_empty() { :sites } else { :move(only_cell(rest)) }
     "go" => alone(:go, rest)
+    "scout" => alone(:scout, rest)
     "jobs" => alone(:jobs, rest)
     "map" => alone(:map, rest)
     "scent" => alone(:scent, rest)

@@ -83,4 +83,4 @@ pub fn ants_to_clear(prey: Size, minutes: Size, daylight: Size) -> Size {
   (prey * ants_per_prey * round_trip(minutes)).ceil_div(daylight)
 }
 
-fn round_trip(minutes: Size) -> Size { 2 * minutes + hunting_minutes }
+pub fn round_trip(minutes: Size) -> Size { 2 * minutes + hunting_minutes }

@@ -213,7 +213,7 @@ pub fn Game.end_day(edit self) -> Evening {
 
   food = hauls.sum(haul => haul.food)
   before_rain = @roads()
-  @forest.pass_night(@day, flow.load, brings_rain: @rainy_days.has(@day + 1))
+  @forest.pass_night(@day, flow.load, brings_rain: @rainy_days.has(Size(@day + 1)))
   evacuated = @bring_home(@colony.crews(), before_rain)
 
   night = @brood.pass_night(food, @colony.ants(:shelter), @colony.size)

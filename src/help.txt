@@ -7,6 +7,7 @@ ORDERS (K7 stands for any square. N is a number of ants, or all, or left out.)
   release K7    Call those ants home.
   move K7       March to a new home now. By itself, move lists good sites.
   go            Set the raids going, and end the day.
+  scout         Find the best raids, and the shortcuts that are worth a look.
   jobs          List every job, with its ants.
   map           Draw the forest floor, with today's trails.
   scent         Draw the scent that's left from earlier days.

@@ -8,6 +8,7 @@ import ./grid { Cell, cell_name, spread_out }
 import ./march { March }
 import ./rivals
 import ./roads
+import ./scout { Lead }
 import ./traffic { Traffic }
 import ./withdrawal { Walk }
 
@@ -39,7 +40,7 @@ pub fn morning(game: Game) -> List<Text> {
     lines.push("Rain has washed the scent away, and bridges need half as many ants again.")
   }
 
-  if game.rainy_days.has(game.day + 1) { lines.push("It will rain tomorrow.") }
+  if game.rainy_days.has(Size(game.day + 1)) { lines.push("It will rain tomorrow.") }
   for cell in game.colony.crews() {
     if game.colony.ants(:crew(cell)) < game.forest.crew_needed(cell) {
       lines.push(crew(game, cell))
@@ -91,6 +92,30 @@ pub fn raid(game: Game, flow: Traffic, target: Cell) -> Text {
   }
 
   text
+}
+
+pub fn scouting(game: Game) -> List<Text> {
+  [
+    "On the roads that you have:",
+    lead_table(game, scout.raids(game)),
+    "If you build:",
+    lead_table(game, scout.shortcuts(game)),
+  ]
+}
+
+fn lead_table(game: Game, leads: [Lead]) -> Text {
+  if leads.is_empty() { return "The scouts found nothing." }
+
+  var rows: List<List<Text>> = [["Raid", "Prey", "Minutes", "Ants to strip", "Room for"]]
+  for lead in leads {
+    numbers = [lead.prey, lead.minutes, lead.raiders].map(number => number.with_commas())
+    room = lead.narrowest.map(width => width.with_commas()) else "any"
+    works =
+      (lead.works + lead.nests).map(cell => "{structure_at(game, cell).name} {cell_name(cell)}")
+    rows.push([cell_name(lead.target)] + numbers + [room, works.join(", ")])
+  }
+
+  unicode.format_table(rows, [:left, :right, :right, :right, :right]).trim_end()
 }
 
 pub fn sites(game: Game) -> Text {

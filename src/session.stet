@@ -72,6 +72,7 @@ fn Session.obey(edit self, order: Command) -> List<Text> {
 
       report.evening(evening, before, @game) + [""] + next
     }
+    :scout => report.scouting(@game)
     :jobs => report.jobs(@game)
     :scent => [chart.scent(@game), chart.scent_legend]
     :map => [chart.map(@game), chart.legend]

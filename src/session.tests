@@ -88,3 +88,14 @@ test "an attack is foretold until the nest is walled in" {
   session.say("release b2")
   expect session.say("go").contains("attacked from B2")
 }
+
+test "the scouts' advice is in the words of the orders" {
+  var session = session_in([".~*X"])
+  expect session.reply("scout") == [
+    "On the roads that you have:",
+    "The scouts found nothing.",
+    "If you build:",
+    "Raid  Prey  Minutes  Ants to strip  Room for",
+    "C1     280       20          1,167     2,400  bridge B1, wall D1",
+  ]
+}

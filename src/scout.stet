@@ -1,0 +1,96 @@
+// Advice on where to raid, and on what to build to get there.
+import ./forage
+import ./forest { structure_for }
+import ./game { Game }
+import ./grid { Cell, cell_count, cells_where, spread_out, steps_between }
+import ./rivals
+import ./roads { Minutes, level_minutes }
+import ./ways { Ways }
+
+const lead_count = 5
+const steps_apart = 4           // Patches this far apart hardly overlap.
+const builders_per_minute = 25  // A way is worth this many builders for each minute that it saves.
+
+pub data Lead {
+  target: Cell,
+  prey: Size,
+  minutes: Size,      // One way, once the works are built.
+  raiders: Size,      // Enough to strip it in a whole day.
+  works: List<Cell>,  // The bridges and ramps to build first, from the shelter outward.
+  narrowest: Size?,
+  nests: List<Cell>,  // Rivals on the way that aren't walled in.
+}
+
+// Returns the best raids over the roads as they are.
+pub fn raids(game: Game) -> List<Lead> {
+  from_home = game.ways()
+  targets = spread_out(ranked_targets(game, from_home), steps_apart, lead_count)
+  targets.map(target => lead(game, from_home, target, []))
+}
+
+// Returns the best raids whose way is worth building.
+pub fn shortcuts(game: Game) -> List<Lead> {
+  standing = game.ways().tolls
+  var tolls: [Minutes?; cell_count] = copy standing, is_work = [false; cell_count]
+  for cell in 0..cell_count {
+    if structure_for(game.forest.tiles[cell].terrain) is not some(:bridge | :ramp) { continue }
+    lacking = lacking_at(game, cell)
+    toll = level_minutes + lacking / builders_per_minute
+    if lacking == 0 or (standing[cell] is some(bare) and bare <= toll) { continue }
+    tolls[cell] = toll
+    is_work[cell] = true
+  }
+
+  planned = ways.cheapest(game.home, tolls)
+  targets =
+    ranked_targets(game, planned).filter(target => planned.trail(target).any(cell => is_work[cell]))
+  spread_out(targets, steps_apart, lead_count).map(target => {
+    lead(game, planned, target, planned.trail(target).filter(cell => is_work[cell]).reversed())
+  })
+}
+
+// Much prey and a short trip rank first. Ground that's being raided today is left out.
+fn ranked_targets(game: Game, from_home: Ways) -> List<Cell> {
+  raided = game.colony.raids()
+  targets = cells_where(cell => {
+    game.forest.tiles[cell].terrain is :litter
+      and from_home.reaches(cell)
+      and raided.all(other => steps_between(cell, other) >= steps_apart)
+  })
+
+  scored = targets.map(target => {
+    (-1000 * game.forest.prey_around(target) / forage.round_trip(from_home.cost(target)), target)
+  })
+
+  scored.filter(((score, _)) => score < 0).sorted().map(((_, target)) => target)
+}
+
+fn lead(game: Game, from_home: Ways, target: Cell, works: [Cell]) -> Lead {
+  trail = from_home.trail(target)
+  passages = trail.map(cell => {
+    crew = if works.has(cell) {
+      game.forest.crew_needed(cell)
+    } else {
+      game.colony.ants(:crew(cell))
+    }
+
+    roads.passage(game.forest, cell, crew) else panic("the works open the whole trail")
+  })
+
+  prey = game.forest.prey_around(target)
+  minutes = passages.sum(passage => Int(passage.minutes))
+  Lead {
+    target,
+    prey,
+    minutes,
+    raiders: forage.ants_to_clear(prey, minutes, forage.day_minutes),
+    works,
+    narrowest: passages.filter_map(passage => passage.width).min(),
+    nests: rivals.nests_along(game.forest, target, trail)
+      .filter(nest => lacking_at(game, nest) > 0),
+  }
+}
+
+fn lacking_at(game: Game, cell: Cell) -> Size {
+  max(game.forest.crew_needed(cell) - game.colony.ants(:crew(cell)), 0)
+}
