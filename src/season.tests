@@ -1,0 +1,161 @@
+// Plays whole seasons at random, and checks the rules in NOTES.md after every order.
+import random { Rng }
+import ./forest { Tile, structure_for }
+import ./game { Amount, Game, last_day }
+import ./grid { Cell, cell_count, cells_where }
+import ./march { March }
+import ./withdrawal { Walk }
+
+test "the rules hold through a season of random orders" {
+  set_time_limit(120s)
+  seed = u64(each(0..60))
+  var game = Game.new(seed), rng = random.new(seed), earliest_move: Size = 0
+  if each(false, true) { game = without_vines(game) }
+  while game.ending() is none {
+    for _ in 0..rng.below(10) {
+      before = game
+      give_order(edit game, edit rng) catch _ { expect game == before }
+      expect game.colony.size == before.colony.size
+      check_jobs(game)
+    }
+
+    check_traffic(game)
+    pass_day(edit game)
+    check_jobs(game)
+
+    // Every earlier evening's warning still stands.
+    if game.ending() is none and game.brood.forces_move() { expect game.day >= earliest_move }
+    earliest_move = max(earliest_move, game.forced_move_day(0) else (last_day + 1))
+  }
+}
+
+// With no natural crossings, the loss of a bridge often cuts other crews off.
+fn without_vines(game: Game) -> Game {
+  var forest = copy game.forest
+  for edit tile in forest.tiles {
+    if tile.terrain is :vine { tile = Tile { terrain: :stream, crew_needed: 200 } }
+  }
+
+  Game.starting_in(forest, game.home, game.rainy_days)
+}
+
+// Half of the orders build, mostly on streams, so that crews come to depend on each other.
+fn give_order(edit game: Game, edit rng: Rng) {
+  before = game
+  reached = walkable_from(game.home, game, game.colony.crews())
+  anywhere = rng.choice(reached) else panic("home is reached")
+  amount: Amount = match rng.below(12) {
+    0 => :all
+    1..=4 => :exactly(100 * rng.below(10))
+    else => :usual
+  }
+
+  match rng.below(20) {
+    0 => check_march(before, game.move(anywhere), anywhere)
+    1 => game.shelter(amount)
+    2 | 3 => {
+      walks = game.release(rng.choice(before.colony.crews()) else anywhere)
+      check_withdrawal(before, game, walks)
+    }
+    4..=9 => game.raid(anywhere, amount)
+    else => {
+      streams = reached.filter(cell => before.forest.tiles[cell].terrain is :stream)
+      cell = if rng.below(3) == 0 { anywhere } else { rng.choice(streams) else anywhere }
+      structure = structure_for(before.forest.tiles[cell].terrain) else :wall
+      walks = game.build(structure, cell, amount)
+      check_withdrawal(before, game, walks)
+    }
+  }
+}
+
+fn pass_day(edit game: Game) {
+  before = game
+  evening = game.end_day()
+  if evening.forced_march is some(journey) {
+    check_march(before, journey, game.home)
+  } else {
+    check_withdrawal(before, game, evening.evacuated)
+  }
+
+  expect game.colony.raids().is_empty()
+  expect evening.hauls.map(haul => haul.sent)
+    == before.colony.raids().map(target => before.colony.ants(:raid(target)))
+  expect evening.hauls.all(haul => haul.food <= before.forest.prey_around(haul.target))
+  expect before.brood.larder + evening.hauls.sum(haul => haul.food)
+    == evening.night.eaten + evening.night.spoiled + game.brood.larder
+}
+
+// The jobs add up, and every ant with a job has a way between it and home.
+fn check_jobs(game: Game) {
+  reached = walkable_from(game.home, game, game.colony.crews())
+  away = reached.sum(cell => game.colony.ants(:crew(cell)) + game.colony.ants(:raid(cell)))
+  expect game.colony.size == game.colony.resting + game.colony.ants(:shelter) + away
+}
+
+fn check_traffic(game: Game) {
+  columns = game.traffic().columns
+  for cell in cells_where(cell => game.forest.tiles[cell].terrain is not :litter) {
+    crossing = columns.filter(column => column.trail.has(cell))
+    expect crossing.is_empty() or room(game, cell) > 0
+    expect crossing.sum(column => column.through) <= room(game, cell)
+  }
+}
+
+fn check_march(before: Game, journey: March, site: Cell) {
+  expect journey.column.from == before.home
+  expect left_standing(before, [journey.column] + journey.crews, site).is_empty()
+}
+
+// No crew vanishes without walking home.
+fn check_withdrawal(before: Game, after: Game, walks: [Walk]) {
+  stayed = before.colony.crews().filter(cell => after.colony.ants(:crew(cell)) > 0)
+  expect left_standing(before, walks, before.home) == stayed
+}
+
+// Lets each crew go in turn, checks that it can still get home, and returns the crews that remain.
+fn left_standing(game: Game, walks: [Walk], home: Cell) -> List<Cell> {
+  var standing = game.colony.crews()
+  for walk in walks {
+    standing.retain(cell => cell != walk.from)
+    expect walkable_from(walk.from, game, standing).has(home)
+  }
+
+  standing
+}
+
+// Floods outward from `start`, over dry ground and the bridges in `standing` that hold. It returns
+// the squares where it was stopped too, since a crew can work there.
+fn walkable_from(start: Cell, game: Game, standing: [Cell]) -> List<Cell> {
+  var is_reached = [false; cell_count], waiting: List<Cell> = [start]
+  is_reached[start] = true
+  while waiting.pop() is some(from) {
+    for to in [from - 24, from - 1, from + 1, from + 24] {
+      if not 0 <= to < cell_count or (to / 24 != from / 24 and to % 24 != from % 24) { continue }
+      if is_reached[to] { continue }
+      is_reached[to] = true
+      is_open = match game.forest.tiles[to].terrain {
+        :stream => standing.has(to) and room(game, to) > 0
+        :trunk | :rivals => false
+        :litter | :roots | :log | :vine => true
+      }
+
+      if is_open { waiting.push(to) }
+    }
+  }
+
+  cells_where(cell => is_reached[cell])
+}
+
+// Returns how many raiders may cross a square that isn't open ground, by the numbers in NOTES.md.
+fn room(game: Game, cell: Cell) -> Int {
+  crew = game.colony.ants(:crew(cell))
+  dry = Int(game.forest.tiles[cell].crew_needed)
+  built = if crew >= dry { 6 * crew } else { 0 }
+  match game.forest.tiles[cell].terrain {
+    :stream => if game.forest.is_raining and 2 * crew < 3 * dry { 0 } else { built }
+    :roots => 1500 + built
+    :log => 1000 + built
+    :vine => 1200
+    else => 0
+  }
+}
