@@ -15,6 +15,7 @@ pub type Command =
   | jobs
   | map
   | scent
+  | rules
   | help
   | quit
 
@@ -45,6 +46,7 @@ pub fn parse(line: Str) -> Command? {
     "jobs" => alone(:jobs, rest)
     "map" => alone(:map, rest)
     "scent" => alone(:scent, rest)
+    "rules" => alone(:rules, rest)
     "help" | "?" => alone(:help, rest)
     "quit" => alone(:quit, rest)
     else => fail Misread.unknown

@@ -11,4 +11,5 @@ ORDERS (K7 stands for any square. N is a number of ants, or all, or left out.)
   jobs          List every job, with its ants.
   map           Draw the forest floor, with today's trails.
   scent         Draw the scent that's left from earlier days.
+  rules         Explain how the forest and the colony work.
   quit          Give up the game.

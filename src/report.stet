@@ -12,6 +12,12 @@ import ./scout { Lead }
 import ./traffic { Traffic }
 import ./withdrawal { Walk }
 
+pub fn goal() -> Text {
+  "You lead an army ant colony, whose home and roads are made of its own workers. Keep the brood"
+    + " fed, and end day {last_day} with {ants(size_to_divide)}, so that the colony can divide."
+    + "\nTry scout, then raid a square, then go. Type help or rules to learn more."
+}
+
 // Shows how the jobs add up to the colony.
 pub fn census(game: Game) -> Text {
   var parts: List<Text> = ["{game.colony.ants(:shelter).with_commas()} sheltering"]

@@ -6,6 +6,7 @@ import ./game { Game, Refusal }
 import ./report
 
 const help: [u8] = embed "help.txt"
+const rules: [u8] = embed "rules.txt"
 const line_width = 79
 
 pub type Session { game: Game, has_quit: Bool = false }
@@ -15,9 +16,7 @@ pub fn Session.new(take game: Game) -> Session { Session { game } }
 pub fn Session.is_over(self) -> Bool { @has_quit or @game.ending() is not none }
 
 pub fn Session.opening(self) -> List<Text> {
-  fitted(
-    [chart.map(@game), chart.legend, "Type help to see the orders.", ""] + report.morning(@game)
-  )
+  fitted([chart.map(@game), chart.legend, "", report.goal(), ""] + report.morning(@game))
 }
 
 pub fn Session.reply(edit self, line: Str) -> List<Text> {
@@ -76,6 +75,7 @@ fn Session.obey(edit self, order: Command) -> List<Text> {
     :jobs => report.jobs(@game)
     :scent => [chart.scent(@game), chart.scent_legend]
     :map => [chart.map(@game), chart.legend]
+    :rules => [rules.utf8_lossy().trim_end()]
     :help => [help.utf8_lossy().trim_end()]
     :quit => {
       @has_quit = true

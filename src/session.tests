@@ -99,3 +99,9 @@ test "the scouts' advice is in the words of the orders" {
     "C1     280       20          1,167     2,400  bridge B1, wall D1",
   ]
 }
+
+test "the opening gives the goal, and the rules can be asked for" {
+  var session = session_in(["."])
+  expect session.opening().join(" ").contains("end day 36 with 20,000 ants")
+  expect session.say("rules").starts_with("THE SEASON")
+}
