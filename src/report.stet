@@ -12,6 +12,8 @@ import ./scout { Lead }
 import ./traffic { Traffic }
 import ./withdrawal { Walk }
 
+const penned_in = "There's no site within reach. Build a way out first."
+
 pub fn goal() -> Text {
   "You lead an army ant colony, whose home and roads are made of its own workers. Keep the brood"
     + " fed, and end day {last_day} with {ants(size_to_divide)}, so that the colony can divide."
@@ -127,9 +129,7 @@ fn lead_table(game: Game, leads: [Lead]) -> Text {
 pub fn sites(game: Game) -> Text {
   from_home = game.ways()
   best = spread_out(march.sites(game.forest, from_home), 4, 5)
-  if best.is_empty() {
-    return "There's no site within reach. Build a way out first."
-  }
+  if best.is_empty() { return penned_in }
 
   var rows: List<List<Text>> = [["Site", "Prey nearby", "Minutes to move"]]
   for site in best {
@@ -153,6 +153,7 @@ pub fn arrival(game: Game) -> Text {
 // `before` is the game as the day began, and `game` is the game on the morning after.
 pub fn evening(report: Evening, before: Game, game: Game) -> List<Text> {
   var lines = report.forced_march.map(moved => journey(before, moved)) else []
+  if before.brood.forces_move() and report.forced_march is none { lines.push(penned_in) }
   lines.push("--- Evening of day {report.day} ---")
   if not report.hauls.is_empty() { lines.push(haul_table(report.hauls)) }
   lines.push("Food brought home: {report.food.with_commas()}. {meal(report.night)}")
@@ -231,7 +232,9 @@ fn haul_table(hauls: [Haul]) -> Text {
 pub fn crew(game: Game, cell: Cell) -> Text {
   size = game.colony.ants(:crew(cell))
   needed = game.forest.crew_needed(cell)
-  state = if size < needed {
+  state = if size < needed and structure_at(game, cell) is :wall {
+    "It needs {needed.with_commas()}, so some rivals get out."
+  } else if size < needed {
     "It needs {needed.with_commas()}, so it doesn't hold."
   } else if roads.passage(game.forest, cell, size)?.width is some(width) {
     "It takes {width.with_commas()} raiders a day."
@@ -245,8 +248,9 @@ pub fn crew(game: Game, cell: Cell) -> Text {
 // `game` is the game before the crews let go.
 pub fn walks(game: Game, order: [Walk]) -> List<Text> {
   order.map(walk => {
-    walkers = ants(game.colony.ants(:crew(walk.from)))
-    "The {site(game, walk.from)} comes apart, and {walkers} walk home."
+    size = game.colony.ants(:crew(walk.from))
+    verb = if size == 1 { "walks" } else { "walk" }
+    "The {site(game, walk.from)} comes apart, and {ants(size)} {verb} home."
   })
 }
 

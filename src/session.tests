@@ -105,3 +105,16 @@ test "the opening gives the goal, and the rules can be asked for" {
   expect session.opening().join(" ").contains("end day 36 with 20,000 ants")
   expect session.say("rules").starts_with("THE SEASON")
 }
+
+test "a thin wall is said to leak, and a lone ant is one ant" {
+  var session = session_in([".X"])
+  expect session.reply("wall b1 1")[0]
+    == "The wall at B1 has 1 ant. It needs 300, so some rivals get out."
+  expect session.reply("release b1")[0] == "The wall at B1 comes apart, and 1 ant walks home."
+}
+
+test "a colony that has to move is told why it didn't" {
+  var session = session_in(["..~.*"])
+  for _ in 0..3 { expect session.say("go").starts_with("--- Evening") }
+  expect session.reply("go")[0] == "There's no site within reach. Build a way out first."
+}
