@@ -172,6 +172,8 @@ pub fn Game.move(edit self, site: Cell) -> March {
     every walk in result.crews { march.arrives(walk, site, old @forest, old @colony) }
   }
 
+  claim if succeeds { withdrawal.is_rear_first(result.crews) }
+
   if @daylight < forage.day_minutes { fail Refusal.has_moved }
   if march.objection(@forest, @ways(), site) is some(reason) { fail Refusal.bad_site(reason) }
   journey = march.plan(@forest, @colony, @home, site)
@@ -187,7 +189,7 @@ pub fn Game.move(edit self, site: Cell) -> March {
 // If the player won't move a brood that forces it, the colony spends the day moving by itself.
 // Returns none if it needn't move, or has nowhere to go.
 fn Game.move_if_forced(edit self) -> March? {
-  claim @colony.size == old @colony.size
+  claim @colony.size == old @colony.size and @brood.larder == old @brood.larder
 
   if not @brood.forces_move() { return none }
   site = try march.sites(@forest, @ways()).first()
@@ -201,6 +203,10 @@ pub fn Game.end_day(edit self) -> Evening {
   // The colony changes by just the births and deaths that are reported.
   claim @colony.size
     == old @colony.size - result.hauls.sum(haul => haul.dead) + (result.night.hatched else 0)
+
+  // The food that's reported is what the raids brought, and all of it is eaten, spoils or is kept.
+  claim result.food == result.hauls.sum(haul => haul.food)
+  claim old @brood.larder + result.food == result.night.eaten + result.night.spoiled + @brood.larder
 
   forced_march = @move_if_forced()
   flow = @traffic()

@@ -45,13 +45,7 @@ pub fn plan(forest: Forest, colony: Colony, home: Cell, site: Cell) -> March {
   }
 
   claim every walk in result.crews { arrives(walk, site, forest, colony) }
-
-  // Nobody sets foot on a square whose crew has already let go.
-  claim every later in 0..result.crews.size {
-    every earlier in 0..=later {
-      not result.crews[later].trail.has(result.crews[earlier].from)
-    }
-  }
+  claim withdrawal.is_rear_first(result.crews)
 
   standing = roads.survey(forest, colony)
   to_site = ways.quickest(site, standing)

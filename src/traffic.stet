@@ -38,13 +38,14 @@ pub fn flow(forest: Forest, colony: Colony, home: Cell) -> Traffic {
     }
   }
 
+  // No more ants get through a narrow place than it has room for.
+  claim fits(result, roads.survey(forest, colony))
+
   flow_on(roads.survey(forest, colony), forest, colony, home)
 }
 
 fn flow_on(roads: Roads, forest: Forest, colony: Colony, home: Cell) -> Traffic {
   claim every column in result.columns { follows_roads(column, roads, home) }
-
-  // No more ants get through a narrow place than it has room for.
   claim fits(result, roads)
 
   var traffic = Traffic { columns: [], load: [0; cell_count] }

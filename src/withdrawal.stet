@@ -6,6 +6,13 @@ import ./ways { joins }
 // A crew lets go of the square `from`, and walks over the squares of `trail`.
 pub data Walk { from: Cell, trail: List<Cell> }
 
+// Nobody sets foot on a square whose crew has already let go.
+pub spec fn is_rear_first(walks: [Walk]) -> Bool {
+  every later in 0..walks.size {
+    every earlier in 0..=later { not walks[later].trail.has(walks[earlier].from) }
+  }
+}
+
 // Brings the crews to `home` one after another, beginning with the one that's farthest from it.
 // Each of them must have a way there before the first lets go.
 pub fn rear_first(roads: Roads, crews: [Cell], home: Cell) -> List<Walk> {
@@ -19,10 +26,7 @@ pub fn rear_first(roads: Roads, crews: [Cell], home: Cell) -> List<Walk> {
     every cell in walk.trail { roads.passages[cell] is not none }
   }
 
-  // Nobody sets foot on a square whose crew has already let go.
-  claim every later in 0..result.size {
-    every earlier in 0..=later { not result[later].trail.has(result[earlier].from) }
-  }
+  claim is_rear_first(result)
 
   to_home = ways.quickest(home, roads)
   if crews.any(crew => not to_home.reaches(crew)) { panic("a crew has no way home") }
