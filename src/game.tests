@@ -101,6 +101,15 @@ test "a colony that never raids is too small when the season ends" {
   expect game.ending() == :too_small
 }
 
+test "the colony divides from its 20,000th ant" {
+  var game = game_in(["."])
+  game.day = 37
+  game.colony.hatch(9999)
+  expect game.ending() == :too_small
+  game.colony.hatch(1)
+  expect game.ending() == :divided
+}
+
 test "a move folds the bridges from the rear, and takes part of the day" {
   var game = game_in([".~.~.", "~", "~"])
   for name in ["B1", "D1", "A2", "A3"] { game.bridge(name) }
