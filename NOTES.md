@@ -13,5 +13,28 @@
    stranded when a single bridge is given up or fails.
 4. No more raiders get through a narrow place than it has room for.
 5. The evening report is honest: the food it counts was taken from the ground, and the brood never
-   forces a move sooner than it warned.
+   forces a move sooner than the earliest day that it warned of.
 6. An order that's refused changes nothing.
+
+## Other rules
+The game tells the player its main rules, which are in src/rules.txt. Beyond those:
+- Ants never step diagonally, and nothing crosses a trunk or a nest of rivals.
+- A square takes 10 minutes to cross if it's open or built on. Bare roots take 25, a vine 30 and a
+  bare log 50. Scent saves up to 40% of that, halves each night, and is washed away by rain.
+- In a day, roots take 1,500 raiders, a vine 1,200 and a log 1,000. A ramp's room is added to that.
+- Raiders leave in six waves. A wave goes up to an hour out of its way around a full place.
+- Raids that share a narrow place or some prey take turns in the map's reading order.
+- A raid that passes several nests suffers only the worst attack. Rivals attack nobody but raiders.
+- Building and releasing take no daylight. A bridge or a ramp that's short of ants does nothing.
+- Closing a bridge calls off the raids, and calls home the crews, that would be cut off.
+- The shelter forms again at its full size each dawn and after a move, if enough ants are free.
+- A night with no food kills a quarter of the larvae, and one with no shelter a tenth. Workers
+  don't eat.
+- Hungry nights needn't be in a row, and only a move clears their count.
+- The colony moves at most once a day, and takes its stored food along. The day's raids are called
+  off, and a march that outlasts the daylight still arrives.
+- A colony that has to move and has no site in reach stays, and can't raid until it has built a way
+  out and moved.
+- The scouts' "Ants to strip" is for a whole day with no scent, and their "Room for" takes no
+  account of other raids.
+- Nothing is saved. The same seed and the same orders give the same game.
