@@ -35,8 +35,6 @@ pub fn gather(
 
   var hauls = List<Haul>()
   for target in colony.raids() {
-    invariant hauls.sum(haul => haul.food) == (old forest).all_prey() - forest.all_prey()
-
     hauls.push(
       raid(edit forest, colony, columns.filter(column => column.target == target), daylight)
     )

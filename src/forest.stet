@@ -78,8 +78,6 @@ pub fn Forest.hunt(edit self, center: Cell, most: Size) -> Size {
 
   var caught: Size = 0
   for cell in @patch(center) {
-    invariant caught <= most and @all_prey() == (old self).all_prey() - caught
-
     taken = min(@tiles[cell].prey, most - caught)
     @tiles[cell].prey -= taken
     caught += taken

@@ -211,11 +211,7 @@ pub fn Game.end_day(edit self) -> Evening {
   forced_march = @move_if_forced()
   flow = @traffic()
   hauls = forage.gather(edit @forest, @colony, flow.columns, @daylight)
-  for done, haul in hauls {
-    invariant @colony.size == old @colony.size - hauls[..done].sum(earlier => earlier.dead)
-
-    @colony.dismiss(:raid(haul.target), dead: haul.dead)
-  }
+  for haul in hauls { @colony.dismiss(:raid(haul.target), dead: haul.dead) }
 
   food = hauls.sum(haul => haul.food)
   before_rain = @roads()

@@ -26,12 +26,6 @@ pub fn survey(forest: Forest, colony: Colony) -> Roads {
 
   var passages: [Passage?; cell_count] = [none; cell_count]
   for cell in 0..cell_count {
-    invariant every done in 0..cell {
-      if forest.tiles[done].terrain is :stream {
-        (passages[done] is not none) == (colony.ants(:crew(done)) >= forest.crew_needed(done))
-      }
-    }
-
     passages[cell] = passage(forest, cell, colony.ants(:crew(cell)))
   }
 

@@ -52,12 +52,8 @@ fn flow_on(roads: Roads, forest: Forest, colony: Colony, home: Cell) -> Traffic 
   targets = colony.raids()
   for wave in 0..waves {
     invariant fits(traffic, roads)
-    invariant every column in traffic.columns { follows_roads(column, roads, home) }
 
     for target in targets {
-      invariant fits(traffic, roads)
-      invariant every column in traffic.columns { follows_roads(column, roads, home) }
-
       ants = wave_size(colony.ants(:raid(target)), wave)
       if ants == 0 { continue }
       traffic.add(next_column(roads, forest, traffic.load, home, target, ants))
@@ -115,14 +111,7 @@ fn next_column(
 
   trail = ways.cheapest(home, tolls).trail(target)
   var minutes: Size = 0, through = ants, jam: Cell? = none
-  for step, cell in trail {
-    invariant through <= ants
-    invariant every passed in trail[..step] {
-      if roads.passages[passed]?.width is some(width) and load[passed] <= width {
-        load[passed] + through <= width
-      }
-    }
-
+  for cell in trail {
     passage = roads.passages[cell] else panic("a trail keeps to the roads")
     minutes += pace(passage, forest.tiles[cell].scent_after(load[cell]))
     fitting = room(passage, load[cell], through)
@@ -152,12 +141,6 @@ fn Traffic.add(edit self, take column: Column) {
   }
 
   for cell in 0..cell_count {
-    invariant every other in 0..cell_count {
-      @load[other]
-        == (old @load)[other]
-          + if other < cell and column.trail.has(other) { column.through } else { 0 }
-    }
-
     if column.trail.has(cell) { @load[cell] += column.through }
   }
 

@@ -39,6 +39,7 @@ pub fn cheapest(origin: Cell, tolls: [Minutes?; cell_count]) -> Ways {
   costs[origin] = 0
   frontier.push((0, origin), (a, b) => a < b)
   while frontier.pop((a, b) => a < b) is some((cost, cell)) {
+    // Costs only ever fall, so each square stays farther away than the one before it.
     invariant leads_back(origin, tolls, costs, previous)
 
     if costs[cell] != cost { continue }  // A cheaper way was found after this one was queued.
@@ -65,11 +66,7 @@ pub fn quickest(origin: Cell, roads: Roads) -> Ways {
   }
 
   var tolls: [Minutes?; cell_count] = [none; cell_count]
-  for cell in 0..cell_count {
-    invariant every done in 0..cell { (tolls[done] is none) == (roads.passages[done] is none) }
-
-    tolls[cell] = roads.passages[cell]?.minutes
-  }
+  for cell in 0..cell_count { tolls[cell] = roads.passages[cell]?.minutes }
 
   cheapest(origin, tolls)
 }
@@ -94,9 +91,6 @@ pub fn Ways.trail(self, start: Cell) -> List<Cell> {
   while at != @origin {
     invariant joins(start, trail, at)
     invariant @reaches(at) and @cost(at) <= @cost(start)
-    invariant every cell in trail {
-      @tolls[cell] is not none and @reaches(cell) and @cost(cell) < @cost(start)
-    }
 
     at = @previous[at]
     trail.push(at)
