@@ -48,6 +48,7 @@ would stop if one hadn't. The rest is only tested, by examples and by seasons of
 - Nobody is stranded when a single bridge is released, is thinned or fails in the rain.
 - The brood never forces a move before the day that it gave for "if no more food comes".
 - How many ants a bridge needs, how much room a narrow place has, and which orders are accepted.
-- Scent, rivals, the ground's recovery, the scouts' advice, and the printed reports.
+- Scent, rivals, how much a raid carries, the ground's recovery, the scouts' advice, and the printed
+  reports.
 - In forests 1 to 3, a simple player wins if it builds, and loses if it doesn't. Not every forest
   is known to be winnable.
