@@ -185,3 +185,41 @@ test "rivals don't attack over a stream" {
   game.raid(at("D1"), :exactly(3000))
   expect game.end_day().hauls[0].dead == 30
 }
+
+fn food_at_home(edit game: Game) -> Int {
+  game.raid(game.home, :exactly(600))
+  game.end_day().food
+}
+
+// A raid on the home square makes a trip an hour, and 30 trips carry one prey.
+test "raids after a move get only the daylight that's left, and the next day's get it all" {
+  var game = game_in(["......***"])
+  _ = game.move(at("G1"))
+  expect game.daylight == 9 * 60
+  expect food_at_home(edit game) == 600 * 9 / 30
+  expect food_at_home(edit game) == 600 * 12 / 30
+}
+
+test "a raid of the usual size after a move is large enough for the shorter day" {
+  var game = game_in(["......*"])
+  _ = game.move(at("G1"))
+  game.raid(at("G1"), :usual)
+  expect game.colony.ants(:raid(at("G1"))) == 934
+  expect game.end_day().food == 280
+}
+
+test "a raid that passes two nests suffers only the worse attack, whichever comes first" {
+  (walled, loose) = each(("C2", "I2"), ("I2", "C2"))
+  var game = game_in(["...........*", "##X#####X"])
+  _ = game.build(:wall, at(walled), :exactly(200))
+  _ = game.build(:wall, at(loose), :exactly(100))
+  game.raid(at("L1"), :exactly(1800))
+  [haul] = game.end_day().hauls else panic("there's one raid")
+  expect haul.attacker == at(loose)
+  expect haul.dead == 120 + 16
+}
+
+test "the raiders that rivals kill carry nothing home" {
+  var game = game_in(["***", "X"])
+  expect food_at_home(edit game) == 540 * 12 / 30
+}

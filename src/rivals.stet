@@ -21,6 +21,16 @@ pub fn ambush(
   trail: [Cell],
   raiders: Size,
 ) -> Ambush? {
+  // No nest on the way would kill more, and the attack is the one that its nest would make.
+  claim every nest in nests_along(forest, target, trail) {
+    would_kill(forest, colony, nest, raiders) <= (result?.killed else 0)
+  }
+
+  claim if result is some(attack) {
+    nests_along(forest, target, trail).has(attack.nest)
+      and attack.killed == would_kill(forest, colony, attack.nest, raiders)
+  }
+
   var worst: Ambush? = none
   for nest in nests_along(forest, target, trail) {
     needed = forest.crew_needed(nest)
@@ -32,4 +42,11 @@ pub fn ambush(
   }
 
   worst
+}
+
+// A nest kills a tenth of the raiders, less the share that its wall stops, rounded up.
+pub spec fn would_kill(forest: Forest, colony: Colony, nest: Cell, raiders: Size) -> Int {
+  whole = Int(forest.tiles[nest].crew_needed)
+  wall = colony.ants(:crew(nest))
+  if wall >= whole { 0 } else { (raiders * (whole - wall)).ceil_div(whole * 10) }
 }
