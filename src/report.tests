@@ -1,5 +1,7 @@
 // These tests read the reports as a player does, and hold the game to what they say.
+import ./forest { Forest, Tile }
 import ./game { Game }
+import ./grid { cell_count }
 import ./session { Session }
 import ./sketch { at, sketch }
 
@@ -66,4 +68,89 @@ test "a raid can take the whole colony" {
   session.say("shelter 0")
   expect session.say("raid a1 all")
     .ends_with("\n10,000 ants = 0 sheltering + 10,000 raiding + 0 resting")
+}
+
+// The two days in an evening's warning. A day that's "not this season" is none.
+data Warning { at_this_haul: Int?, with_no_food: Int? }
+
+fn read_warning(reply: Str) -> Warning {
+  (_, some(warning)) = reply.cut_text("will force a move:\n  ") else panic("it has no warning")
+  (likely, some(rest)) = warning.cut_text(" at today's haul, or ") else panic("a day is missing")
+  (soonest, some(_)) = rest.cut_text(" if no more food comes.") else panic("a day is missing")
+  Warning { at_this_haul: read_day(likely), with_no_food: read_day(soonest) }
+}
+
+fn read_day(words: Str) -> Int? {
+  if words == "not this season" { return none }
+  number_in(words.strip_prefix("on day ") else panic("it's not a day"))
+}
+
+// The ground at home lasts for weeks here, so the same raid brings the same haul every day.
+fn session_of_plenty() -> Session {
+  forest = Forest { tiles: [Tile { richness: 1000, prey: 1000 }; cell_count] }
+  Session.new(Game.starting_in(forest, at("C3")))
+}
+
+fn Session.spend_day(edit self, raiders: Int, target: Str = "c3") -> ignorable Text {
+  @say("raid {target} {raiders}")
+  @say("go")
+}
+
+// Plays on with this raid each day, and returns the first day on which the brood refuses it.
+fn day_of_move(take session: Session, today: Int, raiders: Int) -> Int? {
+  for day in today..=36 {
+    if session.say("raid c3 {raiders}").starts_with("The hungry brood allows no raids") {
+      return day
+    }
+
+    session.say("go")
+  }
+
+  none
+}
+
+test "the warning gives the day for today's haul, and then the day for no food" {
+  var session = session_of_plenty()
+  expect session.spend_day(1200).contains(
+    "Hungry nights here: 0 of 3. The brood will force a move:\n"
+      + "  on day 8 at today's haul, or on day 5 if no more food comes."
+  )
+  expect session.spend_day(5000)
+    .contains("  not this season at today's haul, or on day 7 if no more food comes.")
+}
+
+// These hauls all fall short before the brood hatches. After that, the day for today's haul is
+// only an estimate, since it can't know how many raiders will die before the next eggs are laid.
+test "the move comes on the very day that's printed for today's haul" {
+  raiders = 100 * each(0..=15)
+  var session = session_of_plenty()
+  warning = read_warning(session.spend_day(raiders))
+  expect warning.at_this_haul is not none
+  expect day_of_move(session, 2, raiders) == warning.at_this_haul
+}
+
+type Raiders = Int where 0 <= it <= 6000
+
+test "the move comes on the very day that's printed for no more food" (days: [Raiders; 14]) {
+  var session = session_of_plenty()
+  for days_past, raiders in days {
+    evening = session.spend_day(raiders)
+    if evening.contains("The brood forces a move tomorrow.") {
+      expect day_of_move(session, days_past + 2, 0) == days_past + 2
+      return
+    }
+
+    expect day_of_move(session, days_past + 2, 0) == read_warning(evening).with_no_food
+  }
+}
+
+test "a move is foretold up to the season's last day, and not beyond it" {
+  var session = session_of_plenty(), foretold = List<Int?>()
+  for day in 1..36 {
+    warning = read_warning(session.spend_day(3500 + 60 * day, ["c3", "h3", "c8"][day % 3]))
+    expect day_of_move(session, day + 1, 0) == warning.with_no_food
+    foretold.push(warning.with_no_food)
+  }
+
+  expect foretold.has(36) and foretold.has(none)
 }
