@@ -7,7 +7,6 @@ import ./forest { Forest, Structure, structure_for }
 import ./generate
 import ./grid { Cell, cell_count }
 import ./march { BadSite, March }
-import ./roads { Roads }
 import ./traffic { Traffic }
 import ./ways { Ways }
 import ./withdrawal { Walk }
@@ -88,8 +87,7 @@ pub fn Game.forced_move_day(self, food: Size) -> Size? {
   @day + try @brood.nights_until_move(food, @colony.size, last_day - @day)
 }
 
-pub fn Game.roads(self) -> Roads { roads.survey(@forest, @colony) }
-pub fn Game.ways(self) -> Ways { ways.quickest(@home, @roads()) }
+pub fn Game.ways(self) -> Ways { ways.quickest(@home, @forest, @colony) }
 pub fn Game.traffic(self) -> Traffic { traffic.flow(@forest, @colony, @home) }
 
 // Sets the size of one of today's raids. The usual size is enough to strip its patch, or else as
@@ -121,10 +119,10 @@ pub fn Game.build(edit self, structure: Structure, cell: Cell, amount: Amount) -
     fail Refusal.wrong_ground(structure)
   }
 
-  if not @ways().reaches(cell) { fail Refusal.no_way_there }
+  before = @ways()
+  if not before.reaches(cell) { fail Refusal.no_way_there }
   ants = @count(:crew(cell), amount, usual: @forest.crew_needed(cell))
 
-  before = @roads()
   crews = @colony.crews()
   @assign(:crew(cell), ants)
   @bring_home(crews, before)
@@ -149,7 +147,7 @@ pub fn Game.release(edit self, cell: Cell) -> List<Walk> {
   }
 
   if @colony.ants(:crew(cell)) == 0 { fail Refusal.nobody_there }
-  before = @roads()
+  before = @ways()
   crews = @colony.crews()
   @colony.dismiss(:crew(cell))
   @bring_home(crews, before)
@@ -214,7 +212,7 @@ pub fn Game.end_day(edit self) -> Evening {
   for haul in hauls { @colony.dismiss(:raid(haul.target), dead: haul.dead) }
 
   food = hauls.sum(haul => haul.food)
-  before_rain = @roads()
+  before_rain = @ways()
   @forest.pass_night(@day, flow.load, brings_rain: @rainy_days.has(Size(@day + 1)))
   evacuated = @bring_home(@colony.crews(), before_rain)
 
@@ -247,10 +245,10 @@ fn Game.assign(edit self, job: Job, ants: Size) {
   @colony.assign(job, ants) catch e { fail Refusal.too_few_ants(e.available) }
 }
 
-// Anything that may close a road has to call this, with the crews and the roads as they were, so
+// Anything that may close a road has to call this, with the crews and the ways as they were, so
 // that every crew always has a way home. Those that were dismissed, or would now be cut off, leave
 // by the old roads before they close. A raid that would be cut off is called off.
-fn Game.bring_home(edit self, crews: [Cell], before: Roads) -> List<Walk> {
+fn Game.bring_home(edit self, crews: [Cell], before: Ways) -> List<Walk> {
   claim @colony.size == old @colony.size
 
   after = @ways()
@@ -259,7 +257,7 @@ fn Game.bring_home(edit self, crews: [Cell], before: Roads) -> List<Walk> {
   }
 
   leaving = crews.filter(cell => @colony.ants(:crew(cell)) == 0 or not after.reaches(cell))
-  walks = withdrawal.rear_first(before, leaving, @home)
+  walks = withdrawal.rear_first(before, leaving)
   for walk in walks { @colony.dismiss(:crew(walk.from)) }
   walks
 }

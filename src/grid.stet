@@ -32,6 +32,14 @@ pub fn neighbor(cell: Cell, direction: Direction) -> Cell? {
   cell_at(column_of(cell) + direction.across, row_of(cell) + direction.down)
 }
 
+pub proof fn steps_go_to_neighbors(cell: Cell, next: Cell) {
+  require steps_between(cell, next) == 1
+  claim neighbor(cell, :north) == next
+    or neighbor(cell, :west) == next
+    or neighbor(cell, :east) == next
+    or neighbor(cell, :south) == next
+}
+
 // Returns the cells that pass a test, in reading order.
 pub fn cells_where(is_wanted: fn(Cell) -> Bool) -> List<Cell> {
   claim every cell: Cell { result.has(cell) == is_wanted(cell) }

@@ -48,13 +48,13 @@ pub fn plan(forest: Forest, colony: Colony, home: Cell, site: Cell) -> March {
   claim withdrawal.is_rear_first(result.crews)
 
   standing = roads.survey(forest, colony)
-  to_site = ways.quickest(site, standing)
+  to_site = ways.quickest(site, forest, colony)
   trail = to_site.trail(home)
   minutes =
     minutes_to_pack + to_site.cost(home) + minutes_in_single_file(standing, trail, colony.size)
   March {
     column: Walk { from: home, trail },
-    crews: withdrawal.rear_first(standing, colony.crews(), site),
+    crews: withdrawal.rear_first(to_site, colony.crews()),
     minutes: min(minutes, forage.day_minutes),  // A longer march goes on into the night.
   }
 }

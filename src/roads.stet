@@ -16,12 +16,19 @@ pub data Roads { passages: [Passage?; cell_count] }
 pub const level_minutes = 10
 pub const raiders_per_builder = 6
 
+// Ants can cross this square. Claims go by this, and not by what `survey` works out.
+pub spec fn is_open(forest: Forest, colony: Colony, cell: Cell) -> Bool {
+  match forest.tiles[cell].terrain {
+    :stream => colony.ants(:crew(cell)) >= forest.crew_needed(cell)
+    :trunk | :rivals => false
+    :litter | :roots | :log | :vine => true
+  }
+}
+
 pub fn survey(forest: Forest, colony: Colony) -> Roads {
-  // A stream is open exactly when enough ants hold it.
-  claim every cell in 0..cell_count {
-    if forest.tiles[cell].terrain is :stream {
-      (result.passages[cell] is not none) == (colony.ants(:crew(cell)) >= forest.crew_needed(cell))
-    }
+  // A stream is open exactly when enough ants hold it, and a trunk or a nest never is.
+  claim every cell: Cell {
+    (result.passages[cell] is not none) == is_open(forest, colony, cell)
   }
 
   var passages: [Passage?; cell_count] = [none; cell_count]

@@ -1,6 +1,10 @@
 // Finds the cheapest way from one square to all the others.
+part proofs/ways
+
+import ./colony { Colony }
+import ./forest { Forest }
 import ./grid { Cell, Direction, cell_count, neighbor, steps_between }
-import ./roads { Minutes, Roads }
+import ./roads { Minutes, is_open }
 
 // `tolls` has the cost of crossing each square, or none if it can't be crossed. A way may end on
 // such a square, which is how a crew gets to a stream that it has yet to bridge.
@@ -11,6 +15,16 @@ pub type Ways {
   previous: [Cell; cell_count],
 }
   claim leads_back(@origin, @tolls, @costs, @previous)
+  // No square that has a way to the origin is missed.
+  claim @costs[@origin] is not none
+  claim every cell: Cell { is_explored(@tolls, @costs, cell) }
+
+// If this square is reached and can be crossed, then all of its neighbors are reached.
+spec fn is_explored(tolls: [Minutes?; cell_count], costs: [Size?; cell_count], cell: Cell) -> Bool {
+  costs[cell] is none or tolls[cell] is none or every next: Cell {
+    if steps_between(cell, next) == 1 { costs[next] is not none }
+  }
+}
 
 // Every square that's reached has a neighbor that can be crossed and is nearer to the origin.
 spec fn leads_back(
@@ -29,6 +43,10 @@ spec fn leads_back(
   }
 }
 
+spec fn is_queued(frontier: [(Size, Cell)], costs: [Size?; cell_count], cell: Cell) -> Bool {
+  costs[cell] is some(cost) and frontier.has((cost, cell))
+}
+
 // Dijkstra's algorithm.
 pub fn cheapest(origin: Cell, tolls: [Minutes?; cell_count]) -> Ways {
   claim result.origin == origin and result.tolls == tolls
@@ -41,11 +59,25 @@ pub fn cheapest(origin: Cell, tolls: [Minutes?; cell_count]) -> Ways {
   while frontier.pop((a, b) => a < b) is some((cost, cell)) {
     // Costs only ever fall, so each square stays farther away than the one before it.
     invariant leads_back(origin, tolls, costs, previous)
+    invariant costs[origin] is not none
+    invariant every other: Cell {
+      is_explored(tolls, costs, other) or is_queued(frontier.items(), costs, other)
+    }
 
     if costs[cell] != cost { continue }  // A cheaper way was found after this one was queued.
     toll = tolls[cell] else continue
-    for direction in Direction.all {
+    for turn, direction in Direction.all {
       invariant leads_back(origin, tolls, costs, previous) and costs[cell] == cost
+      invariant costs[origin] is not none
+      invariant every other: Cell {
+        other == cell
+          or is_explored(tolls, costs, other)
+          or is_queued(frontier.items(), costs, other)
+      }
+
+      invariant every tried in 0..turn {
+        if neighbor(cell, Direction.all[tried]) is some(next) { costs[next] is not none }
+      }
 
       next = neighbor(cell, direction) else continue
       if costs[next] is some(known) and known <= cost + toll { continue }
@@ -53,22 +85,40 @@ pub fn cheapest(origin: Cell, tolls: [Minutes?; cell_count]) -> Ways {
       previous[next] = cell
       frontier.push((cost + toll, next), (a, b) => a < b)
     }
+
+    prove every next: Cell {
+      if steps_between(cell, next) == 1 { costs[next] is not none }
+    } by {
+      grid.steps_go_to_neighbors(cell, next)
+    }
   }
 
   Ways { origin, tolls, costs, previous }
 }
 
 // The costs of these ways are plain walking times, which take no account of scent or jams.
-pub fn quickest(origin: Cell, roads: Roads) -> Ways {
-  claim result.origin == origin
-  claim every cell in 0..cell_count {
-    (result.tolls[cell] is none) == (roads.passages[cell] is none)
+pub fn quickest(origin: Cell, forest: Forest, colony: Colony) -> Ways {
+  claim result.origin == origin and result.follows(forest, colony)
+
+  // It reaches exactly the squares that have a way to the origin.
+  claim if is_open(forest, colony, origin) {
+    every cell: Cell {
+      result.reaches(cell) == has_way(forest, colony, cell, origin)
+    }
+  } by {
+    finds_every_way(result, forest, colony)
   }
 
+  standing = roads.survey(forest, colony)
   var tolls: [Minutes?; cell_count] = [none; cell_count]
-  for cell in 0..cell_count { tolls[cell] = roads.passages[cell]?.minutes }
+  for cell in 0..cell_count { tolls[cell] = standing.passages[cell]?.minutes }
 
   cheapest(origin, tolls)
+}
+
+// These ways may cross just the squares that are open.
+pub spec fn Ways.follows(self, forest: Forest, colony: Colony) -> Bool {
+  every cell: Cell { (@tolls[cell] is not none) == is_open(forest, colony, cell) }
 }
 
 pub fn Ways.reaches(self, cell: Cell) -> Bool { @costs[cell] is not none }
@@ -105,4 +155,18 @@ pub spec fn joins(start: Cell, trail: [Cell], end: Cell) -> Bool {
   steps_between(trail[0], start) == 1
     and trail[trail.size - 1] == end
     and every i in 1..trail.size { steps_between(trail[i], trail[i - 1]) == 1 }
+}
+
+// The trail leads from `start` to `end`, and every square after `start` can be crossed.
+pub spec fn leads(forest: Forest, colony: Colony, start: Cell, trail: [Cell], end: Cell) -> Bool {
+  joins(start, trail, end) and every cell in trail { is_open(forest, colony, cell) }
+}
+
+// A list in a spec type can be any size.
+spec data Route { trail: List<Cell> }
+
+// Ants on `start` can walk to `end`.
+pub spec fn has_way(forest: Forest, colony: Colony, start: Cell, end: Cell) -> Bool {
+  opaque
+  any route: Route { leads(forest, colony, start, route.trail, end) }
 }

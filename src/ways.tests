@@ -1,24 +1,22 @@
 import random
-import ./colony { Colony }
 import ./generate
-import ./roads
 import ./sketch { at, sketch }
 
 test "the way goes around a stream until it's bridged" {
   forest = sketch([".~.", ".+."])
   var colony = Colony.new(1000)
-  around = quickest(at("A1"), roads.survey(forest, colony))
+  around = quickest(at("A1"), forest, colony)
   expect around.trail(at("C1")) == [at("C2"), at("B2"), at("A2"), at("A1")]
   expect around.cost(at("C1")) == 60
 
   colony.assign(:crew(at("B1")), 400)
-  expect quickest(at("A1"), roads.survey(forest, colony)).trail(at("C1")) == [at("B1"), at("A1")]
+  expect quickest(at("A1"), forest, colony).trail(at("C1")) == [at("B1"), at("A1")]
 }
 
 // The model keeps trying every step until none of them makes a way cheaper.
 test "every square that can be reached is, at the least cost" (seed: u32) {
   var rng = random.new(seed)
-  found = quickest(generate.first_home, roads.survey(generate.forest_from(edit rng), Colony.new(0)))
+  found = quickest(generate.first_home, generate.forest_from(edit rng), Colony.new(0))
 
   var least: [Size?; cell_count] = [none; cell_count], has_changed = true
   least[generate.first_home] = 0

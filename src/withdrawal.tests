@@ -1,6 +1,5 @@
 import ./colony { Colony }
 import ./grid { cell_name }
-import ./roads
 import ./sketch { at, sketch }
 
 // Bridges every stream in the drawing, and returns the order in which they come apart.
@@ -11,7 +10,7 @@ fn order_of(lines: [Str], home: Str) -> Text {
     if tile.terrain is :stream { colony.assign(:crew(cell), 400) }
   }
 
-  walks = rear_first(roads.survey(forest, colony), colony.crews(), at(home))
+  walks = rear_first(ways.quickest(at(home), forest, colony), colony.crews())
   walks.map(walk => cell_name(walk.from)).join(" ")
 }
 

@@ -1,0 +1,104 @@
+// Lemmas that tie what a search has reached to where ants can really walk.
+part of ways
+
+proof fn finds_every_way(found: Ways, forest: Forest, colony: Colony) {
+  require found.follows(forest, colony) and is_open(forest, colony, found.origin)
+  claim every cell: Cell {
+    found.reaches(cell) == has_way(forest, colony, cell, found.origin)
+  }
+
+  prove every cell: Cell {
+    if found.reaches(cell) { has_way(forest, colony, cell, found.origin) }
+  } by {
+    keeps_its_way(found, forest, colony, cell)
+  }
+
+  prove every cell: Cell {
+    if has_way(forest, colony, cell, found.origin) { found.reaches(cell) }
+  } by {
+    reaches_both_ends(found, forest, colony, cell, found.origin)
+  }
+}
+
+// A square that was reached still has a way to the origin, if no nearer square has closed.
+pub proof fn keeps_its_way(found: Ways, forest: Forest, colony: Colony, start: Cell) {
+  require found.reaches(start) and is_open_up_to(found, forest, colony, start)
+  claim has_way(forest, colony, start, found.origin)
+
+  way_back_leads(found, forest, colony, start)
+  is_a_way(forest, colony, start, Route { trail: way_back(found, start) }, found.origin)
+}
+
+pub spec fn is_open_up_to(found: Ways, forest: Forest, colony: Colony, start: Cell) -> Bool {
+  every cell: Cell {
+    if found.tolls[cell] is not none
+        and found.costs[cell] is some(cost)
+        and found.costs[start] is some(farther)
+        and cost < farther {
+      is_open(forest, colony, cell)
+    }
+  }
+}
+
+spec fn way_back(found: Ways, start: Cell) -> [Cell] {
+  decreases found.costs[start] else 0
+
+  if start == found.origin or found.costs[start] is none { return [] }
+  [found.previous[start]] + way_back(found, found.previous[start])
+}
+
+proof fn way_back_leads(found: Ways, forest: Forest, colony: Colony, start: Cell) {
+  require found.reaches(start) and is_open_up_to(found, forest, colony, start)
+  decreases found.costs[start] else 0
+  claim leads(forest, colony, start, way_back(found, start), found.origin)
+
+  if start != found.origin { way_back_leads(found, forest, colony, found.previous[start]) }
+}
+
+proof fn is_a_way(forest: Forest, colony: Colony, start: Cell, route: Route, end: Cell) {
+  require leads(forest, colony, start, route.trail, end)
+  claim has_way(forest, colony, start, end)
+}
+
+// A search that gets onto either end of a way also reaches the other.
+pub proof fn reaches_both_ends(
+  found: Ways,
+  forest: Forest,
+  colony: Colony,
+  start: Cell,
+  end: Cell,
+) {
+  require found.follows(forest, colony) and has_way(forest, colony, start, end)
+  claim if found.reaches(end) { found.reaches(start) }
+  claim if found.reaches(start) and is_open(forest, colony, start) { found.reaches(end) }
+
+  prove every route: Route {
+    if leads(forest, colony, start, route.trail, end) {
+      (found.reaches(start) or not found.reaches(end))
+        and (found.reaches(end) or not found.reaches(start) or not is_open(forest, colony, start))
+    }
+  } by {
+    spreads_along(found, forest, colony, start, route.trail, end)
+  }
+}
+
+proof fn spreads_along(
+  found: Ways,
+  forest: Forest,
+  colony: Colony,
+  start: Cell,
+  trail: [Cell],
+  end: Cell,
+) {
+  require found.follows(forest, colony) and leads(forest, colony, start, trail, end)
+  decreases trail.size
+  claim if found.reaches(end) { found.reaches(start) }
+  claim if found.reaches(start) and is_open(forest, colony, start) { found.reaches(end) }
+
+  if trail.size > 0 {
+    spreads_along(found, forest, colony, trail[0], trail[1..], end)
+    prove steps_between(start, trail[0]) == 1
+    prove is_explored(found.tolls, found.costs, start)
+    prove is_explored(found.tolls, found.costs, trail[0])
+  }
+}
