@@ -9,7 +9,7 @@ import ./grid { Cell, cell_count }
 import ./march { BadSite, March }
 import ./traffic { Traffic }
 import ./ways { Ways }
-import ./withdrawal { Walk }
+import ./withdrawal { Walk, bring_home, strands_nobody }
 
 pub const first_size = 10_000
 pub const size_to_divide = 20_000
@@ -24,6 +24,8 @@ pub type Game {
   pub readonly day: Size = 1,
   pub readonly daylight: Size = forage.day_minutes,  // The minutes that are left for raiding.
 }
+  // Every crew and every raid always has a way home.
+  claim strands_nobody(@forest, @colony, @home)
 
 pub data Evening {
   day: Size,
@@ -58,6 +60,8 @@ pub fn Game.new(seed: u64) -> Game {
 }
 
 pub fn Game.starting_in(forest: Forest, home: Cell, take rainy_days: List<Size> = []) -> Game {
+  proved require forest.tiles[home].terrain is :litter
+
   var game = Game {
     forest,
     colony: Colony.new(first_size),
@@ -106,7 +110,9 @@ pub fn Game.raid(edit self, target: Cell, amount: Amount) {
   free = @available(:raid(target))
   if amount is :usual and enough == 0 { fail Refusal.no_prey }
   if amount is not :exactly(_) and free == 0 { fail Refusal.too_few_ants(0) }
-  @assign(:raid(target), @count(:raid(target), amount, usual: min(enough, free)))
+  ants = @count(:raid(target), amount, usual: min(enough, free))
+  assign(edit @colony, :raid(target), ants)
+  proof ways.ways_outlast(@forest, old @colony, @forest, @colony)
 }
 
 // Sets the size of a crew. If that closes a bridge, the crews beyond it come home first, and it
@@ -124,8 +130,9 @@ pub fn Game.build(edit self, structure: Structure, cell: Cell, amount: Amount) -
   ants = @count(:crew(cell), amount, usual: @forest.crew_needed(cell))
 
   crews = @colony.crews()
-  @assign(:crew(cell), ants)
-  @bring_home(crews, before)
+  assign(edit @colony, :crew(cell), ants)
+  proof ways.keeps_its_way(before, @forest, @colony, cell)
+  bring_home(edit @colony, @forest, before, crews)
 }
 
 // Sets the size of the shelter for the coming night.
@@ -133,7 +140,9 @@ pub fn Game.shelter(edit self, amount: Amount) {
   claim if fails { identical(self, old self) }
   claim @colony.size == old @colony.size
 
-  @assign(:shelter, @count(:shelter, amount, usual: @brood.shelter_needed()))
+  ants = @count(:shelter, amount, usual: @brood.shelter_needed())
+  assign(edit @colony, :shelter, ants)
+  proof ways.ways_outlast(@forest, old @colony, @forest, @colony)
 }
 
 // Calls off a raid, or calls a crew home after any that depend on it.
@@ -143,6 +152,7 @@ pub fn Game.release(edit self, cell: Cell) -> List<Walk> {
 
   if @colony.ants(:raid(cell)) > 0 {
     @colony.dismiss(:raid(cell))
+    proof ways.ways_outlast(@forest, old @colony, @forest, @colony)
     return []
   }
 
@@ -150,7 +160,7 @@ pub fn Game.release(edit self, cell: Cell) -> List<Walk> {
   before = @ways()
   crews = @colony.crews()
   @colony.dismiss(:crew(cell))
-  @bring_home(crews, before)
+  bring_home(edit @colony, @forest, before, crews)
 }
 
 // Moves the colony, which takes part of the day. Nothing that it has built is left standing.
@@ -207,17 +217,22 @@ pub fn Game.end_day(edit self) -> Evening {
   claim old @brood.larder + result.food == result.night.eaten + result.night.spoiled + @brood.larder
 
   forced_march = @move_if_forced()
+  spec at_dawn = self
   flow = @traffic()
   hauls = forage.gather(edit @forest, @colony, flow.columns, @daylight)
   for haul in hauls { @colony.dismiss(:raid(haul.target), dead: haul.dead) }
+  proof ways.ways_outlast(at_dawn.forest, at_dawn.colony, @forest, @colony)
 
   food = hauls.sum(haul => haul.food)
   before_rain = @ways()
   @forest.pass_night(@day, flow.load, brings_rain: @rainy_days.has(Size(@day + 1)))
-  evacuated = @bring_home(@colony.crews(), before_rain)
+  crews = @colony.crews()
+  evacuated = bring_home(edit @colony, @forest, before_rain, crews)
+  spec at_night = @colony
 
   night = @brood.pass_night(food, @colony.ants(:shelter), @colony.size)
   if night.hatched is some(workers) { @colony.hatch(workers) }
+  proof ways.ways_outlast(@forest, at_night, @forest, @colony)
 
   @day += 1
   @daylight = forage.day_minutes
@@ -229,6 +244,7 @@ pub fn Game.end_day(edit self) -> Evening {
 fn Game.form_shelter(edit self) {
   ants = min(@brood.shelter_needed(), @available(:shelter))
   @colony.assign(:shelter, ants) catch _ { panic("those ants are free") }
+  proof ways.ways_outlast(@forest, old @colony, @forest, @colony)
 }
 
 fn Game.available(self, job: Job) -> Size { @colony.resting + @colony.ants(job) }
@@ -241,23 +257,6 @@ fn Game.count(self, job: Job, amount: Amount, usual: Size) -> Size {
   }
 }
 
-fn Game.assign(edit self, job: Job, ants: Size) {
-  @colony.assign(job, ants) catch e { fail Refusal.too_few_ants(e.available) }
-}
-
-// Anything that may close a road has to call this, with the crews and the ways as they were, so
-// that every crew always has a way home. Those that were dismissed, or would now be cut off, leave
-// by the old roads before they close. A raid that would be cut off is called off.
-fn Game.bring_home(edit self, crews: [Cell], before: Ways) -> List<Walk> {
-  claim @colony.size == old @colony.size
-
-  after = @ways()
-  for target in @colony.raids() {
-    if not after.reaches(target) { @colony.dismiss(:raid(target)) }
-  }
-
-  leaving = crews.filter(cell => @colony.ants(:crew(cell)) == 0 or not after.reaches(cell))
-  walks = withdrawal.rear_first(before, leaving)
-  for walk in walks { @colony.dismiss(:crew(walk.from)) }
-  walks
+fn assign(edit colony: Colony, job: Job, ants: Size) {
+  colony.assign(job, ants) catch e { fail Refusal.too_few_ants(e.available) }
 }

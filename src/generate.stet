@@ -13,6 +13,8 @@ const hotspot_count = 9
 const nest_count = 4
 
 pub fn forest_from(edit rng: Rng) -> Forest {
+  claim result.tiles[first_home].terrain is :litter
+
   var forest = Forest { tiles: [Tile {}; cell_count] }
   add_stream(edit forest, edit rng, :south, rng.between(6, 8))
   add_stream(edit forest, edit rng, :south, rng.between(16, 18))
@@ -21,7 +23,12 @@ pub fn forest_from(edit rng: Rng) -> Forest {
   for _ in 0..trunk_count { add_trunk(edit forest, edit rng) }
 
   // The colony starts in a clearing.
-  for cell in cells_within(1, first_home) { forest.tiles[cell] = Tile {} }
+  clearing = cells_within(1, first_home)
+  for done, cell in clearing {
+    invariant every cleared in clearing[..done] { forest.tiles[cleared].terrain is :litter }
+
+    forest.tiles[cell] = Tile {}
+  }
 
   add_prey(edit forest, edit rng)
   forest
@@ -86,6 +93,8 @@ fn cover(edit forest: Forest, cell: Cell, terrain: Terrain, crew_needed: Int) {
 
 // Prey is thin in most places, and thick around a few hotspots. Rivals nest in some of those.
 fn add_prey(edit forest: Forest, edit rng: Rng) {
+  claim forest.tiles[first_home].terrain == (old forest).tiles[first_home].terrain
+
   var hotspots = List<Cell>()
   for _ in 0..hotspot_count { hotspots.push(rng.below(cell_count)) }
 

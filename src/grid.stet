@@ -60,6 +60,8 @@ pub fn cells_within(steps: Int, center: Cell) -> List<Cell> {
 
 // Picks the first `count` of these cells that are at least `steps` from each other.
 pub fn spread_out(cells: [Cell], steps: Int, count: Size) -> List<Cell> {
+  claim every cell in result { cells.has(cell) }
+
   var picked = List<Cell>()
   for cell in cells {
     if picked.size == count { break }

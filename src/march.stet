@@ -4,7 +4,7 @@ import ./forage
 import ./forest { Forest }
 import ./grid { Cell, cell_count, cells_where, cells_within, steps_between }
 import ./roads { Roads }
-import ./ways { Ways, joins }
+import ./ways { Ways, has_way, joins }
 import ./withdrawal { Walk }
 
 pub const fewest_steps = 4
@@ -28,6 +28,10 @@ pub fn objection(forest: Forest, from_home: Ways, site: Cell) -> BadSite? {
 
 // Returns every square that the colony can move to, with the best hunting first.
 pub fn sites(forest: Forest, from_home: Ways) -> List<Cell> {
+  claim every site: Cell {
+    result.has(site) == (objection(forest, from_home, site) is none)
+  }
+
   possible = cells_where(site => objection(forest, from_home, site) is none)
   ranked = possible.map(site => (-prey_in_range(forest, site), site)).sorted()
   ranked.map(((_, site)) => site)
@@ -38,6 +42,9 @@ pub fn prey_in_range(forest: Forest, site: Cell) -> Int {
 }
 
 pub fn plan(forest: Forest, colony: Colony, home: Cell, site: Cell) -> March {
+  proved require withdrawal.strands_nobody(forest, colony, home)
+  proved require forest.tiles[site].terrain is :litter and has_way(forest, colony, site, home)
+
   // The column and every crew walk all the way to the new home.
   claim result.column.from == home and arrives(result.column, site, forest, colony)
   claim every cell in 0..cell_count {
@@ -49,6 +56,15 @@ pub fn plan(forest: Forest, colony: Colony, home: Cell, site: Cell) -> March {
 
   standing = roads.survey(forest, colony)
   to_site = ways.quickest(site, forest, colony)
+
+  // Whoever can get to the old home can go on from there to the new one.
+  proof ways.reaches_both_ends(to_site, forest, colony, site, home)
+  prove every cell: Cell {
+    if has_way(forest, colony, cell, home) { to_site.reaches(cell) }
+  } by {
+    ways.reaches_both_ends(to_site, forest, colony, cell, home)
+  }
+
   trail = to_site.trail(home)
   minutes =
     minutes_to_pack + to_site.cost(home) + minutes_in_single_file(standing, trail, colony.size)

@@ -102,3 +102,21 @@ proof fn spreads_along(
     prove is_explored(found.tolls, found.costs, trail[0])
   }
 }
+
+// Every way is still there after a change that closes no square.
+pub proof fn ways_outlast(
+  forest: Forest,
+  colony: Colony,
+  next_forest: Forest,
+  next_colony: Colony,
+) {
+  require every cell: Cell {
+    if is_open(forest, colony, cell) { is_open(next_forest, next_colony, cell) }
+  }
+
+  claim every start: Cell {
+    every end: Cell {
+      if has_way(forest, colony, start, end) { has_way(next_forest, next_colony, start, end) }
+    }
+  }
+}
