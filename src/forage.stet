@@ -33,6 +33,9 @@ pub fn gather(
   // All of the food that's counted was taken from the ground, and nothing else was.
   claim result.sum(haul => haul.food) == (old forest).all_prey() - forest.all_prey()
 
+  // Each raid has a haul.
+  claim result.map(haul => haul.target) == colony.raids()
+
   var hauls = List<Haul>()
   for target in colony.raids() {
     hauls.push(

@@ -5,11 +5,12 @@ import ./colony { Colony, Job }
 import ./forage { Haul }
 import ./forest { Forest, Structure, structure_for }
 import ./generate
-import ./grid { Cell, cell_count }
+import ./grid { Cell }
 import ./march { BadSite, March }
-import ./traffic { Traffic }
+import ./roads { is_open }
+import ./traffic { Load, Traffic }
 import ./ways { Ways }
-import ./withdrawal { Walk, bring_home, strands_nobody }
+import ./withdrawal { Walk, bring_home, stays_unless_cut_off, strands_nobody, walk_home }
 
 pub const first_size = 10_000
 pub const size_to_divide = 20_000
@@ -121,6 +122,16 @@ pub fn Game.build(edit self, structure: Structure, cell: Cell, amount: Amount) -
   claim if fails { identical(self, old self) }
   claim @colony.size == old @colony.size
 
+  // The crew gets the ants that were asked for, and any other job ends only if that cuts it off.
+  claim if succeeds and amount is :exactly(asked) { @colony.ants(:crew(cell)) == asked }
+  claim if succeeds {
+    every job: Job {
+      job == :crew(cell) or stays_unless_cut_off(job, @forest, old @colony, @colony, @home)
+    }
+  }
+
+  claim if succeeds { walk_home(result, old @forest, old @colony, @colony, @home) }
+
   if structure_for(@forest.tiles[cell].terrain) != structure {
     fail Refusal.wrong_ground(structure)
   }
@@ -150,6 +161,16 @@ pub fn Game.release(edit self, cell: Cell) -> List<Walk> {
   claim if fails { identical(self, old self) }
   claim @colony.size == old @colony.size
 
+  // That job ends, and any other ends only if that cuts it off.
+  spec released = if (old @colony).ants(:raid(cell)) > 0 { Job.raid(cell) } else { Job.crew(cell) }
+  claim fails == ((old @colony).ants(released) == 0)
+  claim @colony.ants(released) == 0
+  claim every job: Job {
+    job == released or stays_unless_cut_off(job, @forest, old @colony, @colony, @home)
+  }
+
+  claim if succeeds { walk_home(result, old @forest, old @colony, @colony, @home) }
+
   if @colony.ants(:raid(cell)) > 0 {
     @colony.dismiss(:raid(cell))
     proof ways.ways_outlast(@forest, old @colony, @forest, @colony)
@@ -168,19 +189,19 @@ pub fn Game.move(edit self, site: Cell) -> March {
   claim if fails { identical(self, old self) } else { @home == site and not @brood.forces_move() }
   claim @colony.size == old @colony.size
 
-  // No ant is still in a crew afterward, and each one that was has walked to the new home.
+  // No ant is still in a crew or on a raid afterward, and the brood and every crew have walked to
+  // the new home.
+  claim if succeeds { is_gathered(@colony) }
   claim if succeeds {
-    every cell in 0..cell_count {
-      @colony.ants(:crew(cell)) == 0
-        and if (old @colony).ants(:crew(cell)) > 0 { result.crews.any(walk => walk.from == cell) }
-    }
+    march.brings_everyone(result, old @forest, old @colony, old @home, site)
   }
 
+  // The march uses up daylight, and the brood and its food come through it whole.
   claim if succeeds {
-    every walk in result.crews { march.arrives(walk, site, old @forest, old @colony) }
+    0 < result.minutes and @daylight == old @daylight - result.minutes
   }
 
-  claim if succeeds { withdrawal.is_rear_first(result.crews) }
+  claim @brood.larvae == old @brood.larvae and @brood.larder == old @brood.larder
 
   if @daylight < forage.day_minutes { fail Refusal.has_moved }
   if march.objection(@forest, @ways(), site) is some(reason) { fail Refusal.bad_site(reason) }
@@ -194,10 +215,25 @@ pub fn Game.move(edit self, site: Cell) -> March {
   journey
 }
 
+spec fn is_gathered(colony: Colony) -> Bool {
+  every cell: Cell {
+    colony.ants(:crew(cell)) == 0 and colony.ants(:raid(cell)) == 0
+  }
+}
+
 // If the player won't move a brood that forces it, the colony spends the day moving by itself.
 // Returns none if it needn't move, or has nowhere to go.
 fn Game.move_if_forced(edit self) -> March? {
   claim @colony.size == old @colony.size and @brood.larder == old @brood.larder
+  claim if result is some(journey) {
+    (old @brood).forces_move()
+      and march.brings_everyone(journey, old @forest, old @colony, old @home, @home)
+      and is_gathered(@colony)
+  } else {
+    identical(self, old self)
+  }
+
+  claim @forest == old @forest
 
   if not @brood.forces_move() { return none }
   site = try march.sites(@forest, @ways()).first()
@@ -216,19 +252,35 @@ pub fn Game.end_day(edit self) -> Evening {
   claim result.food == result.hauls.sum(haul => haul.food)
   claim old @brood.larder + result.food == result.night.eaten + result.night.spoiled + @brood.larder
 
-  forced_march = @move_if_forced()
-  spec at_dawn = self
-  flow = @traffic()
-  hauls = forage.gather(edit @forest, @colony, flow.columns, @daylight)
-  for haul in hauls { @colony.dismiss(:raid(haul.target), dead: haul.dead) }
-  proof ways.ways_outlast(at_dawn.forest, at_dawn.colony, @forest, @colony)
+  // A forced move brings everyone along, as any other does, and nothing else changes the home.
+  claim if result.forced_march is some(journey) {
+    (old @brood).forces_move()
+      and march.brings_everyone(journey, old @forest, old @colony, old @home, @home)
+      and is_gathered(@colony)
+      and result.evacuated.is_empty()
+  } else {
+    @home == old @home
+  }
 
+  // Otherwise a crew leaves only if the rain cuts it off, and it walks home before the water rises.
+  claim if result.forced_march is none {
+    walk_home(result.evacuated, old @forest, old @colony, @colony, @home) and every cell: Cell {
+      stays_unless_cut_off(:crew(cell), @forest, old @colony, @colony, @home)
+    }
+  }
+
+  // Every raider is home by night.
+  claim every cell: Cell { @colony.ants(:raid(cell)) == 0 }
+
+  forced_march = @move_if_forced()
+  flow = @traffic()
+  hauls = @run_raids(flow)
   food = hauls.sum(haul => haul.food)
-  before_rain = @ways()
-  @forest.pass_night(@day, flow.load, brings_rain: @rainy_days.has(Size(@day + 1)))
-  crews = @colony.crews()
-  evacuated = bring_home(edit @colony, @forest, before_rain, crews)
+  evacuated = @weather_the_night(flow.load)
   spec at_night = @colony
+  prove if forced_march is not none and evacuated.size > 0 {
+    evacuated.any(walk => walk.from == evacuated[0].from)
+  }
 
   night = @brood.pass_night(food, @colony.ants(:shelter), @colony.size)
   if night.hatched is some(workers) { @colony.hatch(workers) }
@@ -237,7 +289,45 @@ pub fn Game.end_day(edit self) -> Evening {
   @day += 1
   @daylight = forage.day_minutes
   @form_shelter()
+  proof ways.ways_outlast(@forest, at_night, @forest, @colony)
+  proof ways.ways_outlast(@forest, @colony, @forest, at_night)
   Evening { day: @day - 1, forced_march, hauls, food, night, evacuated }
+}
+
+fn Game.run_raids(edit self, flow: Traffic) -> List<Haul> {
+  claim @colony.size == old @colony.size - result.sum(haul => haul.dead)
+  claim every cell: Cell {
+    @colony.ants(:raid(cell)) == 0
+      and @colony.ants(:crew(cell)) == (old @colony).ants(:crew(cell))
+      and is_open(@forest, @colony, cell) == is_open(old @forest, old @colony, cell)
+  }
+
+  hauls = forage.gather(edit @forest, @colony, flow.columns, @daylight)
+  for done, haul in hauls {
+    invariant every cell: Cell { @colony.ants(:crew(cell)) == (old @colony).ants(:crew(cell)) }
+    invariant every cell: Cell {
+      @colony.ants(:raid(cell)) == 0 or hauls[done..].any(later => later.target == cell)
+    }
+
+    @colony.dismiss(:raid(haul.target), dead: haul.dead)
+  }
+
+  proof ways.ways_outlast(old @forest, old @colony, @forest, @colony)
+  hauls
+}
+
+// Returns the walks of the crews that rain would cut off.
+fn Game.weather_the_night(edit self, load: Load) -> List<Walk> {
+  claim @colony.size == old @colony.size
+  claim walk_home(result, old @forest, old @colony, @colony, @home)
+  claim every job: Job {
+    stays_unless_cut_off(job, @forest, old @colony, @colony, @home)
+  }
+
+  before = @ways()
+  crews = @colony.crews()
+  @forest.pass_night(@day, load, brings_rain: @rainy_days.has(Size(@day + 1)))
+  bring_home(edit @colony, @forest, before, crews)
 }
 
 // Each dawn the shelter takes the ants that the brood needs, or else all that are free.

@@ -2,9 +2,9 @@
 import ./colony { Colony }
 import ./forage
 import ./forest { Forest }
-import ./grid { Cell, cell_count, cells_where, cells_within, steps_between }
+import ./grid { Cell, cells_where, cells_within, steps_between }
 import ./roads { Roads }
-import ./ways { Ways, has_way, joins }
+import ./ways { Ways, has_way, leads }
 import ./withdrawal { Walk }
 
 pub const fewest_steps = 4
@@ -45,14 +45,7 @@ pub fn plan(forest: Forest, colony: Colony, home: Cell, site: Cell) -> March {
   proved require withdrawal.strands_nobody(forest, colony, home)
   proved require forest.tiles[site].terrain is :litter and has_way(forest, colony, site, home)
 
-  // The column and every crew walk all the way to the new home.
-  claim result.column.from == home and arrives(result.column, site, forest, colony)
-  claim every cell in 0..cell_count {
-    if colony.ants(:crew(cell)) > 0 { result.crews.any(walk => walk.from == cell) }
-  }
-
-  claim every walk in result.crews { arrives(walk, site, forest, colony) }
-  claim withdrawal.is_rear_first(result.crews)
+  claim brings_everyone(result, forest, colony, home, site)
 
   standing = roads.survey(forest, colony)
   to_site = ways.quickest(site, forest, colony)
@@ -75,13 +68,22 @@ pub fn plan(forest: Forest, colony: Colony, home: Cell, site: Cell) -> March {
   }
 }
 
-// The walk is unbroken, ends at the site, and crosses only streams that enough ants hold.
-pub spec fn arrives(walk: Walk, site: Cell, forest: Forest, colony: Colony) -> Bool {
-  joins(walk.from, walk.trail, site) and every cell in walk.trail {
-    if forest.tiles[cell].terrain is :stream {
-      colony.ants(:crew(cell)) >= forest.crew_needed(cell)
+// The column and every crew walk all the way to the site, over squares that were open as they set
+// out, and no crew walks over a square whose crew has let go.
+pub spec fn brings_everyone(
+  march: March,
+  forest: Forest,
+  colony: Colony,
+  home: Cell,
+  site: Cell,
+) -> Bool {
+  march.column.from == home
+    and leads(forest, colony, home, march.column.trail, site)
+    and march.crews.all(walk => leads(forest, colony, walk.from, walk.trail, site))
+    and withdrawal.is_rear_first(march.crews)
+    and every cell: Cell {
+      march.crews.any(walk => walk.from == cell) == (colony.ants(:crew(cell)) > 0)
     }
-  }
 }
 
 // The whole colony has to file through the narrowest place on its way.

@@ -1,8 +1,8 @@
 // Takes living structures apart in an order that leaves nobody behind.
-import ./colony { Colony }
+import ./colony { Colony, Job }
 import ./forest { Forest }
 import ./grid { Cell }
-import ./ways { Ways, has_way, joins }
+import ./ways { Ways, has_way, joins, leads }
 
 // A crew lets go of the square `from`, and walks over the squares of `trail`.
 pub data Walk { from: Cell, trail: List<Cell> }
@@ -23,14 +23,46 @@ pub spec fn is_rear_first(walks: [Walk]) -> Bool {
   }
 }
 
+// Just the crews that have gone from `before` to `after` walk. Each gets all the way home over
+// squares that were open before, and none over a square whose crew has let go.
+pub spec fn walk_home(
+  walks: [Walk],
+  forest: Forest,
+  before: Colony,
+  after: Colony,
+  home: Cell,
+) -> Bool {
+  is_rear_first(walks)
+    and walks.all(walk => leads(forest, before, walk.from, walk.trail, home))
+    and every cell: Cell {
+      walks.any(walk => walk.from == cell)
+        == (before.ants(:crew(cell)) > 0 and after.ants(:crew(cell)) == 0)
+    }
+}
+
+// The job keeps all of its ants if it still has a way home, and otherwise ends.
+pub spec fn stays_unless_cut_off(
+  job: Job,
+  forest: Forest,
+  before: Colony,
+  after: Colony,
+  home: Cell,
+) -> Bool {
+  match job {
+    :crew(cell) | :raid(cell) => after.ants(job)
+      == if has_way(forest, after, cell, home) { before.ants(job) } else { 0 }
+    :shelter => after.ants(job) == before.ants(job)
+  }
+}
+
 // Brings the crews home one after another, beginning with the one that's farthest from it.
 pub fn rear_first(to_home: Ways, crews: [Cell]) -> List<Walk> {
   // Each of them has a way there before the first lets go.
   proved require every crew in crews { to_home.reaches(crew) }
 
-  // Every crew walks.
+  // Every crew walks, and nobody else.
   claim result.size == crews.size
-  claim every crew in crews { result.any(walk => walk.from == crew) }
+  claim every cell: Cell { result.any(walk => walk.from == cell) == crews.has(cell) }
 
   // Each walk leads all the way home, over squares that were open at the start.
   claim every walk in result { joins(walk.from, walk.trail, to_home.origin) }
@@ -58,10 +90,30 @@ pub fn bring_home(edit colony: Colony, forest: Forest, before: Ways, crews: [Cel
 
   claim strands_nobody(forest, colony, before.origin)
   claim colony.size == old colony.size
+  claim every job: Job {
+    stays_unless_cut_off(job, forest, old colony, colony, before.origin)
+  }
+
+  // Those who leave were nobody else's way home.
+  claim every cell: Cell {
+    has_way(forest, colony, cell, before.origin) == has_way(forest, old colony, cell, before.origin)
+  }
+
+  claim every cell: Cell {
+    result.any(walk => walk.from == cell) == (crews.has(cell) and colony.ants(:crew(cell)) == 0)
+  }
+
+  claim every walk in result { joins(walk.from, walk.trail, before.origin) }
+  claim every walk in result {
+    every cell in walk.trail { before.tolls[cell] is not none }
+  }
+
+  claim is_rear_first(result)
 
   after = ways.quickest(before.origin, forest, colony)
   raids = colony.raids()
   for done, target in raids {
+    invariant colony.ants(:shelter) == (old colony).ants(:shelter)
     invariant every cell: Cell {
       colony.ants(:crew(cell)) == (old colony).ants(:crew(cell))
         and colony.ants(:raid(cell))
@@ -79,6 +131,7 @@ pub fn bring_home(edit colony: Colony, forest: Forest, before: Ways, crews: [Cel
   leaving = crews.filter(cell => colony.ants(:crew(cell)) == 0 or not after.reaches(cell))
   walks = rear_first(before, leaving)
   for done, cell in leaving {
+    invariant colony.ants(:shelter) == (old colony).ants(:shelter)
     invariant every other: Cell {
       colony.ants(:raid(other)) == recalled.ants(:raid(other))
         and colony.ants(:crew(other))
@@ -92,6 +145,19 @@ pub fn bring_home(edit colony: Colony, forest: Forest, before: Ways, crews: [Cel
     if after.reaches(cell) { has_way(forest, colony, cell, before.origin) }
   } by {
     ways.keeps_its_way(after, forest, colony, cell)
+  }
+
+  proof ways.ways_outlast(forest, colony, forest, old colony)
+  prove every cell: Cell {
+    after.reaches(cell) == has_way(forest, colony, cell, before.origin)
+  }
+
+  prove every cell: Cell {
+    stays_unless_cut_off(:raid(cell), forest, old colony, colony, before.origin)
+  }
+
+  prove every cell: Cell {
+    stays_unless_cut_off(:crew(cell), forest, old colony, colony, before.origin)
   }
 
   walks
