@@ -43,6 +43,9 @@ pub proof fn steps_go_to_neighbors(cell: Cell, next: Cell) {
 // Returns the cells that pass a test, in reading order.
 pub fn cells_where(is_wanted: fn(Cell) -> Bool) -> List<Cell> {
   claim every cell: Cell { result.has(cell) == is_wanted(cell) }
+  claim every later in 0..result.size {
+    every earlier in 0..later { result[earlier] < result[later] }
+  }
 
   var cells = List<Cell>()
   for next in 0..cell_count {

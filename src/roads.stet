@@ -25,10 +25,31 @@ pub spec fn is_open(forest: Forest, colony: Colony, cell: Cell) -> Bool {
   }
 }
 
+// How many raiders may cross this square in a day, by the numbers in NOTES.md. Open ground has no
+// limit.
+pub spec fn room_at(forest: Forest, colony: Colony, cell: Cell) -> Int? {
+  crew = colony.ants(:crew(cell))
+  built = if crew >= forest.crew_needed(cell) { 6 * crew } else { 0 }
+  match forest.tiles[cell].terrain {
+    :litter => none
+    :roots => 1500 + built
+    :log => 1000 + built
+    :vine => 1200
+    :stream => built
+    :trunk | :rivals => 0
+  }
+}
+
 pub fn survey(forest: Forest, colony: Colony) -> Roads {
   // A stream is open exactly when enough ants hold it, and a trunk or a nest never is.
   claim every cell: Cell {
     (result.passages[cell] is not none) == is_open(forest, colony, cell)
+  }
+
+  claim every cell: Cell {
+    if result.passages[cell] is some(way) {
+      way.width == room_at(forest, colony, cell) and way.minutes >= 10
+    }
   }
 
   var passages: [Passage?; cell_count] = [none; cell_count]

@@ -6,7 +6,7 @@ import ./colony { Colony }
 import ./forest { Forest, full_scent }
 import ./grid { Cell, cell_count }
 import ./roads { Minutes, Passage, Roads }
-import ./ways { joins }
+import ./ways { joins, leads }
 
 const waves = 6
 const longest_detour_minutes = 60
@@ -28,32 +28,53 @@ pub type Load = [Size; cell_count]
 pub data Traffic { columns: List<Column>, load: Load }
 
 pub fn flow(forest: Forest, colony: Colony, home: Cell) -> Traffic {
-  // Every trail is unbroken, and crosses a stream only where enough ants hold it.
-  claim every column in result.columns { joins(column.target, column.trail, home) }
-  claim every column in result.columns {
-    every cell in column.trail {
-      if forest.tiles[cell].terrain is :stream {
-        colony.ants(:crew(cell)) >= forest.crew_needed(cell)
-      }
-    }
-  }
-
-  // No more ants get through a narrow place than it has room for.
-  claim fits(result, roads.survey(forest, colony))
+  claim keeps_the_rules(result.columns, forest, colony, home)
 
   flow_on(roads.survey(forest, colony), forest, colony, home)
+}
+
+pub spec fn keeps_the_rules(columns: [Column], forest: Forest, colony: Colony, home: Cell) -> Bool {
+  // Every trail is unbroken, and crosses a stream only where enough ants hold it.
+  columns.all(column => leads(forest, colony, column.target, column.trail, home))
+    // Even on the strongest scent, a square takes six minutes.
+    and columns.all(column => column.minutes >= 6 * column.trail.size)
+    // Each raider either gets through or is stuck, and nobody else goes out.
+    and (every target: Cell { sent_to(columns, target) == colony.ants(:raid(target)) })
+    // No more ants get through a narrow place than it has room for.
+    and every cell: Cell {
+      if roads.room_at(forest, colony, cell) is some(most) { crossing(columns, cell) <= most }
+    }
+}
+
+pub spec fn sent_to(columns: [Column], target: Cell) -> Int {
+  columns.sum(column => if column.target == target { column.through + column.stuck } else { 0 })
 }
 
 fn flow_on(roads: Roads, forest: Forest, colony: Colony, home: Cell) -> Traffic {
   claim every column in result.columns { follows_roads(column, roads, home) }
   claim fits(result, roads)
+  claim every target: Cell {
+    sent_to(result.columns, target) == colony.ants(:raid(target))
+  }
 
   var traffic = Traffic { columns: [], load: [0; cell_count] }
   targets = colony.raids()
   for wave in 0..waves {
     invariant fits(traffic, roads)
+    invariant every cell: Cell {
+      sent_to(traffic.columns, cell) == colony.ants(:raid(cell)) * wave / waves
+    }
 
-    for target in targets {
+    for done, target in targets {
+      invariant every cell: Cell {
+        sent_to(traffic.columns, cell)
+          == if targets[..done].has(cell) {
+            colony.ants(:raid(cell)) * (wave + 1) / waves
+          } else {
+            colony.ants(:raid(cell)) * wave / waves
+          }
+      }
+
       ants = wave_size(colony.ants(:raid(target)), wave)
       if ants == 0 { continue }
       traffic.add(next_column(roads, forest, traffic.load, home, target, ants))
@@ -65,7 +86,10 @@ fn flow_on(roads: Roads, forest: Forest, colony: Colony, home: Cell) -> Traffic 
 
 spec fn follows_roads(column: Column, roads: Roads, home: Cell) -> Bool {
   joins(column.target, column.trail, home)
-    and every cell in column.trail { roads.passages[cell] is not none }
+    and column.trail.all(cell => roads.passages[cell] is not none)
+    and if column.trail.all(cell => roads.passages[cell] is some(way) and way.minutes >= 10) {
+      column.minutes >= 6 * column.trail.size
+    }
 }
 
 spec fn fits(traffic: Traffic, roads: Roads) -> Bool {
@@ -90,7 +114,7 @@ fn next_column(
   ants: Size,
 ) -> Column {
   claim follows_roads(result, roads, home)
-  claim result.through + result.stuck == ants
+  claim result.target == target and result.through + result.stuck == ants
   claim every cell in result.trail {
     if roads.passages[cell]?.width is some(width) and load[cell] <= width {
       load[cell] + result.through <= width
@@ -124,6 +148,8 @@ fn next_column(
 
 // Ants run faster where they needn't cast about for the trail.
 fn pace(passage: Passage, scent: Int) -> Minutes {
+  claim if passage.minutes >= 10 and scent <= full_scent { result >= 6 }
+
   passage.minutes - passage.minutes * scent * percent_saved_by_scent / (full_scent * 100)
 }
 
