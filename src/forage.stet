@@ -31,10 +31,11 @@ pub fn gather(
   daylight: Size,
 ) -> List<Haul> {
   // All of the food that's counted was taken from the ground, and nothing else was.
-  claim result.sum(haul => haul.food) == (old forest).all_prey() - forest.all_prey()
+  claim forest.has_lost(result.sum(haul => haul.food), old forest)
 
   // Each raid has a haul.
   claim result.map(haul => haul.target) == colony.raids()
+  claim are_carried_by(result, columns, daylight)
 
   var hauls = List<Haul>()
   for target in colony.raids() {
@@ -46,13 +47,32 @@ pub fn gather(
   hauls
 }
 
+pub spec fn are_carried_by(hauls: [Haul], columns: [Column], daylight: Size) -> Bool {
+  every haul in hauls {
+    is_carried_by(haul, columns.filter(column => column.target == haul.target), daylight)
+  }
+}
+
+// It takes 30 trips to carry one prey. Only the ants that got through make any, and each trip takes
+// the walk there and back, and an hour's hunting.
+spec fn is_carried_by(haul: Haul, waves: [Column], daylight: Size) -> Bool {
+  haul.sent == waves.sum(wave => wave.through + wave.stuck)
+    and haul.dead <= haul.sent
+    and 30 * haul.food <= waves.sum(wave => wave.through * daylight / (2 * wave.minutes + 60))
+}
+
 fn raid(edit forest: Forest, colony: Colony, waves: [Column], daylight: Size) -> Haul {
-  claim result.food == (old forest).all_prey() - forest.all_prey()
+  claim forest.has_lost(result.food, old forest)
+  claim is_carried_by(result, waves, daylight)
+  claim waves.any(wave => wave.target == result.target)
 
   last = waves.last() else panic("every raid has at least one ant")
   sent = waves.sum(wave => wave.through + wave.stuck)
   var trips: Size = 0, killed: Size = 0, attacker: Cell? = none
-  for wave in waves {
+  for done, wave in waves {
+    invariant killed <= waves[..done].sum(each => each.through + each.stuck)
+    invariant trips <= waves[..done].sum(each => each.through * daylight / (2 * each.minutes + 60))
+
     var carriers = wave.through
     if rivals.ambush(forest, colony, wave.target, wave.trail, wave.through) is some(ambush) {
       carriers -= ambush.killed

@@ -74,7 +74,7 @@ pub spec fn Forest.all_prey(self) -> Int { @tiles.sum(tile => Int(tile.prey)) }
 // Catches up to `most` prey in the patch around `center`, from the middle outward.
 pub fn Forest.hunt(edit self, center: Cell, most: Size) -> Size {
   claim result <= most
-  claim @all_prey() == (old self).all_prey() - result
+  claim @has_lost(result, old self)
 
   var caught: Size = 0
   for cell in @patch(center) {
@@ -94,6 +94,8 @@ pub fn Forest.pass_night(
   load: [Size; cell_count],
   brings_rain: Bool = false,
 ) {
+  claim @has_regrown_from(old self, day)
+
   @is_raining = brings_rain
   for cell in 0..cell_count {
     edit tile = @tiles[cell]
@@ -103,5 +105,22 @@ pub fn Forest.pass_night(
     regrown =
       tile.richness * (day + 1) / nights_to_recover - tile.richness * day / nights_to_recover
     tile.prey = min(tile.prey + regrown, tile.richness)
+  }
+}
+
+// Each square has gained its one night's share of four weeks' recovery, and no more.
+pub spec fn Forest.has_regrown_from(self, dusk: Forest, day: Size) -> Bool {
+  every cell: Cell {
+    whole = Int(dusk.tiles[cell].richness)
+    @tiles[cell].prey
+      == min(dusk.tiles[cell].prey + whole * (day + 1) / 28 - whole * day / 28, whole)
+  }
+}
+
+// Hunting has taken this much prey from `dawn`, and has changed nothing else.
+pub spec fn Forest.has_lost(self, food: Int, dawn: Forest) -> Bool {
+  @all_prey() == dawn.all_prey() - food and @is_raining == dawn.is_raining and every cell: Cell {
+    @tiles[cell].prey <= dawn.tiles[cell].prey
+      and @tiles[cell] == Tile { ..dawn.tiles[cell], prey: @tiles[cell].prey }
   }
 }

@@ -8,7 +8,7 @@ import ./generate
 import ./grid { Cell }
 import ./march { BadSite, March }
 import ./roads { is_open }
-import ./traffic { Load, Traffic }
+import ./traffic { Column, Load, Traffic }
 import ./ways { Ways }
 import ./withdrawal { Walk, bring_home, stays_unless_cut_off, strands_nobody, walk_home }
 
@@ -34,7 +34,9 @@ pub data Evening {
   hauls: List<Haul>,
   food: Size,
   night: Night,
-  evacuated: List<Walk>,  // The crews that came home before rain could cut them off.
+  evacuated: List<Walk>,             // The crews that came home before rain could cut them off.
+  columns: ProofOnly<List<Column>>,  // The waves of raiders that went out.
+  dusk: ProofOnly<Forest>,           // The ground after the raids, before the night's recovery.
 }
 
 pub type Ending = divided | too_small
@@ -252,6 +254,20 @@ pub fn Game.end_day(edit self) -> Evening {
   claim result.food == result.hauls.sum(haul => haul.food)
   claim old @brood.larder + result.food == result.night.eaten + result.night.spoiled + @brood.larder
 
+  // It came from the ground, which then has just one night's recovery.
+  claim result.dusk.has_lost(result.food, old @forest)
+  claim @forest.has_regrown_from(result.dusk, old @day)
+
+  // It was carried by the raiders who got through, over bridges that held, in the light that was
+  // left. A day that's spent on a forced move has no raids.
+  claim if result.forced_march is none {
+    traffic.keeps_the_rules(result.columns, old @forest, old @colony, old @home)
+      and result.hauls.map(haul => haul.target) == (old @colony).raids()
+      and forage.are_carried_by(result.hauls, result.columns, old @daylight)
+  } else {
+    result.hauls.is_empty()
+  }
+
   // A forced move brings everyone along, as any other does, and nothing else changes the home.
   claim if result.forced_march is some(journey) {
     (old @brood).forces_move()
@@ -273,9 +289,12 @@ pub fn Game.end_day(edit self) -> Evening {
   claim every cell: Cell { @colony.ants(:raid(cell)) == 0 }
 
   forced_march = @move_if_forced()
+  spec settled = @colony
   flow = @traffic()
   hauls = @run_raids(flow)
+  prove if forced_march is not none and hauls.size > 0 { settled.raids().has(hauls[0].target) }
   food = hauls.sum(haul => haul.food)
+  spec dusk = @forest
   evacuated = @weather_the_night(flow.load)
   spec at_night = @colony
   prove if forced_march is not none and evacuated.size > 0 {
@@ -291,11 +310,23 @@ pub fn Game.end_day(edit self) -> Evening {
   @form_shelter()
   proof ways.ways_outlast(@forest, at_night, @forest, @colony)
   proof ways.ways_outlast(@forest, @colony, @forest, at_night)
-  Evening { day: @day - 1, forced_march, hauls, food, night, evacuated }
+  Evening {
+    day: @day - 1,
+    forced_march,
+    hauls,
+    food,
+    night,
+    evacuated,
+    columns: proof_only(flow.columns),
+    dusk: proof_only(dusk),
+  }
 }
 
 fn Game.run_raids(edit self, flow: Traffic) -> List<Haul> {
   claim @colony.size == old @colony.size - result.sum(haul => haul.dead)
+  claim @forest.has_lost(result.sum(haul => haul.food), old @forest)
+  claim result.map(haul => haul.target) == (old @colony).raids()
+  claim forage.are_carried_by(result, flow.columns, @daylight)
   claim every cell: Cell {
     @colony.ants(:raid(cell)) == 0
       and @colony.ants(:crew(cell)) == (old @colony).ants(:crew(cell))
@@ -319,6 +350,7 @@ fn Game.run_raids(edit self, flow: Traffic) -> List<Haul> {
 // Returns the walks of the crews that rain would cut off.
 fn Game.weather_the_night(edit self, load: Load) -> List<Walk> {
   claim @colony.size == old @colony.size
+  claim @forest.has_regrown_from(old @forest, @day)
   claim walk_home(result, old @forest, old @colony, @colony, @home)
   claim every job: Job {
     stays_unless_cut_off(job, @forest, old @colony, @colony, @home)
