@@ -32,7 +32,7 @@ pub data Tile {
   richness: Prey = 0,         // The prey that it has when it's left alone.
   prey: Prey = 0,
   scent: Scent = 0,
-}
+} where terrain is not :stream or crew_needed > 0
 
 pub data Forest { tiles: [Tile; cell_count], is_raining: Bool = false }
 

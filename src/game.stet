@@ -27,6 +27,8 @@ pub type Game {
 }
   // Every crew and every raid always has a way home.
   claim strands_nobody(@forest, @colony, @home)
+  // A colony that has to move still has the whole day to do it in.
+  claim @daylight == forage.day_minutes or not @brood.forces_move()
 
 pub data Evening {
   day: Size,
@@ -121,6 +123,8 @@ pub fn Game.raid(edit self, target: Cell, amount: Amount) {
 // Sets the size of a crew. If that closes a bridge, the crews beyond it come home first, and it
 // returns their walks.
 pub fn Game.build(edit self, structure: Structure, cell: Cell, amount: Amount) -> List<Walk> {
+  claim never panics except [roads.too_wide]
+  claim terminates
   claim if fails { identical(self, old self) }
   claim @colony.size == old @colony.size
 
@@ -160,6 +164,8 @@ pub fn Game.shelter(edit self, amount: Amount) {
 
 // Calls off a raid, or calls a crew home after any that depend on it.
 pub fn Game.release(edit self, cell: Cell) -> List<Walk> {
+  claim never panics except [roads.too_wide]
+  claim terminates
   claim if fails { identical(self, old self) }
   claim @colony.size == old @colony.size
 
@@ -188,6 +194,8 @@ pub fn Game.release(edit self, cell: Cell) -> List<Walk> {
 
 // Moves the colony, which takes part of the day. Nothing that it has built is left standing.
 pub fn Game.move(edit self, site: Cell) -> March {
+  claim never panics except [roads.too_wide]
+  claim terminates
   claim if fails { identical(self, old self) } else { @home == site and not @brood.forces_move() }
   claim @colony.size == old @colony.size
 
@@ -226,6 +234,8 @@ spec fn is_gathered(colony: Colony) -> Bool {
 // If the player won't move a brood that forces it, the colony spends the day moving by itself.
 // Returns none if it needn't move, or has nowhere to go.
 fn Game.move_if_forced(edit self) -> March? {
+  claim never panics except [roads.too_wide]
+  claim terminates
   claim @colony.size == old @colony.size and @brood.larder == old @brood.larder
   claim if result is some(journey) {
     (old @brood).forces_move()

@@ -16,6 +16,9 @@ pub fn cell_at(column: Int, row: Int) -> Cell? {
 
 // Ants never step diagonally, so a stream that runs diagonally still stops them.
 pub fn steps_between(a: Cell, b: Cell) -> Int {
+  // One step is to the next row, or along the same row, and never off one edge and onto the other.
+  claim (result == 1) == ((a - b).abs() == 24 or ((a - b).abs() == 1 and a / 24 == b / 24))
+
   (column_of(a) - column_of(b)).abs() + (row_of(a) - row_of(b)).abs()
 }
 

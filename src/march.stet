@@ -87,7 +87,7 @@ pub spec fn brings_everyone(
 }
 
 // The whole colony has to file through the narrowest place on its way.
-fn minutes_in_single_file(roads: Roads, trail: [Cell], ants: Size) -> Size {
+fn minutes_in_single_file(roads: Roads, trail: [Cell], ants: Size) -> Int {
   narrowest = trail.filter_map(cell => roads.passages[cell]?.width).min() else return 0
   ants * 30 / narrowest
 }

@@ -4,10 +4,11 @@ import ./forest { Forest, Terrain }
 import ./grid { Cell, cell_count }
 
 pub type Minutes = Int where 1 <= it <= 1000
+pub type Width = Size where it > 0
 
 pub data Passage {
   minutes: Minutes,  // To cross the square.
-  width: Size?,      // How many raiders it takes in a day. Open ground has no limit.
+  width: Width?,     // How many raiders it takes in a day. Open ground has no limit.
 }
 
 // A square with no passage can't be crossed.
@@ -40,12 +41,15 @@ pub spec fn room_at(forest: Forest, colony: Colony, cell: Cell) -> Int? {
   }
 }
 
+pub spec fn Roads.follow(self, forest: Forest, colony: Colony) -> Bool {
+  every cell: Cell {
+    (@passages[cell] is not none) == is_open(forest, colony, cell)
+  }
+}
+
 pub fn survey(forest: Forest, colony: Colony) -> Roads {
   // A stream is open exactly when enough ants hold it, and a trunk or a nest never is.
-  claim every cell: Cell {
-    (result.passages[cell] is not none) == is_open(forest, colony, cell)
-  }
-
+  claim result.follow(forest, colony)
   claim every cell: Cell {
     if result.passages[cell] is some(way) {
       way.width == room_at(forest, colony, cell) and way.minutes >= 10
@@ -67,8 +71,12 @@ pub fn passage(forest: Forest, cell: Cell, crew: Size) -> Passage? {
   if terrain is not :stream | :log | :roots or crew < forest.crew_needed(cell) { return bare }
 
   bare_width = if bare is some(ground) { ground.width else panic("it's a narrow place") } else { 0 }
-  Passage { minutes: level_minutes, width: bare_width + raiders_per_builder * crew }
+  width = Width.of(bare_width + raiders_per_builder * crew) else too_wide()
+  Passage { minutes: level_minutes, width }
 }
+
+// This has a name so that a claim can allow this one overflow, and no other panic.
+pub fn too_wide() -> never { panic("no season breeds a crew of quadrillions") }
 
 table bare_passage(terrain: Terrain) -> Passage? {
   :litter                      => Passage { minutes: level_minutes, width: none }

@@ -51,6 +51,8 @@ pub fn shortcuts(game: Game) -> List<Lead> {
 
 // Much prey and a short trip rank first. Ground that's being raided today is left out.
 fn ranked_targets(game: Game, from_home: Ways) -> List<Cell> {
+  claim every target in result { from_home.reaches(target) }
+
   raided = game.colony.raids()
   targets = cells_where(cell => {
     game.forest.tiles[cell].terrain is :litter
@@ -66,6 +68,8 @@ fn ranked_targets(game: Game, from_home: Ways) -> List<Cell> {
 }
 
 fn lead(game: Game, from_home: Ways, target: Cell, works: [Cell]) -> Lead {
+  proved require from_home.reaches(target)
+
   trail = from_home.trail(target)
   passages = trail.map(cell => {
     crew = if works.has(cell) {

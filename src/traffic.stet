@@ -6,7 +6,8 @@ import ./colony { Colony }
 import ./forest { Forest, full_scent }
 import ./grid { Cell, cell_count }
 import ./roads { Minutes, Passage, Roads }
-import ./ways { joins, leads }
+import ./ways { has_way, joins, leads }
+import ./withdrawal { strands_nobody }
 
 const waves = 6
 const longest_detour_minutes = 60
@@ -28,6 +29,7 @@ pub type Load = [Size; cell_count]
 pub data Traffic { columns: List<Column>, load: Load }
 
 pub fn flow(forest: Forest, colony: Colony, home: Cell) -> Traffic {
+  proved require strands_nobody(forest, colony, home)
   claim keeps_the_rules(result.columns, forest, colony, home)
 
   flow_on(roads.survey(forest, colony), forest, colony, home)
@@ -51,6 +53,7 @@ pub spec fn sent_to(columns: [Column], target: Cell) -> Int {
 }
 
 fn flow_on(roads: Roads, forest: Forest, colony: Colony, home: Cell) -> Traffic {
+  proved require roads.follow(forest, colony) and strands_nobody(forest, colony, home)
   claim every column in result.columns { follows_roads(column, roads, home) }
   claim fits(result, roads)
   claim every target: Cell {
@@ -77,7 +80,7 @@ fn flow_on(roads: Roads, forest: Forest, colony: Colony, home: Cell) -> Traffic 
 
       ants = wave_size(colony.ants(:raid(target)), wave)
       if ants == 0 { continue }
-      traffic.add(next_column(roads, forest, traffic.load, home, target, ants))
+      traffic.add(next_column(roads, forest, proof_only(colony), traffic.load, home, target, ants))
     }
   }
 
@@ -108,11 +111,13 @@ fn wave_size(ants: Size, wave: Int) -> Size { ants * (wave + 1) / waves - ants *
 fn next_column(
   roads: Roads,
   forest: Forest,
+  colony: ProofOnly<Colony>,
   load: Load,
   home: Cell,
   target: Cell,
   ants: Size,
 ) -> Column {
+  proved require roads.follow(forest, colony) and has_way(forest, colony, target, home)
   claim follows_roads(result, roads, home)
   claim result.target == target and result.through + result.stuck == ants
   claim every cell in result.trail {
@@ -124,7 +129,7 @@ fn next_column(
   var tolls: [Minutes?; cell_count] = [none; cell_count]
   for cell in 0..cell_count {
     invariant every open in 0..cell_count {
-      tolls[open] is none or roads.passages[open] is not none
+      (tolls[open] is not none) == (open < cell and roads.passages[open] is not none)
     }
 
     passage = roads.passages[cell] else continue
@@ -133,7 +138,9 @@ fn next_column(
       + if is_full { longest_detour_minutes } else { 0 }
   }
 
-  trail = ways.cheapest(home, tolls).trail(target)
+  from_home = ways.cheapest(home, tolls)
+  proof ways.reaches_both_ends(from_home, forest, colony, target, home)
+  trail = from_home.trail(target)
   var minutes: Size = 0, through = ants, jam: Cell? = none
   for cell in trail {
     passage = roads.passages[cell] else panic("a trail keeps to the roads")

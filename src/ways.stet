@@ -18,6 +18,17 @@ pub type Ways {
   // No square that has a way to the origin is missed.
   claim @costs[@origin] is not none
   claim every cell: Cell { is_explored(@tolls, @costs, cell) }
+  claim are_bounded(@costs)
+
+// No way is longer than one that crosses every square that's reached.
+spec fn are_bounded(costs: [Size?; cell_count]) -> Bool {
+  every cell: Cell {
+    (costs[cell] else 0) <= 1000 * costs.count(cost => cost is not none)
+  }
+}
+
+// This falls whenever a square is first reached, or a cheaper way to it is found.
+spec fn slack(costs: [Size?; cell_count]) -> Int { costs.sum(cost => cost else 1_000_000) }
 
 // If this square is reached and can be crossed, then all of its neighbors are reached.
 spec fn is_explored(tolls: [Minutes?; cell_count], costs: [Size?; cell_count], cell: Cell) -> Bool {
@@ -50,6 +61,8 @@ spec fn is_queued(frontier: [(Size, Cell)], costs: [Size?; cell_count], cell: Ce
 // Dijkstra's algorithm.
 pub fn cheapest(origin: Cell, tolls: [Minutes?; cell_count]) -> Ways {
   claim result.origin == origin and result.tolls == tolls
+  claim never panics
+  claim terminates
 
   var costs: [Size?; cell_count] = [none; cell_count]
   var previous: [Cell; cell_count] = [origin; cell_count]
@@ -59,14 +72,20 @@ pub fn cheapest(origin: Cell, tolls: [Minutes?; cell_count]) -> Ways {
   while frontier.pop((a, b) => a < b) is some((cost, cell)) {
     // Costs only ever fall, so each square stays farther away than the one before it.
     invariant leads_back(origin, tolls, costs, previous)
-    invariant costs[origin] is not none
+    invariant costs[origin] is not none and are_bounded(costs)
+    decreases (slack(costs), frontier.size)
     invariant every other: Cell {
       is_explored(tolls, costs, other) or is_queued(frontier.items(), costs, other)
     }
 
     if costs[cell] != cost { continue }  // A cheaper way was found after this one was queued.
     toll = tolls[cell] else continue
+    spec slack_before = slack(costs)
+    spec queued_before = frontier.size
     for turn, direction in Direction.all {
+      invariant are_bounded(costs)
+      invariant slack(costs) < slack_before
+        or (slack(costs) == slack_before and frontier.size == queued_before)
       invariant leads_back(origin, tolls, costs, previous) and costs[cell] == cost
       invariant costs[origin] is not none
       invariant every other: Cell {
@@ -125,6 +144,7 @@ pub fn Ways.reaches(self, cell: Cell) -> Bool { @costs[cell] is not none }
 
 pub fn Ways.cost(self, cell: Cell) -> Size {
   require @reaches(cell)
+  proved require @reaches(cell)
 
   @costs[cell] else panic("it's reached")
 }
@@ -132,6 +152,7 @@ pub fn Ways.cost(self, cell: Cell) -> Size {
 // Returns the squares on the way back from `start`, ending with the origin and leaving out `start`.
 pub fn Ways.trail(self, start: Cell) -> List<Cell> {
   require @reaches(start)
+  proved require @reaches(start)
   claim joins(start, result, @origin)
   claim every cell in result {
     @tolls[cell] is not none and @reaches(cell) and @cost(cell) < @cost(start)
@@ -141,6 +162,7 @@ pub fn Ways.trail(self, start: Cell) -> List<Cell> {
   while at != @origin {
     invariant joins(start, trail, at)
     invariant @reaches(at) and @cost(at) <= @cost(start)
+    decreases @cost(at)
 
     at = @previous[at]
     trail.push(at)

@@ -2,6 +2,7 @@
 import ./colony { Colony, Job }
 import ./forest { Forest }
 import ./grid { Cell }
+import ./roads
 import ./ways { Ways, has_way, joins, leads }
 
 // A crew lets go of the square `from`, and walks over the squares of `trail`.
@@ -88,6 +89,8 @@ pub fn bring_home(edit colony: Colony, forest: Forest, before: Ways, crews: [Cel
     }
   }
 
+  claim never panics except [roads.too_wide]
+  claim terminates
   claim strands_nobody(forest, colony, before.origin)
   claim colony.size == old colony.size
   claim every job: Job {
