@@ -1,5 +1,7 @@
 // The colony's workers, and the job that each one has. Only this module can change the counts.
-import ./grid { Cell, cells_where }
+part proofs/colony
+
+import ./grid { Cell, cell_count, cells_where }
 
 pub type Job =
   | shelter
@@ -16,8 +18,23 @@ pub type Colony {
 }
   // The jobs add up to the colony.
   claim @size == @resting + @jobs.values().sum()
+  // So do the shelter and the ants on each square, which is how the reports count them.
+  claim @size == @resting + (@jobs.get(:shelter) else 0) + afield(@jobs, cell_count)
   // A job that has no ants isn't listed.
   claim every _, ants in @jobs { ants > 0 }
+
+// How many ants are in crews or raids on the first so many squares.
+pub spec fn afield(jobs: Map<Job, Size>, squares: Int) -> Int {
+  range_list(0, squares).sum(cell => on_square(jobs, cell))
+}
+
+spec fn on_square(jobs: Map<Job, Size>, cell: Int) -> Int {
+  if 0 <= cell < cell_count {
+    (jobs.get(:crew(cell)) else 0) + (jobs.get(:raid(cell)) else 0)
+  } else {
+    0
+  }
+}
 
 pub fn Colony.new(size: Size) -> Colony {
   claim result.size == size and result.resting == size
@@ -38,6 +55,7 @@ pub fn Colony.assign(edit self, job: Job, ants: Size) {
   if ants > available { fail TooFewAnts { available } }
   @resting = available - ants
   if ants == 0 { _ = @jobs.swap_remove(job) } else { @jobs[job] = ants }
+  proof one_job_changes(old @jobs, @jobs, job, cell_count)
 }
 
 // Ends a job. The ants that survived it go back to rest.
@@ -50,6 +68,7 @@ pub fn Colony.dismiss(edit self, job: Job, dead: Size = 0) {
   @resting += @ants(job) - dead
   @size -= dead
   _ = @jobs.swap_remove(job)
+  proof one_job_changes(old @jobs, @jobs, job, cell_count)
 }
 
 pub fn Colony.recall_all(edit self) {

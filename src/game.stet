@@ -27,6 +27,10 @@ pub type Game {
 }
   // Every crew and every raid always has a way home.
   claim strands_nobody(@forest, @colony, @home)
+  // Crews are only where something can be built.
+  claim every cell: Cell {
+    @colony.ants(:crew(cell)) == 0 or structure_for(@forest.tiles[cell].terrain) is not none
+  }
   // A colony that has to move still has the whole day to do it in.
   claim @daylight == forage.day_minutes or not @brood.forces_move()
 

@@ -1,10 +1,11 @@
 // Puts the state of the game into words.
 import unicode
 import ./brood { Night, hungry_nights_to_move, nights_to_grow }
+import ./colony
 import ./forage { Haul }
 import ./forest { Structure, structure_for }
 import ./game { Ending, Evening, Game, Refusal, last_day, size_to_divide }
-import ./grid { Cell, cell_name, spread_out }
+import ./grid { Cell, cell_count, cell_name, spread_out }
 import ./march { March }
 import ./rivals
 import ./roads
@@ -22,17 +23,30 @@ pub fn goal() -> Text {
 
 // Shows how the jobs add up to the colony.
 pub fn census(game: Game) -> Text {
-  var parts: List<Text> = ["{game.colony.ants(:shelter).with_commas()} sheltering"]
-  for structure in Structure.all {
-    sites = game.colony.crews().filter(cell => structure_at(game, cell) == structure)
-    builders = sites.sum(cell => game.colony.ants(:crew(cell)))
-    if builders > 0 { parts.push("{builders.with_commas()} in {structure.name}s") }
+  parts = shares(game).map(share => "{share.ants.with_commas()} {share.doing}")
+  "{ants(game.colony.size)} = {parts.join(" + ")}"
+}
+
+data Share { ants: Size, doing: Text }
+
+// The shelter and the resting ants are listed even if there are none.
+fn shares(game: Game) -> List<Share> {
+  claim result.sum(share => share.ants) == game.colony.size
+
+  var builders = List.filled(Structure.all.size, Size(0)), raiders: Size = 0
+  for cell in 0..cell_count {
+    invariant builders.sum() + raiders == colony.afield(game.colony.jobs, cell)
+
+    crew = game.colony.ants(:crew(cell))
+    if crew > 0 { builders[Int(structure_at(game, cell))] += crew }
+    raiders += game.colony.ants(:raid(cell))
   }
 
-  raiders = game.colony.raids().sum(cell => game.colony.ants(:raid(cell)))
-  if raiders > 0 { parts.push("{raiders.with_commas()} raiding") }
-  parts.push("{game.colony.resting.with_commas()} resting")
-  "{ants(game.colony.size)} = {parts.join(" + ")}"
+  afield = Structure.all.map(kind => Share { ants: builders[Int(kind)], doing: "in {kind.name}s" })
+    + [Share { ants: raiders, doing: "raiding" }]
+  [Share { ants: game.colony.ants(:shelter), doing: "sheltering" }]
+    + afield.filter(share => share.ants > 0)
+    + [Share { ants: game.colony.resting, doing: "resting" }]
 }
 
 pub fn morning(game: Game) -> List<Text> {
