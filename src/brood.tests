@@ -43,3 +43,16 @@ test "whatever happens next, no move comes sooner than the one foretold for no f
     workers += brood.pass_night(day.food, day.shelter, workers).hatched else 0
   }
 }
+
+// The proof of this rule leaves out a colony that's too small to lay a brood.
+test "nor does it in a colony of under three ants" {
+  var workers: Size = each(0..fewest_to_lay)
+  var brood = Brood { larvae: each(0..6), age: each(0, 9, 10, 11), larder: each(0..4) }
+  soonest = brood.nights_until_move(0, workers, 36) else 36
+  (fed_nights, shelter) = (each(0..4), each(0, 10))
+  for night in 0..soonest {
+    expect not brood.forces_move()
+    workers += brood.pass_night(if night < fed_nights { 1 } else { 0 }, shelter, workers).hatched
+      else 0
+  }
+}

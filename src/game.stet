@@ -33,6 +33,12 @@ pub type Game {
   }
   // A colony that has to move still has the whole day to do it in.
   claim @daylight == forage.day_minutes or not @brood.forces_move()
+  // Whatever the player does, a day that was free of a forced move stays so.
+  claim every method {
+    every day in @day..=last_day {
+      if (old self).can_stay_on(day) { @can_stay_on(day) }
+    }
+  }
 
 pub data Evening {
   day: Size,
@@ -96,8 +102,20 @@ pub fn Game.ending(self) -> Ending? {
 // Returns the day on which the brood will force a move, if this much food comes home every day.
 // Returns none if the season would end first.
 pub fn Game.forced_move_day(self, food: Size) -> Size? {
+  // With no food, it's the earliest day on which the brood could.
+  claim if food == 0 and @colony.size >= brood.fewest_to_lay {
+    every day in @day..(result else (last_day + 1)) { @can_stay_on(day) }
+  }
+
   if @day > last_day { return none }
   @day + try @brood.nights_until_move(food, @colony.size, last_day - @day)
+}
+
+// The brood won't force a move on this day, or before it.
+pub spec fn Game.can_stay_on(self, day: Int) -> Bool {
+  claim if result and day >= @day { not @brood.forces_move() }
+
+  @brood.holds_out(@colony.size, day - @day)
 }
 
 pub fn Game.ways(self) -> Ways { ways.quickest(@home, @forest, @colony) }
@@ -224,6 +242,7 @@ pub fn Game.move(edit self, site: Cell) -> March {
   @colony.recall_all()
   @form_shelter()
   @brood.settle()
+  proof brood.is_no_worse(@brood, @colony.size, old @brood, old @colony.size)
   @home = site
   @daylight -= journey.minutes
   journey
@@ -358,6 +377,7 @@ fn Game.run_raids(edit self, flow: Traffic) -> List<Haul> {
   }
 
   proof ways.ways_outlast(old @forest, old @colony, @forest, @colony)
+  proof brood.is_no_worse(@brood, @colony.size, @brood, old @colony.size)
   hauls
 }
 
