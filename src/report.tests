@@ -1,7 +1,8 @@
 // These tests read the reports as a player does, and hold the game to what they say.
+import random { Rng }
 import ./forest { Forest, Tile }
 import ./game { Game }
-import ./grid { cell_count }
+import ./grid { cell_count, parse_cell }
 import ./session { Session }
 import ./sketch { at, sketch }
 
@@ -153,4 +154,99 @@ test "a move is foretold up to the season's last day, and not beyond it" {
   }
 
   expect foretold.has(36) and foretold.has(none)
+}
+
+// Reads the number that follows some words, or 0 if the words aren't there.
+fn number_after(words: Str, reply: Str) -> Int {
+  unwrapped = reply.replace("\n", " ")
+  (_, some(rest)) = unwrapped.cut_text(words) else return 0
+  number_in((rest.words().first() else panic("no number follows")).trim_suffix("."))
+}
+
+// Returns the words in each row of a table, whose rows begin with a square.
+fn rows_in(reply: Str) -> List<List<Text>> {
+  rows = reply.lines().map(line => line.words().map(word => "{word.trim_suffix(",")}"))
+  rows.filter(row => row.size >= 3 and parse_cell(row[0]) is not none and row[1][0].is_digit())
+}
+
+fn count_of(job: Str, reply: Str) -> Int {
+  read_census(reply).1.sum(share => if share.1.starts_with(job) { share.0 } else { 0 })
+}
+
+fn ants_walking_home(reply: Str) -> Int {
+  reply.lines().sum(line => number_after(" comes apart, and ", line))
+}
+
+// Follows a few of the scouts' leads, and now and then moves or thins the shelter.
+fn give_orders(edit session: Session, edit rng: Rng) {
+  if rng.below(5) == 0 and rng.choice(rows_in(session.say("move"))) is some(site) {
+    builders = count_of("in ", session.say("jobs"))
+    reply = session.say("move {site[0]}")
+    expect ants_walking_home(reply) == builders and count_of("in ", reply) == 0
+  }
+
+  if rng.below(4) == 0 { session.say("shelter {rng.below(3000)}") }
+  for _ in 0..rng.below(5) {
+    lead = rng.choice(rows_in(session.say("scout"))) else return
+    for at in 5..lead.size - 1 by 2 { session.say("{lead[at]} {lead[at + 1]}") }
+
+    session.say("raid {lead[0]}")
+  }
+}
+
+test "a player can balance the books from one morning's report to the next" {
+  set_time_limit(120s)
+  seed = u64(each(0..8))
+  var session = Session.new(Game.new(seed)), rng = random.new(seed)
+  var morning = session.opening().join("\n")
+  for day in 1..36 {
+    give_orders(edit session, edit rng)
+    jobs = session.say("jobs")
+    reply = session.say("go")
+    check_food(morning, reply)
+    check_ants(jobs, reply)
+    check_larvae(day, morning, reply)
+    morning = reply
+  }
+}
+
+fn check_food(morning: Str, reply: Str) {
+  food = number_after("Food brought home: ", reply)
+  expect food == rows_in(reply).sum(row => number_in(row[3]))
+
+  needed = number_after("They need ", morning)
+  eaten = number_after("The brood got ", reply) + number_after("ate its fill of ", reply)
+  spoiled = number_after("ate its fill of {eaten.with_commas()}, and ", reply)
+  had = number_after("food tonight, and ", morning) + food
+  expect eaten == min(had, needed)
+  expect reply.contains("of the {needed.with_commas()} it needed") == (had < needed)
+  expect number_after("food tonight, and ", reply) == had - eaten - spoiled
+}
+
+fn check_ants(jobs: Str, reply: Str) {
+  hauls = rows_in(reply)
+  expect hauls.sum(row => number_in(row[1])) == count_of("raiding", jobs)
+
+  (total, shares) = read_census(reply)
+  dead = hauls.sum(row => number_in(row[4]))
+  expect total == read_census(jobs).0 - dead + number_after("the colony gains ", reply)
+  expect total == shares.sum(share => share.0)
+  expect count_of("in ", reply) == count_of("in ", jobs) - ants_walking_home(reply)
+}
+
+fn check_larvae(day: Int, morning: Str, reply: Str) {
+  lost = number_after("lost to hunger: ", reply) + number_after("lost to cold: ", reply)
+  living = larvae_in(morning) - lost
+  expect reply.contains("The brood hatches") == (number_after("hatch on day ", morning) == day)
+  if reply.contains("The brood hatches") {
+    expect number_after("the colony gains ", reply) == living
+    expect larvae_in(reply) == read_census(reply).0 * 2 / 5
+  } else {
+    expect larvae_in(reply) == living
+  }
+}
+
+fn larvae_in(morning: Str) -> Int {
+  line = morning.lines().first_where(line => line.contains(" larvae hatch")) else panic("no larvae")
+  number_in(line.cut(' ').0)
 }
