@@ -4,6 +4,7 @@ import ./forest { structure_for }
 import ./game { Game, size_to_divide }
 import ./grid { spread_out }
 import ./march
+import ./report
 import ./roads { raiders_per_builder }
 import ./scout { Lead }
 
@@ -14,11 +15,16 @@ const spare_food = 10
 test "a player who builds wins, and the same player loses without building" {
   set_time_limit(120s)
   seed: u64 = each(1, 2, 3)
-  expect final_size(seed, :builder) >= size_to_divide
-  expect final_size(seed, :walker) < size_to_divide
+  (won, lost) = (played_season(seed, :builder), played_season(seed, :walker))
+  expect won.colony.size >= size_to_divide and verdict(won).ends_with("You win.")
+  expect lost.colony.size < size_to_divide and verdict(lost).contains("short of the 20,000")
 }
 
-fn final_size(seed: u64, style: Style) -> Size {
+fn verdict(game: Game) -> Text {
+  report.ending(game.ending() else panic("the season is over"), game).join("\n")
+}
+
+fn played_season(seed: u64, style: Style) -> Game {
   var game = Game.new(seed)
   while game.ending() is none {
     game = planned_day(game, style)
@@ -26,7 +32,7 @@ fn final_size(seed: u64, style: Style) -> Size {
     while game.colony.crews().first() is some(cell) { _ = game.release(cell) }
   }
 
-  game.colony.size
+  game
 }
 
 // Stays while the ground feeds the brood, and otherwise tries the sites that the game suggests.

@@ -20,6 +20,9 @@ pub fn Session.opening(self) -> List<Text> {
 }
 
 pub fn Session.reply(edit self, line: Str) -> List<Text> {
+  // A line that isn't understood, or an order that's refused, changes nothing.
+  claim identical(self, old self) or Session.obey returned _
+
   paragraphs = {
     order = command.parse(line) else return []
     @obey(order)
@@ -34,6 +37,8 @@ pub fn Session.reply(edit self, line: Str) -> List<Text> {
 }
 
 fn Session.obey(edit self, order: Command) -> List<Text> {
+  claim if fails { identical(self, old self) }
+
   before = @game
   match order {
     :raid(target, amount) => {

@@ -118,3 +118,51 @@ test "a colony that has to move is told why it didn't" {
   for _ in 0..3 { expect session.say("go").starts_with("--- Evening") }
   expect session.reply("go")[0] == "There's no site within reach. Build a way out first."
 }
+
+test "a refused order is answered with its reason, and changes nothing" {
+  (order, reason) = each(
+    ("raid a5", "There's no prey around there."),
+    ("raid b1", "That has to be open ground."),
+    ("raid e1", "The ants have no way to get there."),
+    ("raid c1 6601", "Not enough ants are free for that. You have 6,600."),
+    ("bridge b1 7000", "Not enough ants are free for that. You have 6,900."),
+    ("shelter 9501", "Not enough ants are free for that. You have 9,500."),
+    ("wall b1", "A wall goes on a nest of rivals (X)."),
+    ("release a2", "No ants have a job there."),
+    ("move c1", "A new home has to be at least 4 steps away."),
+    ("go on", "That order has too many words. Type help to see how it goes."),
+  )
+  var session = session_in([".~*~*", ".", ".", ".", "."])
+  session.say("bridge b1")
+  session.say("raid c1 100")
+  before = session.game
+  expect session.say(order) == reason
+  expect session.game == before
+}
+
+test "everyone who's called back is named, whatever order did it" {
+  order = each("bridge b1 399", "release b1", "move e1")
+  var session = session_in([".~.~*"])
+  for line in ["bridge b1", "bridge d1", "raid a1 100", "raid e1 100"] { session.say(line) }
+  lines = session.reply(order)
+  expect lines.has("The bridge at D1 comes apart, and 400 ants walk home.")
+  expect lines.has("The raid on E1 is called off.")
+  expect lines.has("The raid on A1 is called off.") == (order == "move e1")
+}
+
+test "a forced move tells of its crews too, from the rear" {
+  var session = session_in([".~.~*"])
+  for line in ["bridge b1", "bridge d1", "go", "go", "go"] { session.say(line) }
+  expect session.reply("go")[..4] == [
+    "The shelter unlinks, and the column carries the brood by B1 C1 D1 E1.",
+    "The bridge at B1 comes apart, and 400 ants walk home.",
+    "The bridge at D1 comes apart, and 400 ants walk home.",
+    "--- Evening of day 4 ---",
+  ]
+}
+
+test "a shelter that's one ant short is said to be cold" {
+  var session = session_in(["."])
+  expect session.say("shelter 2999").starts_with("The shelter has 2,999 ants but needs 3,000")
+  expect session.say("shelter 3000").contains("the brood will be warm")
+}
