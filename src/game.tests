@@ -223,3 +223,21 @@ test "the raiders that rivals kill carry nothing home" {
   var game = game_in(["***", "X"])
   expect food_at_home(edit game) == 540 * 12 / 30
 }
+
+test "a site may be exactly 150 minutes away" {
+  var game = game_in(["................."])
+  expect game.move(at("Q1")) fails :bad_site(:too_far)
+  expect game.move(at("P1")).minutes == 120 + 150
+}
+
+test "a march is slowed by the narrowest place on its way" {
+  var game = game_in([each(".+=..", ".=+..")])
+  expect game.move(at("E1")).minutes == 120 + 100 + 10_000 * 30 / 1000
+}
+
+test "a raid that's ordered again counts its own ants as free" {
+  var game = game_in([".....*"])
+  game.raid(at("F1"), :all)
+  game.raid(at("F1"), :usual)
+  expect game.colony.ants(:raid(at("F1"))) == 1867
+}

@@ -14,3 +14,9 @@ test "a ramp makes a log quicker and wider" {
 }
 
 expect passage(sketch(["X#"]), each(0, 1), 5000) is none
+
+test "in rain a bridge needs half as many ants again, and a ramp or a wall no more" {
+  forest = Forest { ..sketch(["~=X"]), is_raining: true }
+  expect passage(forest, at("A1"), 599) is none and passage(forest, at("A1"), 600) is not none
+  expect forest.crew_needed(at("B1")) == 200 and forest.crew_needed(at("C1")) == 300
+}

@@ -1,8 +1,9 @@
 // Plays whole seasons at random, and checks the rules in NOTES.md after every order.
 import random { Rng }
+import ./forage { Haul }
 import ./forest { Tile, structure_for }
 import ./game { Amount, Game, last_day }
-import ./grid { Cell, cell_count, cells_where }
+import ./grid { Cell, cell_count, cells_where, steps_between }
 import ./march { March }
 import ./withdrawal { Walk }
 
@@ -77,12 +78,48 @@ fn pass_day(edit game: Game) {
     check_withdrawal(before, game, evening.evacuated)
   }
 
+  check_hauls(before, evening.hauls)
   expect game.colony.raids().is_empty()
   expect evening.hauls.map(haul => haul.sent)
     == before.colony.raids().map(target => before.colony.ants(:raid(target)))
   expect evening.hauls.all(haul => haul.food <= before.forest.prey_around(haul.target))
   expect before.brood.larder + evening.hauls.sum(haul => haul.food)
     == evening.night.eaten + evening.night.spoiled + game.brood.larder
+}
+
+// Works out each raid's food and deaths from its waves, by the rules that the player is given.
+fn check_hauls(game: Game, hauls: [Haul]) {
+  columns = game.traffic().columns
+  var ground = copy game.forest
+  for haul in hauls {
+    var trips = 0, killed = 0
+    for wave in columns.filter(column => column.target == haul.target) {
+      lost = worst_attack(game, [wave.target] + wave.trail, wave.through)
+      killed += lost
+      trips += (wave.through - lost) * game.daylight / (2 * wave.minutes + 60)
+    }
+
+    expect haul.dead == killed + (haul.sent - killed) / 100
+    expect haul.food == min(trips / 30, ground.prey_around(haul.target))
+    _ = ground.hunt(haul.target, haul.food)
+  }
+}
+
+fn worst_attack(game: Game, squares: [Cell], raiders: Int) -> Int {
+  open_ground = cells_where(cell => game.forest.tiles[cell].terrain is :litter)
+  var worst = 0
+  for nest in cells_where(cell => game.forest.tiles[cell].terrain is :rivals) {
+    doorsteps = open_ground.filter(cell => steps_between(cell, nest) == 1)
+    is_passed = squares.any(cell => {
+      open_ground.has(cell) and doorsteps.any(doorstep => steps_between(cell, doorstep) <= 1)
+    })
+
+    whole = Int(game.forest.tiles[nest].crew_needed)
+    gap = max(whole - game.colony.ants(:crew(nest)), 0)
+    if is_passed { worst = max(worst, (raiders * gap).ceil_div(10 * whole)) }
+  }
+
+  worst
 }
 
 // The jobs add up, and every ant with a job has a way between it and home.

@@ -45,3 +45,11 @@ test "a full bridge spills over onto a vine nearby" {
 test "nobody crosses a bridge that's one ant short" {
   expect raid_on(sketch([".~*", ".+."]), "C1", 3600, "B1", 399).load[at("B1")] == 0
 }
+
+// On its own scent, the way by the vine takes 24 minutes. These ways around take 80 and 100.
+test "a wave goes up to an hour out of its way around a full place, and no farther" {
+  near = raid_on(sketch([".+*", ".#.", ".#.", "..."]), "C1", 7200)
+  far = raid_on(sketch([".+*", ".#.", ".#.", ".#.", "..."]), "C1", 7200)
+  expect near.columns.sum(column => column.stuck) == 0
+  expect far.columns.sum(column => column.stuck) == 6000
+}
