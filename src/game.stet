@@ -9,7 +9,7 @@ import ./grid { Cell }
 import ./march { BadSite, March }
 import ./roads { is_open }
 import ./traffic { Column, Load, Traffic }
-import ./ways { Ways }
+import ./ways { Ways, has_way }
 import ./withdrawal { Walk, bring_home, stays_unless_cut_off, strands_nobody, walk_home }
 
 pub const first_size = 10_000
@@ -318,8 +318,9 @@ pub fn Game.end_day(edit self) -> Evening {
     }
   }
 
-  // Every raider is home by night.
+  // Every raider is home by night, and the next day has all of its light.
   claim every cell: Cell { @colony.ants(:raid(cell)) == 0 }
+  claim @day == old @day + 1 and @daylight == forage.day_minutes
 
   forced_march = @move_if_forced()
   spec settled = @colony
@@ -329,20 +330,11 @@ pub fn Game.end_day(edit self) -> Evening {
   food = hauls.sum(haul => haul.food)
   spec dusk = @forest
   evacuated = @weather_the_night(flow.load)
-  spec at_night = @colony
   prove if forced_march is not none and evacuated.size > 0 {
     evacuated.any(walk => walk.from == evacuated[0].from)
   }
 
-  night = @brood.pass_night(food, @colony.ants(:shelter), @colony.size)
-  if night.hatched is some(workers) { @colony.hatch(workers) }
-  proof ways.ways_outlast(@forest, at_night, @forest, @colony)
-
-  @day += 1
-  @daylight = forage.day_minutes
-  @form_shelter()
-  proof ways.ways_outlast(@forest, at_night, @forest, @colony)
-  proof ways.ways_outlast(@forest, @colony, @forest, at_night)
+  night = @tend_brood(food)
   Evening {
     day: @day - 1,
     forced_march,
@@ -385,6 +377,11 @@ fn Game.run_raids(edit self, flow: Traffic) -> List<Haul> {
 fn Game.weather_the_night(edit self, load: Load) -> List<Walk> {
   claim @colony.size == old @colony.size
   claim @forest.has_regrown_from(old @forest, @day)
+  claim every cell: Cell {
+    @colony.ants(:crew(cell)) <= (old @colony).ants(:crew(cell))
+      and @colony.ants(:raid(cell)) <= (old @colony).ants(:raid(cell))
+  }
+
   claim walk_home(result, old @forest, old @colony, @colony, @home)
   claim every job: Job {
     stays_unless_cut_off(job, @forest, old @colony, @colony, @home)
@@ -394,6 +391,29 @@ fn Game.weather_the_night(edit self, load: Load) -> List<Walk> {
   crews = @colony.crews()
   @forest.pass_night(@day, load, brings_rain: @rainy_days.has(Size(@day + 1)))
   bring_home(edit @colony, @forest, before, crews)
+}
+
+// Feeds the brood through the night, and begins the next day.
+fn Game.tend_brood(edit self, food: Size) -> Night {
+  claim @colony.size == old @colony.size + (result.hatched else 0)
+  claim old @brood.larder + food == result.eaten + result.spoiled + @brood.larder
+  claim @day == old @day + 1 and @daylight == forage.day_minutes
+  claim every cell: Cell {
+    @colony.ants(:crew(cell)) == (old @colony).ants(:crew(cell))
+      and @colony.ants(:raid(cell)) == (old @colony).ants(:raid(cell))
+      and has_way(@forest, @colony, cell, @home) == has_way(@forest, old @colony, cell, @home)
+  }
+
+  night = @brood.pass_night(food, @colony.ants(:shelter), @colony.size)
+  if night.hatched is some(workers) { @colony.hatch(workers) }
+  proof ways.ways_outlast(@forest, old @colony, @forest, @colony)
+
+  @day += 1
+  @daylight = forage.day_minutes
+  @form_shelter()
+  proof ways.ways_outlast(@forest, old @colony, @forest, @colony)
+  proof ways.ways_outlast(@forest, @colony, @forest, old @colony)
+  night
 }
 
 // Each dawn the shelter takes the ants that the brood needs, or else all that are free.
