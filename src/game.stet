@@ -181,7 +181,6 @@ pub fn Game.shelter(edit self, amount: Amount) {
 
   ants = @count(:shelter, amount, usual: @brood.shelter_needed())
   assign(edit @colony, :shelter, ants)
-  proof ways.ways_outlast(@forest, old @colony, @forest, @colony)
 }
 
 // Calls off a raid, or calls a crew home after any that depend on it.

@@ -74,6 +74,8 @@ pub fn cheapest(origin: Cell, tolls: [Minutes?; cell_count]) -> Ways {
     invariant leads_back(origin, tolls, costs, previous)
     invariant costs[origin] is not none and are_bounded(costs)
     decreases (slack(costs), frontier.size)
+
+    // A square waits in the frontier until it's explored, so none is left over at the end.
     invariant every other: Cell {
       is_explored(tolls, costs, other) or is_queued(frontier.items(), costs, other)
     }
@@ -87,13 +89,13 @@ pub fn cheapest(origin: Cell, tolls: [Minutes?; cell_count]) -> Ways {
       invariant slack(costs) < slack_before
         or (slack(costs) == slack_before and frontier.size == queued_before)
       invariant leads_back(origin, tolls, costs, previous) and costs[cell] == cost
-      invariant costs[origin] is not none
       invariant every other: Cell {
         other == cell
           or is_explored(tolls, costs, other)
           or is_queued(frontier.items(), costs, other)
       }
 
+      // Each neighbor that has been tried is reached.
       invariant every tried in 0..turn {
         if neighbor(cell, Direction.all[tried]) is some(next) { costs[next] is not none }
       }
@@ -108,6 +110,7 @@ pub fn cheapest(origin: Cell, tolls: [Minutes?; cell_count]) -> Ways {
     prove every next: Cell {
       if steps_between(cell, next) == 1 { costs[next] is not none }
     } by {
+      // The four directions are the only steps that there are.
       grid.steps_go_to_neighbors(cell, next)
     }
   }

@@ -21,8 +21,6 @@ proof fn lasts_longer(better: Stores, worse: Stores, nights: Int) {
   decreases max(nights, 0)
   claim if lasts(worse, nights) { lasts(better, nights) }
 
-  prove eats(better) <= eats(worse)
-
   if nights > 0 and worse.larder >= eats(worse) {
     lasts_longer(after_a_meal(better), after_a_meal(worse), nights - 1)
   }

@@ -16,6 +16,7 @@ proof fn finds_every_way(found: Ways, forest: Forest, colony: Colony) {
   prove every cell: Cell {
     if has_way(forest, colony, cell, found.origin) { found.reaches(cell) }
   } by {
+    // The search starts at one end of that way.
     reaches_both_ends(found, forest, colony, cell, found.origin)
   }
 }
@@ -26,7 +27,6 @@ pub proof fn keeps_its_way(found: Ways, forest: Forest, colony: Colony, start: C
   claim has_way(forest, colony, start, found.origin)
 
   way_back_leads(found, forest, colony, start)
-  is_a_way(forest, colony, start, Route { trail: way_back(found, start) }, found.origin)
 }
 
 pub spec fn is_open_up_to(found: Ways, forest: Forest, colony: Colony, start: Cell) -> Bool {
@@ -53,11 +53,6 @@ proof fn way_back_leads(found: Ways, forest: Forest, colony: Colony, start: Cell
   claim leads(forest, colony, start, way_back(found, start), found.origin)
 
   if start != found.origin { way_back_leads(found, forest, colony, found.previous[start]) }
-}
-
-proof fn is_a_way(forest: Forest, colony: Colony, start: Cell, route: Route, end: Cell) {
-  require leads(forest, colony, start, route.trail, end)
-  claim has_way(forest, colony, start, end)
 }
 
 // A search that gets onto either end of a way also reaches the other.
@@ -97,9 +92,6 @@ proof fn spreads_along(
 
   if trail.size > 0 {
     spreads_along(found, forest, colony, trail[0], trail[1..], end)
-    prove steps_between(start, trail[0]) == 1
-    prove is_explored(found.tolls, found.costs, start)
-    prove is_explored(found.tolls, found.costs, trail[0])
   }
 }
 
