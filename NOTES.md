@@ -4,13 +4,16 @@
 - SPEC.md gives no ending. Here a game is one season of three broods, won by growing the colony
   large enough to divide.
 - SPEC.md doesn't say what a wall keeps out. Here it shuts in a nest of rival ants.
+- The rivals' tenth is rounded up for each of a raid's six waves, so a raid of six ants or fewer
+  that passes a nest is wiped out. Should it be rounded once for the raid?
 
 ## Rules that must always hold
 1. Each ant has exactly one job, and the jobs add up to the colony. Only a birth or a death changes
    its size.
 2. Traffic crosses a gap only while enough ants hold it.
-3. When the colony moves, bridges come apart from the rear, and nobody is left behind. Nor is anyone
-   stranded when a single bridge is given up or fails.
+3. Every crew and raid always has a way home. When the colony moves, bridges come apart from the
+   rear, and nobody is left behind. Nor is anyone stranded when a single bridge is given up or
+   fails.
 4. No more raiders get through a narrow place than it has room for.
 5. The evening report is honest: the food it counts was taken from the ground, and the brood never
    forces a move sooner than the earliest day that it warned of.
@@ -30,6 +33,8 @@ The game tells the player its main rules, which are in src/rules.txt. Beyond tho
 - The shelter forms again at its full size each dawn and after a move, if enough ants are free.
 - A night with no food kills a quarter of the larvae, and one with no shelter a tenth. Workers
   don't eat.
+- The day of a move "at today's haul" is an estimate, which takes the shelter to be full and no
+  raider to die.
 - Hungry nights needn't be in a row, and only a move clears their count.
 - The colony moves at most once a day, and takes its stored food along. The day's raids are called
   off, and a march that outlasts the daylight still arrives.

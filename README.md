@@ -30,25 +30,51 @@ with what you type marked by `>`:
       on day 4 at today's haul, or on day 4 if no more food comes.
 
 ## What's proved
-- The jobs, with the resting ants, add up to the colony. Its size changes only by an evening's
-  births and deaths.
+These hold in every game. Most are claims on the orders that a session calls, in src/game.stet.
+
+**Jobs.** The jobs, with the resting ants, add up to the colony, and so do the numbers that go into
+the printed line of jobs. The colony's size changes only by the births and deaths of an evening.
+
+**Nobody is left behind.**
+- Every crew and every raid always has a way home, over dry ground and bridges that hold.
+- When a crew is released or thinned, or rain closes a bridge, exactly the jobs that are cut off
+  end. Each crew that leaves walks all the way home, over squares that were open before.
+- When the colony moves, by order or by force, the column with the brood and every crew walk all the
+  way to the new home over such squares, and no crew or raid stays out.
+- In all of those, no crew sets foot on a square whose own crew has already let go.
+- Building, releasing, moving and calling crews home always finish, and can't crash short of a crew
+  of quadrillions.
+
+**Traffic and food.**
 - Every raid's trail is unbroken, and crosses a stream only where the bridge has the ants it needs.
-- No more raiders get through a narrow place in a day than it has room for.
-- When the colony moves, the column and every crew walk all the way to the new home, and no crew
-  sets foot on a bridge that has already come apart.
-- The food that the raids bring is exactly what they took from the ground, and all of it is eaten,
-  spoils or is stored.
-- A raid, a building order, a shelter order, a release or a move that's refused changes nothing.
+- No more raiders get through a narrow place in a day than the room that the rules give it.
+- An evening's food is exactly what the ground lost to the raids, and the ground then has one
+  night's recovery. All of the food is eaten, spoils or is stored.
+- No raid brings more than those of its ants that got through could carry, in the daylight that was
+  left after any move. That goes by each wave's walking time, which is only proved to be at least
+  six minutes a square.
+- Of the nests that are found along a trail, the attack that's chosen is the worst.
 
-The proofs cover calls that return, and don't rule out a crash.
+**The warning.** Whatever the player does, the brood never forces a move before the day that's
+worked out for "if no more food comes". The proof leaves out a warning to a colony of under three
+ants, which is tested.
 
-## What's checked or only tested
-That every crew has a way home before the dismantling begins is checked each time, and the game
-would stop if one hadn't. The rest is only tested, by examples and by seasons of random orders:
-- Nobody is stranded when a single bridge is released, is thinned or fails in the rain.
-- The brood never forces a move before the day that it gave for "if no more food comes".
-- How many ants a bridge needs, how much room a narrow place has, and which orders are accepted.
-- Scent, rivals, how much a raid carries, the ground's recovery, the scouts' advice, and the printed
-  reports.
+**Refusals.** A line that isn't understood, or an order that's refused, changes nothing.
+
+The proofs take the standard library on trust. Apart from the orders named above, they cover calls
+that return, and don't rule out a crash elsewhere, such as a count that overflows.
+
+## What's only tested
+The proofs stop before anything is put into words. Tests read the printed reports as a player does:
+- The line of jobs has the ants that were ordered, and adds up.
+- Food, ants and larvae balance from each morning's report to the next, and crews that leave are
+  named.
+- The move comes on the day that's printed for no more food, if none comes. It comes on the day for
+  today's haul if that haul repeats, which is tested up to the first hatching.
+
+These are tested by examples, and many of them by seasons of random orders too:
+- Which orders are accepted, how many ants a bridge needs, and when it rains.
+- That a raid brings all that it can carry, from the patch around its target, and how many die.
+- Finding the nests along a trail, scent, detours, how long a march takes, and the scouts' advice.
 - In forests 1 to 3, a simple player wins if it builds, and loses if it doesn't. Not every forest
   is known to be winnable.
