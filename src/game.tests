@@ -180,6 +180,12 @@ test "rivals kill a tenth of the raiders that pass, less what a wall stops" {
   expect deaths_with(300) == 30
 }
 
+test "rivals don't wipe out a small raid" {
+  var game = Game.new(1)
+  game.raid(at("F5"), :exactly(6))
+  expect game.end_day().hauls[0].dead == 1
+}
+
 test "rivals don't attack over a stream" {
   var game = game_in(["...*", "~~~~", ".X.."])
   game.raid(at("D1"), :exactly(3000))
