@@ -167,10 +167,10 @@ test "rain closes a thin bridge, and the crews beyond it come home first" {
   expect game.ways().reaches(at("E1"))
 }
 
-fn deaths_with(wall: Size) -> Int {
+fn deaths_with(wall: Size, raiders: Size = 3000) -> Int {
   var game = game_in([".....*", "##X"])
   _ = game.build(:wall, at("C2"), :exactly(wall))
-  game.raid(at("F1"), :exactly(3000))
+  game.raid(at("F1"), :exactly(raiders))
   game.end_day().hauls[0].dead
 }
 
@@ -178,6 +178,17 @@ test "rivals kill a tenth of the raiders that pass, less what a wall stops" {
   expect deaths_with(0) == 300 + 27
   expect deaths_with(150) == 150 + 28
   expect deaths_with(300) == 30
+}
+
+type Raiders = Int where 1 <= it <= 6000
+type Wall = Int where 0 <= it <= 300
+
+test "a raid of any size loses the rivals' share, to within one ant" (
+  raiders: Raiders,
+  wall: Wall,
+) {
+  killed = (raiders * (300 - wall)).ceil_div(300 * 10)
+  expect deaths_with(wall, raiders) == killed + (raiders - killed) / 100
 }
 
 test "rivals don't wipe out a small raid" {
