@@ -4,8 +4,6 @@
 - SPEC.md gives no ending. Here a game is one season of three broods, won by growing the colony
   large enough to divide.
 - SPEC.md doesn't say what a wall keeps out. Here it shuts in a nest of rival ants.
-- The rivals' tenth is rounded up for each of a raid's six waves, so a raid of six ants or fewer
-  that passes a nest is wiped out. Should it be rounded once for the raid?
 
 ## Rules that must always hold
 1. Each ant has exactly one job, and the jobs add up to the colony. Only a birth or a death changes
@@ -28,6 +26,7 @@ The game tells the player its main rules, which are in src/rules.txt. Beyond tho
 - Raiders leave in six waves. A wave goes up to an hour out of its way around a full place.
 - Raids that share a narrow place or some prey take turns in the map's reading order.
 - A raid that passes several nests suffers only the worst attack. Rivals attack nobody but raiders.
+- A nest's tenth is rounded up, once for the whole raid.
 - Building and releasing take no daylight. A bridge or a ramp that's short of ants does nothing.
 - Closing a bridge calls off the raids, and calls home the crews, that would be cut off.
 - The shelter forms again at its full size each dawn and after a move, if enough ants are free.

@@ -68,19 +68,16 @@ fn raid(edit forest: Forest, colony: Colony, waves: [Column], daylight: Size) ->
 
   last = waves.last() else panic("every raid has at least one ant")
   sent = waves.sum(wave => wave.through + wave.stuck)
+  ambushes = rivals.ambushes(forest, colony, waves)
   var trips: Size = 0, killed: Size = 0, attacker: Cell? = none
   for done, wave in waves {
     invariant killed <= waves[..done].sum(each => each.through + each.stuck)
     invariant trips <= waves[..done].sum(each => each.through * daylight / (2 * each.minutes + 60))
 
-    var carriers = wave.through
-    if rivals.ambush(forest, colony, wave.target, wave.trail, wave.through) is some(ambush) {
-      carriers -= ambush.killed
-      killed += ambush.killed
-      attacker = ambush.nest
-    }
-
-    trips += carriers * daylight / round_trip(wave.minutes)
+    ambush = ambushes[done]
+    killed += ambush.killed
+    if ambush.killed > 0 { attacker = ambush.nest }
+    trips += (wave.through - ambush.killed) * daylight / round_trip(wave.minutes)
   }
 
   could_carry = trips / ants_per_prey

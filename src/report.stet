@@ -103,14 +103,10 @@ pub fn raid(game: Game, flow: Traffic, target: Cell) -> Text {
     text.add("\n  {ants(waves.sum(wave => wave.stuck))} will jam at {cell_name(jam)}.")
   }
 
-  attacks = waves.filter_map(
-    wave => rivals.ambush(game.forest, game.colony, target, wave.trail, wave.through)
-  )
-  if attacks.first() is some(attack) {
+  attacks = rivals.ambushes(game.forest, game.colony, waves).filter(ambush => ambush.killed > 0)
+  if attacks.first()?.nest is some(nest) {
     killed = ants(attacks.sum(each => each.killed))
-    text.add(
-      "\n  Rivals from {cell_name(attack.nest)} will kill {killed}, unless they're walled in."
-    )
+    text.add("\n  Rivals from {cell_name(nest)} will kill {killed}, unless they're walled in.")
   }
 
   text

@@ -1,11 +1,13 @@
 // Rival ants, which attack raiders on the open ground around their nests unless they're walled in.
 import ./colony { Colony }
 import ./forest { Forest }
-import ./grid { Cell, cells_where }
+import ./grid { Cell, cell_count, cells_where }
+import ./traffic { Column }
 
 const raiders_per_kill = 10
 
-pub data Ambush { nest: Cell, killed: Size }
+// What one wave meets on its way.
+pub data Ambush { nest: Cell?, raiders: Size, killed: Size }
 
 // Returns the nests whose ground a raid would cross.
 pub fn nests_along(forest: Forest, target: Cell, trail: [Cell]) -> List<Cell> {
@@ -13,39 +15,104 @@ pub fn nests_along(forest: Forest, target: Cell, trail: [Cell]) -> List<Cell> {
   nests.filter(nest => forest.patch(nest).any(cell => cell == target or trail.has(cell)))
 }
 
-// Returns the worst attack that these raiders would meet. A partial wall stops its share of one.
-pub fn ambush(
-  forest: Forest,
-  colony: Colony,
-  target: Cell,
-  trail: [Cell],
-  raiders: Size,
-) -> Ambush? {
-  // No nest on the way would kill more, and the attack is the one that its nest would make.
+// Returns what each of one raid's waves would meet.
+pub fn ambushes(forest: Forest, colony: Colony, waves: [Column]) -> List<Ambush> {
+  claim result.size == waves.size
+  claim every i in 0..waves.size { result[i].killed <= result[i].raiders == waves[i].through }
+  claim every i in 0..waves.size {
+    result[i].nest == worst_nest(forest, colony, waves[i].target, waves[i].trail)
+  }
+
+  // A nest kills its share of the whole raid, however that's divided into waves.
+  claim every nest: Cell {
+    killed_by(nest, result) == would_kill(forest, colony, nest, attacked_by(nest, result))
+  }
+
+  var met = List<Ambush>(), attacked: [Size; cell_count] = [0; cell_count]
+  for wave in waves {
+    invariant every nest: Cell {
+      attacked[nest] == attacked_by(nest, met)
+        and killed_by(nest, met) == would_kill(forest, colony, nest, attacked[nest])
+    }
+
+    attacker = worst_nest(forest, colony, wave.target, wave.trail)
+    var killed: Size = 0
+    if attacker is some(nest) {
+      killed_earlier = kills(forest, colony, nest, attacked[nest])
+      attacked[nest] += wave.through
+      killed = kills(forest, colony, nest, attacked[nest]) - killed_earlier
+    }
+
+    met.push(Ambush { nest: attacker, raiders: wave.through, killed })
+  }
+
+  met
+}
+
+spec fn attacked_by(nest: Cell, met: [Ambush]) -> Int {
+  met.sum(ambush => if ambush.nest == nest { ambush.raiders } else { 0 })
+}
+
+spec fn killed_by(nest: Cell, met: [Ambush]) -> Int {
+  met.sum(ambush => if ambush.nest == nest { ambush.killed } else { 0 })
+}
+
+// Returns none if every nest on the way is walled in.
+fn worst_nest(forest: Forest, colony: Colony, target: Cell, trail: [Cell]) -> Cell? {
+  claim if result is some(worst) { nests_along(forest, target, trail).has(worst) }
+
+  // No nest on the way lacks a larger share of its wall.
   claim every nest in nests_along(forest, target, trail) {
-    would_kill(forest, colony, nest, raiders) <= (result?.killed else 0)
+    if result is some(worst) {
+      gap(forest, colony, nest) * forest.tiles[worst].crew_needed
+        <= gap(forest, colony, worst) * forest.tiles[nest].crew_needed
+    } else {
+      gap(forest, colony, nest) == 0
+    }
   }
 
-  claim if result is some(attack) {
-    nests_along(forest, target, trail).has(attack.nest)
-      and attack.killed == would_kill(forest, colony, attack.nest, raiders)
-  }
+  var worst: Cell? = none, worst_gap = 0, worst_whole = 1
+  nests = nests_along(forest, target, trail)
+  for done, nest in nests {
+    invariant if worst is some(found) {
+      nests.has(found)
+        and worst_gap == gap(forest, colony, found)
+        and worst_whole == forest.tiles[found].crew_needed
+    } else {
+      worst_gap == 0
+    }
 
-  var worst: Ambush? = none
-  for nest in nests_along(forest, target, trail) {
-    needed = forest.crew_needed(nest)
-    lacking = needed - colony.ants(:crew(nest))
-    if lacking <= 0 { continue }
+    invariant worst_whole > 0
+    invariant every past in nests[..done] {
+      gap(forest, colony, past) * worst_whole <= worst_gap * forest.tiles[past].crew_needed
+    }
 
-    killed = (raiders * lacking).ceil_div(needed * raiders_per_kill)
-    if killed > (worst?.killed else 0) { worst = Ambush { nest, killed } }
+    lacking = gap(forest, colony, nest)
+    whole = forest.tiles[nest].crew_needed
+    if lacking * worst_whole <= worst_gap * whole { continue }
+    worst = nest
+    worst_gap = lacking
+    worst_whole = whole
   }
 
   worst
 }
 
+// Returns how many ants a nest's wall is short of.
+fn gap(forest: Forest, colony: Colony, nest: Cell) -> Size {
+  max(forest.tiles[nest].crew_needed - colony.ants(:crew(nest)), 0)
+}
+
+fn kills(forest: Forest, colony: Colony, nest: Cell, raiders: Size) -> Size {
+  claim result == would_kill(forest, colony, nest, raiders)
+
+  lacking = gap(forest, colony, nest)
+  if lacking == 0 { return 0 }
+  (raiders * lacking).ceil_div(forest.tiles[nest].crew_needed * raiders_per_kill)
+}
+
 // A nest kills a tenth of the raiders, less the share that its wall stops, rounded up.
-pub spec fn would_kill(forest: Forest, colony: Colony, nest: Cell, raiders: Size) -> Int {
+spec fn would_kill(forest: Forest, colony: Colony, nest: Cell, raiders: Int) -> Int {
   whole = Int(forest.tiles[nest].crew_needed)
   wall = colony.ants(:crew(nest))
   if wall >= whole { 0 } else { (raiders * (whole - wall)).ceil_div(whole * 10) }

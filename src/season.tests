@@ -92,9 +92,15 @@ fn check_hauls(game: Game, hauls: [Haul]) {
   columns = game.traffic().columns
   var ground = copy game.forest
   for haul in hauls {
-    var trips = 0, killed = 0
+    var trips = 0, killed = 0, attacked = [0; cell_count]
     for wave in columns.filter(column => column.target == haul.target) {
-      lost = worst_attack(game, [wave.target] + wave.trail, wave.through)
+      var lost = 0
+      if worst_nest(game, [wave.target] + wave.trail) is some(nest) {
+        earlier = attacked[nest]
+        attacked[nest] += wave.through
+        lost = toll(game, nest, attacked[nest]) - toll(game, nest, earlier)
+      }
+
       killed += lost
       trips += (wave.through - lost) * game.daylight / (2 * wave.minutes + 60)
     }
@@ -105,21 +111,25 @@ fn check_hauls(game: Game, hauls: [Haul]) {
   }
 }
 
-fn worst_attack(game: Game, squares: [Cell], raiders: Int) -> Int {
+fn worst_nest(game: Game, squares: [Cell]) -> Cell? {
   open_ground = cells_where(cell => game.forest.tiles[cell].terrain is :litter)
-  var worst = 0
+  var passed = List<Cell>()
   for nest in cells_where(cell => game.forest.tiles[cell].terrain is :rivals) {
     doorsteps = open_ground.filter(cell => steps_between(cell, nest) == 1)
     is_passed = squares.any(cell => {
       open_ground.has(cell) and doorsteps.any(doorstep => steps_between(cell, doorstep) <= 1)
     })
 
-    whole = Int(game.forest.tiles[nest].crew_needed)
-    gap = max(whole - game.colony.ants(:crew(nest)), 0)
-    if is_passed { worst = max(worst, (raiders * gap).ceil_div(10 * whole)) }
+    if is_passed { passed.push(nest) }
   }
 
-  worst
+  passed.min_by(nest => -toll(game, nest, 1_000_000_000))
+}
+
+fn toll(game: Game, nest: Cell, raiders: Int) -> Int {
+  whole = Int(game.forest.tiles[nest].crew_needed)
+  gap = max(whole - game.colony.ants(:crew(nest)), 0)
+  (raiders * gap).ceil_div(10 * whole)
 }
 
 // The jobs add up, and every ant with a job has a way between it and home.
