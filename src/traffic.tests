@@ -53,3 +53,8 @@ test "a wave goes up to an hour out of its way around a full place, and no farth
   expect near.columns.sum(column => column.stuck) == 0
   expect far.columns.sum(column => column.stuck) == 6000
 }
+
+test "a wave that's too large for either of two vines still uses both" {
+  traffic = raid_on(sketch([".+*", ".+."]), "C1", each(7200, 7206))
+  expect traffic.columns.sum(column => column.through) == 2400
+}
