@@ -1,3 +1,6 @@
+import random
+import ./game { Game }
+import ./grid { cells_where }
 import ./sketch { at, sketch }
 
 fn raid_on(forest: Forest, target: Str, ants: Size, bridge: Str = "A1", crew: Size = 0) -> Traffic {
@@ -57,4 +60,55 @@ test "a wave goes up to an hour out of its way around a full place, and no farth
 test "a wave that's too large for either of two vines still uses both" {
   traffic = raid_on(sketch([".+*", ".+."]), "C1", each(7200, 7206))
   expect traffic.columns.sum(column => column.through) == 2400
+}
+
+test "raiders take the quickest way with room, and jam only if there's none within an hour" {
+  seed = u64(each(0..200))
+  game = with_random_raids(seed)
+  standing = roads.survey(game.forest, game.colony)
+  var load: Load = [0; cell_count]
+  for column in game.traffic().columns {
+    var paces: [Minutes?; cell_count] = [none; cell_count]
+    for cell in 0..cell_count {
+      bare = standing.passages[cell]?.minutes else continue
+      paces[cell] = bare - bare * min(load[cell] / 20, 100) * 4 / 1000
+    }
+
+    if column.through > 0 {
+      expect quickest_with_room(game, paces, load, column.target) == column.minutes
+    }
+
+    for cell in column.trail { load[cell] += column.through }
+    if column.stuck > 0 and quickest_with_room(game, paces, load, column.target) is some(around) {
+      expect around >= column.minutes + 60
+    }
+  }
+}
+
+fn with_random_raids(seed: u64) -> Game {
+  var game = Game.new(seed), rng = random.new(seed)
+  game.shelter(:exactly(0))
+  from_home = game.ways()
+  targets =
+    cells_where(cell => game.forest.tiles[cell].terrain is :litter and from_home.reaches(cell))
+  for _ in 0..3 {
+    target = rng.choice(targets) else panic("home is reached")
+    game.raid(target, :exactly(rng.below(game.colony.resting + 1)))
+  }
+
+  game
+}
+
+fn quickest_with_room(
+  game: Game,
+  paces: [Minutes?; cell_count],
+  load: Load,
+  target: Cell,
+) -> Size? {
+  var tolls = copy paces
+  for cell, passage in roads.survey(game.forest, game.colony).passages {
+    if passage?.width is some(width) and load[cell] == width { tolls[cell] = none }
+  }
+
+  ways.cheapest(game.home, tolls).costs[target]
 }
