@@ -23,7 +23,8 @@ The game tells the player its main rules, which are in src/rules.txt. Beyond tho
 - A square takes 10 minutes to cross if it's open or built on. Bare roots take 25, a vine 30 and a
   bare log 50. Scent saves up to 40% of that, halves each night, and is washed away by rain.
 - In a day, roots take 1,500 raiders, a vine 1,200 and a log 1,000. A ramp's room is added to that.
-- Raiders leave in six waves. A wave goes up to an hour out of its way around a full place.
+- Raiders leave in six waves. They take the quickest way that has room, and those that don't fit
+  go up to an hour out of their way around each full place.
 - Raids that share a narrow place or some prey take turns in the map's reading order.
 - A raid that passes several nests suffers only the worst attack. Rivals attack nobody but raiders.
 - A nest's tenth is rounded up, once for the whole raid.

@@ -1,7 +1,8 @@
 // Sends the day's raids out along their trails.
 //
-// Raiders leave in waves. Each wave follows the scent of those before it, so trails merge. It turns
-// aside from a narrow place that's full if there's another way close by, and otherwise jams there.
+// Raiders leave in waves. Each wave follows the scent of those before it, so trails merge. When it
+// fills a narrow place, the rest of it turns aside if there's another way close by, and otherwise
+// jams there.
 import ./colony { Colony }
 import ./forest { Forest, full_scent }
 import ./grid { Cell, cell_count }
@@ -13,7 +14,7 @@ const waves = 6
 const longest_detour_minutes = 60
 const percent_saved_by_scent = 40
 
-// One wave of one raid.
+// One wave of one raid, or a part of one that was divided at a narrow place.
 pub data Column {
   target: Cell,
   trail: List<Cell>,  // From the target back to the shelter.
@@ -78,9 +79,22 @@ fn flow_on(roads: Roads, forest: Forest, colony: Colony, home: Cell) -> Traffic 
           }
       }
 
-      ants = wave_size(colony.ants(:raid(target)), wave)
-      if ants == 0 { continue }
-      traffic.add(next_column(roads, forest, proof_only(colony), traffic.load, home, target, ants))
+      var waiting = wave_size(colony.ants(:raid(target)), wave)
+      spec earlier = traffic.columns
+      spec whole_wave = waiting
+      while waiting > 0 {
+        invariant fits(traffic, roads)
+        invariant every cell: Cell {
+          sent_to(traffic.columns, cell)
+            == sent_to(earlier, cell) + if cell == target { whole_wave - waiting } else { 0 }
+        }
+
+        decreases waiting
+
+        column = next_column(roads, forest, proof_only(colony), traffic.load, home, target, waiting)
+        waiting -= column.through + column.stuck
+        traffic.add(column)
+      }
     }
   }
 
@@ -108,6 +122,7 @@ spec fn crossing(columns: [Column], cell: Cell) -> Int {
 
 fn wave_size(ants: Size, wave: Int) -> Size { ants * (wave + 1) / waves - ants * wave / waves }
 
+// Sends as many of these ants as the best way has room for. If it has none, they all jam.
 fn next_column(
   roads: Roads,
   forest: Forest,
@@ -118,8 +133,9 @@ fn next_column(
   ants: Size,
 ) -> Column {
   proved require roads.follow(forest, colony) and has_way(forest, colony, target, home)
+  proved require ants > 0
   claim follows_roads(result, roads, home)
-  claim result.target == target and result.through + result.stuck == ants
+  claim result.target == target and 0 < result.through + result.stuck <= ants
   claim every cell in result.trail {
     if roads.passages[cell]?.width is some(width) and load[cell] <= width {
       load[cell] + result.through <= width
@@ -133,7 +149,7 @@ fn next_column(
     }
 
     passage = roads.passages[cell] else continue
-    is_full = room(passage, load[cell], ants) < ants
+    is_full = room(passage, load[cell], ants) == 0
     tolls[cell] = pace(passage, forest.tiles[cell].scent_after(load[cell]))
       + if is_full { longest_detour_minutes } else { 0 }
   }
@@ -146,11 +162,11 @@ fn next_column(
     passage = roads.passages[cell] else panic("a trail keeps to the roads")
     minutes += pace(passage, forest.tiles[cell].scent_after(load[cell]))
     fitting = room(passage, load[cell], through)
-    if fitting < through { jam = cell }
+    if fitting == 0 and through > 0 { jam = cell }
     through = fitting
   }
 
-  Column { target, trail, minutes, through, stuck: ants - through, jam }
+  Column { target, trail, minutes, through, stuck: if through == 0 { ants } else { 0 }, jam }
 }
 
 // Ants run faster where they needn't cast about for the trail.
