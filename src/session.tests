@@ -89,6 +89,14 @@ test "an attack is foretold until the nest is walled in" {
   expect session.say("go").contains("attacked from B2")
 }
 
+test "a raid that's attacked on two ways is told what each nest does" {
+  var session = session_in([".+...*", ".##X#.", ".####.", "......", "###X"])
+  reply = session.say("raid f1 1800")
+  expect reply.contains("Rivals from D2 will kill 120 ants")
+  expect reply.contains("Rivals from D5 will kill 60 ants")
+  expect session.say("go").contains("attacked from D2 and D5")
+}
+
 test "the scouts' advice is in the words of the orders" {
   var session = session_in([".~*X"])
   expect session.reply("scout") == [
