@@ -2,7 +2,8 @@
 import random { Rng }
 import ./forest { Forest, Tile }
 import ./game { Game }
-import ./grid { cell_count, parse_cell }
+import ./grid { Cell, cell_count, cell_name, parse_cell }
+import ./rivals
 import ./session { Session }
 import ./sketch { at, sketch }
 
@@ -249,4 +250,54 @@ fn check_larvae(day: Int, morning: Str, reply: Str) {
 fn larvae_in(morning: Str) -> Int {
   line = morning.lines().first_where(line => line.contains(" larvae hatch")) else panic("no larvae")
   number_in(line.cut(' ').0)
+}
+
+// Reads the square and the number of ants from each line that has these words.
+fn read_losses(words: Str, reply: Str) -> Map<Cell, Int> {
+  Map.of(reply.lines().filter(line => line.contains(words)), line => {
+    square = line.words().filter_map(word => parse_cell(word.trim_suffix("."))).first()
+    count = line.words().first_where(word => word[0].is_digit())
+    (square else panic("it names no square"), number_in(count else panic("it has no number")))
+  })
+}
+
+test "each jam and each nest is foretold with its own ants, and named in the evening" {
+  set_time_limit(120s)
+  var game = Game.new(each(1, 8))
+  target = each(0..cell_count)
+  game.raid(target, :all) catch _ { return }
+  check_losses(game, target)
+}
+
+test "so are the two jams of a raid that other raids draw onto a second way" {
+  var game = Game.new(5125)
+  game.shelter(:exactly(0))
+  game.raid(at("H4"), :exactly(1036))
+  game.raid(at("F6"), :exactly(6191))
+  expect Set.of(game.traffic().columns.filter_map(column => column.jam)).size == 2
+  check_losses(game, at("F6"))
+}
+
+fn check_losses(game: Game, target: Cell) {
+  waves = game.traffic().columns.filter(column => column.target == target)
+  var stuck = Map<Cell, Int>(), killed = Map<Cell, Int>()
+  for i, ambush in rivals.ambushes(game.forest, game.colony, waves) {
+    if waves[i].jam is some(jam) { stuck.get_or_insert(jam, 0) += waves[i].stuck }
+    if ambush.nest is some(nest) and ambush.killed > 0 {
+      killed.get_or_insert(nest, 0) += ambush.killed
+    }
+  }
+
+  var session = Session.new(game)
+  reply = session.say("raid {cell_name(target)} {game.colony.ants(:raid(target))}")
+  expect read_losses("will jam at", reply) == stuck
+  expect read_losses("Rivals from", reply) == killed
+
+  evening = session.say("go").replace("\n", " ")
+  for jam, count in stuck {
+    expect evening.contains("{count.with_commas()} jammed at {cell_name(jam)}")
+  }
+
+  nests = killed.keys().map(nest => cell_name(nest)).join(" and ")
+  expect killed.is_empty() or evening.contains("attacked from {nests}")
 }
