@@ -14,10 +14,10 @@ const raiders_per_death = 100
 pub data Haul {
   target: Cell,
   sent: Size,
-  minutes: Size,  // One way, for its last wave.
-  stuck: Size,
-  jam: Cell?,
-  attacker: Cell?,
+  first_minutes: Size,  // One way, for its first wave.
+  last_minutes: Size,
+  stuck_at: Map<Cell, Int>,
+  killed_by: Map<Cell, Int>,  // For each nest of rivals.
   could_carry: Size,
   food: Size,
   dead: Size,
@@ -69,25 +69,28 @@ fn raid(edit forest: Forest, colony: Colony, waves: [Column], daylight: Size) ->
   last = waves.last() else panic("every raid has at least one ant")
   sent = waves.sum(wave => wave.through + wave.stuck)
   ambushes = rivals.ambushes(forest, colony, waves)
-  var trips: Size = 0, killed: Size = 0, attacker: Cell? = none
+  var trips: Size = 0, killed: Size = 0, stuck_at = Map<Cell, Int>(), killed_by = Map<Cell, Int>()
   for done, wave in waves {
     invariant killed <= waves[..done].sum(each => each.through + each.stuck)
     invariant trips <= waves[..done].sum(each => each.through * daylight / (2 * each.minutes + 60))
 
     ambush = ambushes[done]
     killed += ambush.killed
-    if ambush.killed > 0 { attacker = ambush.nest }
     trips += (wave.through - ambush.killed) * daylight / round_trip(wave.minutes)
+    if wave.jam is some(jam) { stuck_at.get_or_insert(jam, 0) += wave.stuck }
+    if ambush.nest is some(nest) and ambush.killed > 0 {
+      killed_by.get_or_insert(nest, 0) += ambush.killed
+    }
   }
 
   could_carry = trips / ants_per_prey
   Haul {
     target: last.target,
     sent,
-    minutes: last.minutes,
-    stuck: waves.sum(wave => wave.stuck),
-    jam: waves.filter_map(wave => wave.jam).first(),
-    attacker,
+    first_minutes: waves[0].minutes,
+    last_minutes: last.minutes,
+    stuck_at,
+    killed_by,
     could_carry,
     food: forest.hunt(last.target, could_carry),
     dead: killed + (sent - killed) / raiders_per_death,

@@ -121,6 +121,12 @@ pub spec fn Game.can_stay_on(self, day: Int) -> Bool {
 pub fn Game.ways(self) -> Ways { ways.quickest(@home, @forest, @colony) }
 pub fn Game.traffic(self) -> Traffic { traffic.flow(@forest, @colony, @home) }
 
+// Returns what the raids would bring if the day ended now.
+pub fn Game.expected_hauls(self) -> List<Haul> {
+  var ground = copy @forest
+  forage.gather(edit ground, @colony, @traffic().columns, @daylight)
+}
+
 // Sets the size of one of today's raids. The usual size is enough to strip its patch, or else as
 // many ants as are free.
 pub fn Game.raid(edit self, target: Cell, amount: Amount) {

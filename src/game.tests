@@ -232,7 +232,7 @@ test "a raid that passes two nests suffers only the worse attack, whichever come
   _ = game.build(:wall, at(loose), :exactly(100))
   game.raid(at("L1"), :exactly(1800))
   [haul] = game.end_day().hauls else panic("there's one raid")
-  expect haul.attacker == at(loose)
+  expect haul.killed_by.keys() == [at(loose)]
   expect haul.dead == 120 + 16
 }
 

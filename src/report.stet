@@ -7,10 +7,8 @@ import ./forest { Structure, structure_for }
 import ./game { Ending, Evening, Game, Refusal, last_day, size_to_divide }
 import ./grid { Cell, cell_count, cell_name, spread_out }
 import ./march { March }
-import ./rivals
 import ./roads
 import ./scout { Lead }
-import ./traffic { Traffic }
 import ./withdrawal { Walk }
 
 const penned_in = "There's no site within reach. Build a way out first."
@@ -84,29 +82,28 @@ pub fn shelter(game: Game) -> Text {
 }
 
 pub fn jobs(game: Game) -> List<Text> {
-  flow = game.traffic()
   [shelter(game)]
     + game.colony.crews().map(cell => crew(game, cell))
-    + game.colony.raids().map(cell => raid(game, flow, cell))
+    + game.expected_hauls().map(haul => outlook(game, haul))
     + [census(game)]
 }
 
-// `flow` is the traffic that today's orders would make.
-pub fn raid(game: Game, flow: Traffic, target: Cell) -> Text {
-  waves = flow.columns.filter(column => column.target == target)
-  first = waves.first() else return "Nobody will raid {cell_name(target)}."
-  var text = "{ants(game.colony.ants(:raid(target)))} will raid {cell_name(target)}"
-  text.add(
-    ", {first.minutes} minutes away, for {game.forest.prey_around(target).with_commas()} prey."
-  )
-  if waves.filter_map(wave => wave.jam).first() is some(jam) {
-    text.add("\n  {ants(waves.sum(wave => wave.stuck))} will jam at {cell_name(jam)}.")
-  }
+pub fn raid(game: Game, target: Cell) -> Text {
+  hauls = game.expected_hauls()
+  haul = hauls.first_where(each => each.target == target)
+    else return "Nobody will raid {cell_name(target)}."
+  outlook(game, haul)
+}
 
-  attacks = rivals.ambushes(game.forest, game.colony, waves).filter(ambush => ambush.killed > 0)
-  if attacks.first()?.nest is some(nest) {
-    killed = ants(attacks.sum(each => each.killed))
-    text.add("\n  Rivals from {cell_name(nest)} will kill {killed}, unless they're walled in.")
+fn outlook(game: Game, haul: Haul) -> Text {
+  prey = game.forest.prey_around(haul.target)
+  var text = "{ants(haul.sent)} will raid {cell_name(haul.target)}"
+    + ", {haul.first_minutes} minutes away, for {prey.with_commas()} prey."
+  for jam, stuck in haul.stuck_at { text.add("\n  {ants(stuck)} will jam at {cell_name(jam)}.") }
+  for nest, killed in haul.killed_by {
+    text.add(
+      "\n  Rivals from {cell_name(nest)} will kill {ants(killed)}, unless they're walled in."
+    )
   }
 
   text
@@ -225,14 +222,13 @@ pub fn ending(outcome: Ending, game: Game) -> List<Text> {
 fn haul_table(hauls: [Haul]) -> Text {
   var rows: List<List<Text>> = [["Raid", "Ants", "Minutes", "Food", "Died"]]
   for haul in hauls {
-    var notes = List<Text>()
-    if haul.jam is some(jam) {
-      notes.push("{haul.stuck.with_commas()} jammed at {cell_name(jam)}")
-    }
-
-    if haul.attacker is some(nest) { notes.push("attacked from {cell_name(nest)}") }
+    var notes =
+      haul.stuck_at.map((jam, stuck) => "{stuck.with_commas()} jammed at {cell_name(jam)}")
+    nests = haul.killed_by.map((nest, _) => cell_name(nest))
+    if not nests.is_empty() { notes.push("attacked from {nests.join(" and ")}") }
     if haul.food < haul.could_carry { notes.push("stripped") }
-    numbers = [haul.sent, haul.minutes, haul.food, haul.dead].map(number => number.with_commas())
+    numbers =
+      [haul.sent, haul.last_minutes, haul.food, haul.dead].map(number => number.with_commas())
     rows.push([cell_name(haul.target)] + numbers + [notes.join(", ")])
   }
 
