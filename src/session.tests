@@ -108,6 +108,15 @@ test "the scouts' advice is in the words of the orders" {
   ]
 }
 
+test "a lead with much to build keeps to its columns" {
+  var session = session_in([".~.~.~.~*"])
+  expect session.reply("scout")[3..] == [
+    "Raid  Prey  Minutes  Ants to strip  Room for",
+    "I1     280       80          2,567     2,400  bridge B1, bridge D1, bridge F1,",
+    "                                              bridge H1",
+  ]
+}
+
 test "the opening gives the goal, and the rules can be asked for" {
   var session = session_in(["."])
   expect session.opening().join(" ").contains("end day 36 with 20,000 ants")
