@@ -301,3 +301,24 @@ fn check_losses(game: Game, target: Cell) {
   nests = killed.keys().map(nest => cell_name(nest)).join(" and ")
   expect killed.is_empty() or evening.contains("attacked from {nests}")
 }
+
+test "every number in a table is under its heading, however long the row's notes are" {
+  var session = Session.new(Game.new(u64(each(0..60))))
+  leads = session.say("scout")
+  check_columns(leads, ["Prey", "Minutes", "Ants to strip", "Room for"])
+
+  farthest = rows_in(leads).max_by(row => number_in(row[2])) else panic("there's a lead")
+  check_columns(session.spend_day(7000, farthest[0]), ["Ants", "Minutes", "Food", "Died"])
+}
+
+fn check_columns(reply: Str, headings: [Str]) {
+  var top = ""
+  for line in reply.lines() {
+    if line.starts_with("Raid ") { top = line }
+    [row] = rows_in(line) else continue
+    for column, heading in headings {
+      end = top.cut_text(heading).0.size + heading.size
+      expect line[..end].ends_with(" {row[column + 1]}")
+    }
+  }
+}
