@@ -293,7 +293,7 @@ fn check_losses(game: Game, target: Cell) {
   expect read_losses("will jam at", reply) == stuck
   expect read_losses("Rivals from", reply) == killed
 
-  evening = session.say("go").replace("\n", " ")
+  evening = session.say("go").words().list().join(" ")
   for jam, count in stuck {
     expect evening.contains("{count.with_commas()} jammed at {cell_name(jam)}")
   }

@@ -94,13 +94,21 @@ fn fitted(paragraphs: [Text]) -> List<Text> {
   var lines = List<Text>()
   for paragraph in paragraphs {
     for line in paragraph.split('\n') {
-      if line.size <= line_width {
-        lines.push(line)
-      } else {
-        lines.append(wrapping.at_spaces(line, F64(line_width), text => F64(text.size)))
-      }
+      if line.size <= line_width { lines.push(line) } else { lines.append(wrapped(line)) }
     }
   }
 
   lines
+}
+
+// A row of a table is wrapped within its last column. Columns are at least two spaces apart.
+fn wrapped(line: Str) -> List<Text> {
+  last_column = line.split_text("  ").last() else panic("a split has at least one part")
+  indent = line.size - last_column.size
+  var rows = wrapping.at_spaces(last_column, F64(line_width - indent), text => F64(text.size))
+  for i in 0..rows.size {
+    rows[i].insert(0, if i == 0 { line[..indent] } else { " ".repeat(indent) })
+  }
+
+  rows
 }
