@@ -39,6 +39,12 @@ test "a jam is foretold, counted in the evening, and leaves its scent" {
   expect session.say("scent").contains(" 1 (@)(3)(3)(3)   ###")
 }
 
+test "a raid that carries off exactly all of its prey has stripped it" {
+  var session = Session.new(Game.new(1))
+  expect session.say("raid m9").contains("for 1,337 prey")
+  expect session.reply("go")[2] == "M9    3,343        0  1,337    33  stripped"
+}
+
 test "the game is over after the last evening" {
   var session = session_in(["."])
   for _ in 0..35 { session.say("go") }
