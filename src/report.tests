@@ -322,3 +322,9 @@ fn check_columns(reply: Str, headings: [Str]) {
     }
   }
 }
+
+test "the evening says stripped exactly when a raid brought all of the prey" {
+  var session = Session.new(Game.starting_in(sketch(["*.."]), at("A1")))
+  evening = session.spend_day(each(1..=1300), each("a1", "c1"))
+  expect evening.contains("stripped") == (number_after("Food brought home: ", evening) == 280)
+}
