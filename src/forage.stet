@@ -18,8 +18,8 @@ pub data Haul {
   last_minutes: Size,
   stuck_at: Map<Cell, Int>,
   killed_by: Map<Cell, Int>,  // For each nest of rivals.
-  could_carry: Size,
   food: Size,
+  prey_left: Int,  // In its patch, once it has had its turn.
   dead: Size,
 }
 
@@ -83,7 +83,7 @@ fn raid(edit forest: Forest, colony: Colony, waves: [Column], daylight: Size) ->
     }
   }
 
-  could_carry = trips / ants_per_prey
+  food = forest.hunt(last.target, trips / ants_per_prey)
   Haul {
     target: last.target,
     sent,
@@ -91,8 +91,8 @@ fn raid(edit forest: Forest, colony: Colony, waves: [Column], daylight: Size) ->
     last_minutes: last.minutes,
     stuck_at,
     killed_by,
-    could_carry,
-    food: forest.hunt(last.target, could_carry),
+    food,
+    prey_left: forest.prey_around(last.target),
     dead: killed + (sent - killed) / raiders_per_death,
   }
 }

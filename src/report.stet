@@ -226,7 +226,7 @@ fn haul_table(hauls: [Haul]) -> Text {
       haul.stuck_at.map((jam, stuck) => "{stuck.with_commas()} jammed at {cell_name(jam)}")
     nests = haul.killed_by.map((nest, _) => cell_name(nest))
     if not nests.is_empty() { notes.push("attacked from {nests.join(" and ")}") }
-    if haul.food < haul.could_carry { notes.push("stripped") }
+    if haul.prey_left == 0 { notes.push("stripped") }
     numbers =
       [haul.sent, haul.last_minutes, haul.food, haul.dead].map(number => number.with_commas())
     rows.push([cell_name(haul.target)] + numbers + [notes.join(", ")])
