@@ -258,3 +258,9 @@ test "a raid that's ordered again counts its own ants as free" {
   game.raid(at("F1"), :usual)
   expect game.colony.ants(:raid(at("F1"))) == 1867
 }
+
+test "a raid of the usual size makes up for the ants that rivals kill" {
+  var game = game_in(["***", "X"])
+  game.raid(at("A1"), :usual)
+  expect game.end_day().food == 3 * 280
+}
