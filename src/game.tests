@@ -264,3 +264,18 @@ test "a raid of the usual size makes up for the ants that rivals kill" {
   game.raid(at("A1"), :usual)
   expect game.end_day().food == 3 * 280
 }
+
+test "a raid of the usual size leaves prey only if it jams or runs out of ants" {
+  set_time_limit(120s)
+  var game = Game.new(each(2, 5))
+  target = each(0..grid.cell_count)
+  if each(false, true) {
+    _ = game.move(target) catch _ { return }
+  }
+
+  game.raid(target, :usual) catch _ { return }
+
+  prey = game.forest.prey_around(target)
+  is_held_back = game.colony.resting == 0 or game.traffic().columns.any(wave => wave.stuck > 0)
+  expect is_held_back or game.end_day().food == prey
+}
