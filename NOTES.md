@@ -25,6 +25,7 @@ The game tells the player its main rules, which are in src/rules.txt. Beyond tho
 - In a day, roots take 1,500 raiders, a vine 1,200 and a log 1,000. A ramp's room is added to that.
 - Raiders leave in six waves. They take the quickest way that has room, and those that don't fit
   go up to an hour out of their way around each full place.
+- A raid with no number allows for rivals and detours, but gets no extra ants for a jam.
 - Raids that share a narrow place or some prey take turns in the map's reading order.
 - A raid that passes several nests suffers only the worst attack. Rivals attack nobody but raiders.
 - A nest's tenth is rounded up, once for the whole raid.

@@ -146,6 +146,26 @@ pub fn Game.raid(edit self, target: Cell, amount: Amount) {
   ants = @count(:raid(target), amount, usual: min(enough, free))
   assign(edit @colony, :raid(target), ants)
   proof ways.ways_outlast(@forest, old @colony, @forest, @colony)
+
+  // That estimate leaves out rivals, detours and rounding.
+  while amount is :usual and @reinforce(target) {}
+}
+
+// Adds resting ants to a raid for the prey that it would leave. Returns false if it needs no more,
+// if none are free, or if they would only join a jam.
+fn Game.reinforce(edit self, target: Cell) -> Bool {
+  require @colony.ants(:raid(target)) > 0
+  claim @colony.size == old @colony.size
+
+  hauls = @expected_hauls()
+  haul = hauls.first_where(each => each.target == target) else panic("each raid has a haul")
+  if haul.prey_left == 0 or @colony.resting == 0 or not haul.stuck_at.is_empty() { return false }
+
+  more = min(forage.ants_to_clear(haul.prey_left, haul.last_minutes, @daylight), @colony.resting)
+  ants = @colony.ants(:raid(target)) + more
+  @colony.assign(:raid(target), ants) catch _ { panic("those ants are free") }
+  proof ways.ways_outlast(@forest, old @colony, @forest, @colony)
+  true
 }
 
 // Sets the size of a crew. If that closes a bridge, the crews beyond it come home first, and it
