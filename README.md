@@ -34,6 +34,8 @@ These hold in every game. Most are claims on the orders that a session calls, in
 
 **Jobs.** The jobs, with the resting ants, add up to the colony, and so do the numbers that go into
 the printed line of jobs. The colony's size changes only by the births and deaths of an evening.
+An accepted order that names a number gives its job just that many ants, and a raid or the shelter
+never takes them from another job.
 
 **Nobody is left behind.**
 - Every crew and every raid always has a way home, over dry ground and bridges that hold.
@@ -57,7 +59,7 @@ the printed line of jobs. The colony's size changes only by the births and death
 
 **The warning.** Whatever the player does, the brood never forces a move before the day that's
 worked out for "if no more food comes". The proof leaves out a warning to a colony of under three
-ants, which is tested.
+ants, which is tested. Once the brood does force a move, every raid is refused.
 
 **Refusals.** A line that isn't understood, or an order that's refused, changes nothing.
 

@@ -132,6 +132,8 @@ pub fn Game.expected_hauls(self) -> List<Haul> {
 pub fn Game.raid(edit self, target: Cell, amount: Amount) {
   claim if fails { identical(self, old self) }
   claim @colony.size == old @colony.size
+  claim if succeeds { is_obeyed(:raid(target), amount, old @colony, @colony) }
+  claim if (old @brood).forces_move() { fails }
 
   if @brood.forces_move() { fail Refusal.must_move }
   if @daylight == 0 { fail Refusal.no_daylight }
@@ -148,7 +150,18 @@ pub fn Game.raid(edit self, target: Cell, amount: Amount) {
   proof ways.ways_outlast(@forest, old @colony, @forest, @colony)
 
   // That estimate leaves out rivals, detours and rounding.
-  while amount is :usual and @reinforce(target) {}
+  while amount is :usual and @reinforce(target) {
+    invariant is_obeyed(:raid(target), amount, old @colony, @colony)
+  }
+}
+
+// The job has any number of ants that the order named, and no other job has changed.
+spec fn is_obeyed(job: Job, amount: Amount, before: Colony, after: Colony) -> Bool {
+  (every other: Job { other == job or after.ants(other) == before.ants(other) }) and match amount {
+    :usual => true
+    :all => after.ants(job) == before.ants(job) + before.resting
+    :exactly(asked) => after.ants(job) == asked
+  }
 }
 
 // Adds resting ants to a raid for the prey that it would leave. Returns false if it needs no more,
@@ -156,6 +169,7 @@ pub fn Game.raid(edit self, target: Cell, amount: Amount) {
 fn Game.reinforce(edit self, target: Cell) -> Bool {
   require @colony.ants(:raid(target)) > 0
   claim @colony.size == old @colony.size
+  claim is_obeyed(:raid(target), :usual, old @colony, @colony)
 
   hauls = @expected_hauls()
   haul = hauls.first_where(each => each.target == target) else panic("each raid has a haul")
@@ -204,6 +218,7 @@ pub fn Game.build(edit self, structure: Structure, cell: Cell, amount: Amount) -
 pub fn Game.shelter(edit self, amount: Amount) {
   claim if fails { identical(self, old self) }
   claim @colony.size == old @colony.size
+  claim if succeeds { is_obeyed(:shelter, amount, old @colony, @colony) }
 
   ants = @count(:shelter, amount, usual: @brood.shelter_needed())
   assign(edit @colony, :shelter, ants)
