@@ -4,6 +4,17 @@
 - SPEC.md gives no ending. Here a game is one season of three broods, won by growing the colony
   large enough to divide.
 - SPEC.md doesn't say what a wall keeps out. Here it shuts in a nest of rival ants.
+- A march takes the shortest walk, even where a narrow place makes that slower than a way around.
+  In forest 1, `move p5` takes 405 minutes, and open ground would take 210. Should it go around?
+- Rivals keep to open ground, so a trail over roots, a log, a vine or a bridge is safe right beside
+  their nest. Should they attack there too?
+- The one raider in a hundred that dies is rounded down for each raid, so many raids of 99 ants
+  lose nobody. Should it be counted over the whole day?
+- An order shows all of the prey in a raid's patch, and a raid with no number is sized for all of
+  it, even if another raid will take most of it first. Should both go by what will be left?
+- If crews leave too few ants for the shelter at dawn, only the line of jobs and `jobs` show it.
+  Should the morning warn of the cold?
+- Should every forest be winnable? The tests' simple player wins about two in three.
 
 ## Rules that must always hold
 1. Each ant has exactly one job, and the jobs add up to the colony. Only a birth or a death changes
@@ -25,9 +36,12 @@ The game tells the player its main rules, which are in src/rules.txt. Beyond tho
 - In a day, roots take 1,500 raiders, a vine 1,200 and a log 1,000. A ramp's room is added to that.
 - Raiders leave in six waves. They take the quickest way that has room, and those that don't fit
   go up to an hour out of their way around each full place.
+- Raiders in a jam take up no room on the rest of the trail, lay no scent and meet no rivals.
+- A raid hunts over open ground only, so its patch stops at a stream, a log or roots.
+- An order gives the minutes of a raid's first wave, and the evening gives those of its last.
 - A raid with no number allows for rivals and detours, but gets no extra ants for a jam.
 - Raids that share a narrow place or some prey take turns in the map's reading order.
-- A raid that passes several nests suffers only the worst attack. Rivals attack nobody but raiders.
+- A wave that passes several nests suffers only the worst attack. Rivals attack nobody but raiders.
 - A nest's tenth is rounded up, once for the whole raid.
 - Building and releasing take no daylight. A bridge or a ramp that's short of ants does nothing.
 - Closing a bridge calls off the raids, and calls home the crews, that would be cut off.

@@ -45,7 +45,7 @@ never takes them from another job.
   way to the new home over such squares, and no crew or raid stays out.
 - In all of those, no crew sets foot on a square whose own crew has already let go.
 - Building, releasing, moving and calling crews home always finish, and can't crash short of a crew
-  of quadrillions.
+  of quadrillions. Printing their replies is only tested.
 
 **Traffic and food.**
 - Every raid's trail is unbroken, and crosses a stream only where the bridge has the ants it needs.
@@ -55,7 +55,8 @@ never takes them from another job.
 - No raid brings more than those of its ants that got through could carry, in the daylight that was
   left after any move. That goes by each wave's walking time, which is only proved to be at least
   six minutes a square.
-- Of the nests that are found along a trail, the attack that's chosen is the worst.
+- Of the nests that are found along a trail, the least walled in is the one that attacks. It kills a
+  tenth of the raid's ants that it meets, less what its wall stops, rounded up once.
 
 **The warning.** Whatever the player does, the brood never forces a move before the day that's
 worked out for "if no more food comes". The proof leaves out a warning to a colony of under three
@@ -71,12 +72,16 @@ The proofs stop before anything is put into words. Tests read the printed report
 - The line of jobs has the ants that were ordered, and adds up.
 - Food, ants and larvae balance from each morning's report to the next, and crews that leave are
   named.
+- Each jam and each nest is named with its own ants, "stripped" means that no prey is left, and the
+  tables keep their columns.
 - The move comes on the day that's printed for no more food, if none comes. It comes on the day for
   today's haul if that haul repeats, which is tested up to the first hatching.
 
 These are tested by examples, and many of them by seasons of random orders too:
 - Which orders are accepted, how many ants a bridge needs, and when it rains.
 - That a raid brings all that it can carry, from the patch around its target, and how many die.
-- Finding the nests along a trail, scent, detours, how long a march takes, and the scouts' advice.
+- That raiders jam only if no way within an hour has room, and that a raid with no number strips
+  its patch unless it jams or runs out of ants.
+- Finding the nests along a trail, scent, how long a march takes, and the scouts' advice.
 - In forests 1 to 3, a simple player wins if it builds, and loses if it doesn't. Not every forest
   is known to be winnable.

@@ -11,8 +11,8 @@ TRAFFIC  Raiders follow scent, and run faster on it. Vines, logs, roots and
 BUILDING  Builders carry no food, and stay until you release them. Once a
   bridge or a ramp holds, each ant in it makes room for six raiders. In rain,
   a bridge needs half as many ants again. You get a day's warning.
-RIVALS  They kill a tenth of the raiders that pass within two steps of their
-  nest, unless a wall shuts them in.
+RIVALS  They roam two steps from their nest, over open ground only, and kill a
+  tenth of the raiders that pass there, unless a wall shuts them in.
 MOVING  A new home is at least 4 steps and at most 150 minutes away. The march
   uses up daylight, most of all through a narrow place. All that you've built
   comes apart from the rear, and follows the colony.
