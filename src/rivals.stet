@@ -83,6 +83,8 @@ fn worst_nest(forest: Forest, colony: Colony, target: Cell, trail: [Cell]) -> Ce
     }
 
     invariant worst_whole > 0
+
+    // No nest so far lacks a larger share. The fractions are compared by cross-multiplying.
     invariant every past in nests[..done] {
       gap(forest, colony, past) * worst_whole <= worst_gap * forest.tiles[past].crew_needed
     }
