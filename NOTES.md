@@ -1,21 +1,5 @@
 # Notes
 
-## Open questions
-- SPEC.md gives no ending. Here a game is one season of three broods, won by growing the colony
-  large enough to divide.
-- SPEC.md doesn't say what a wall keeps out. Here it shuts in a nest of rival ants.
-- A march takes the shortest walk, even where a narrow place makes that slower than a way around.
-  In forest 1, `move p5` takes 405 minutes, and open ground would take 210. Should it go around?
-- Rivals keep to open ground, so a trail over roots, a log, a vine or a bridge is safe right beside
-  their nest. Should they attack there too?
-- The one raider in a hundred that dies is rounded down for each raid, so many raids of 99 ants
-  lose nobody. Should it be counted over the whole day?
-- An order shows all of the prey in a raid's patch, and a raid with no number is sized for all of
-  it, even if another raid will take most of it first. Should both go by what will be left?
-- If crews leave too few ants for the shelter at dawn, only the line of jobs and `jobs` show it.
-  Should the morning warn of the cold?
-- Should every forest be winnable? The tests' simple player wins about two in three.
-
 ## Rules that must always hold
 1. Each ant has exactly one job, and the jobs add up to the colony. Only a birth or a death changes
    its size.
@@ -27,9 +11,12 @@
 5. The evening report is honest: the food it counts was taken from the ground, and the brood never
    forces a move sooner than the earliest day that it warned of.
 6. An order that's refused changes nothing.
+7. Apart from rivals' kills, a day's deaths are a hundredth of the remaining raiders, rounded down,
+   however they're divided among raids.
 
 ## Other rules
 The game tells the player its main rules, which are in src/rules.txt. Beyond those:
+- A forest needn't be winnable.
 - Ants never step diagonally, and nothing crosses a trunk or a nest of rivals.
 - A square takes 10 minutes to cross if it's open or built on. Bare roots take 25, a vine 30 and a
   bare log 50. Scent saves up to 40% of that, halves each night, and is washed away by rain.
@@ -43,9 +30,12 @@ The game tells the player its main rules, which are in src/rules.txt. Beyond tho
 - Raids that share a narrow place or some prey take turns in the map's reading order.
 - A wave that passes several nests suffers only the worst attack. Rivals attack nobody but raiders.
 - A nest's tenth is rounded up, once for the whole raid.
+- The raiders that rivals don't kill, jammed or not, are counted raid by raid in reading order. Each
+  hundredth dies, and is reported in its own raid's row. The count starts again each day.
 - Building and releasing take no daylight. A bridge or a ramp that's short of ants does nothing.
 - Closing a bridge calls off the raids, and calls home the crews, that would be cut off.
 - The shelter forms again at its full size each dawn and after a move, if enough ants are free.
+  If it's short at dawn, the morning warns of the cold, just after its line of jobs.
 - A night with no food kills a quarter of the larvae, and one with no shelter a tenth. Workers
   don't eat.
 - The day of a move "at today's haul" is an estimate, which takes the shelter to be full and no
