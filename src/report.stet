@@ -56,6 +56,7 @@ pub fn morning(game: Game) -> List<Text> {
       + " food tonight, and {young.larder.with_commas()} is stored.",
     census(game),
   ]
+  if game.colony.ants(:shelter) < young.shelter_needed() { lines.push(shelter(game)) }
   if game.forest.is_raining {
     lines.push("Rain has washed the scent away, and bridges need half as many ants again.")
   }

@@ -189,3 +189,22 @@ test "a shelter that's one ant short is said to be cold" {
   expect session.say("shelter 2999").starts_with("The shelter has 2,999 ants but needs 3,000")
   expect session.say("shelter 3000").contains("the brood will be warm")
 }
+
+test "the morning warns of a shelter that crews have left short" {
+  var session = Session.new(Game.new(1))
+  for line in ["shelter 0", "bridge h9 9000"] { session.say(line) }
+  expect session.reply("go").last_items(2) == [
+    "10,000 ants = 1,000 sheltering + 9,000 in bridges + 0 resting",
+    "The shelter has 1,000 ants but needs 1,950, so some larvae will die of cold.",
+  ]
+}
+
+test "that warning comes before the weather, and only if an ant is missing" {
+  (crew, next_line) = each(
+    (8050, "It will rain tomorrow."),
+    (8051, "The shelter has 1,949 ants but needs 1,950, so some larvae will die of cold."),
+  )
+  var session = Session.new(Game.starting_in(sketch([".~"]), at("A1"), rainy_days: [3]))
+  for line in ["shelter 0", "bridge b1 {crew}"] { session.say(line) }
+  expect session.say("go").contains(" + 0 resting\n{next_line}")
+}
