@@ -57,6 +57,8 @@ never takes them from another job.
   six minutes a square.
 - Of the nests that are found along a trail, the least walled in is the one that attacks. It kills a
   tenth of the raid's ants that it meets, less what its wall stops, rounded up once.
+- Apart from those kills, a day's deaths are a hundredth of the remaining raiders, rounded down,
+  however they're divided. Each is counted in the raid that has the hundredth ant.
 
 **The warning.** Whatever the player does, the brood never forces a move before the day that's
 worked out for "if no more food comes". The proof leaves out a warning to a colony of under three
@@ -69,7 +71,7 @@ that return, and don't rule out a crash elsewhere, such as a count that overflow
 
 ## What's only tested
 The proofs stop before anything is put into words. Tests read the printed reports as a player does:
-- The line of jobs has the ants that were ordered, and adds up.
+- The line of jobs has the ants that were ordered, and adds up. The morning warns of a short shelter.
 - Food, ants and larvae balance from each morning's report to the next, and crews that leave are
   named.
 - Each jam and each nest is named with its own ants, "stripped" means that no prey is left, and the
@@ -79,7 +81,7 @@ The proofs stop before anything is put into words. Tests read the printed report
 
 These are tested by examples, and many of them by seasons of random orders too:
 - Which orders are accepted, how many ants a bridge needs, and when it rains.
-- That a raid brings all that it can carry, from the patch around its target, and how many die.
+- That a raid brings all that it can carry, from the patch around its target.
 - That raiders jam only if no way within an hour has room, and that a raid with no number strips
   its patch unless it jams or runs out of ants.
 - Finding the nests along a trail, scent, how long a march takes, and the scouts' advice.

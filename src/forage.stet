@@ -23,7 +23,8 @@ pub data Haul {
   dead: Size,
 }
 
-// Raids take their turns in reading order, which matters only where their patches overlap.
+// Raids take their turns in reading order. That decides who gets the prey where their patches
+// overlap, and which raid has each hundredth ant.
 pub fn gather(
   edit forest: Forest,
   colony: Colony,
@@ -36,16 +37,30 @@ pub fn gather(
   // Each raid has a haul.
   claim result.map(haul => haul.target) == colony.raids()
   claim are_carried_by(result, columns, daylight)
+  claim lose_each_hundredth(result)
 
-  var hauls = List<Haul>()
+  var hauls = List<Haul>(), counted: Size = 0
   for target in colony.raids() {
-    hauls.push(
-      raid(edit forest, colony, columns.filter(column => column.target == target), daylight)
-    )
+    invariant counted == hauls.sum(haul => haul.spared()) and lose_each_hundredth(hauls)
+
+    waves = columns.filter(column => column.target == target)
+    hauls.push(raid(edit forest, colony, waves, daylight, edit counted))
   }
 
   hauls
 }
+
+// After each raid's turn, the day's deaths are the rivals' kills and a hundredth of the other
+// raiders so far.
+pub spec fn lose_each_hundredth(hauls: [Haul]) -> Bool {
+  every turns in 0..=hauls.size {
+    hauls[..turns].sum(haul => haul.dead - haul.killed())
+      == hauls[..turns].sum(haul => haul.spared()) / 100
+  }
+}
+
+spec fn Haul.killed(self) -> Int { @killed_by.values().sum() }
+spec fn Haul.spared(self) -> Int { @sent - @killed() }
 
 pub spec fn are_carried_by(hauls: [Haul], columns: [Column], daylight: Size) -> Bool {
   every haul in hauls {
@@ -61,10 +76,19 @@ spec fn is_carried_by(haul: Haul, waves: [Column], daylight: Size) -> Bool {
     and 30 * haul.food <= waves.sum(wave => wave.through * daylight / (2 * wave.minutes + 60))
 }
 
-fn raid(edit forest: Forest, colony: Colony, waves: [Column], daylight: Size) -> Haul {
+// `counted` is the day's running total of the raiders that rivals haven't killed.
+fn raid(
+  edit forest: Forest,
+  colony: Colony,
+  waves: [Column],
+  daylight: Size,
+  edit counted: Size,
+) -> Haul {
   claim forest.has_lost(result.food, old forest)
   claim is_carried_by(result, waves, daylight)
   claim waves.any(wave => wave.target == result.target)
+  claim counted == old counted + result.spared()
+  claim result.dead == result.killed() + counted / 100 - old counted / 100
 
   last = waves.last() else panic("every raid has at least one ant")
   sent = waves.sum(wave => wave.through + wave.stuck)
@@ -72,6 +96,7 @@ fn raid(edit forest: Forest, colony: Colony, waves: [Column], daylight: Size) ->
   var trips: Size = 0, killed: Size = 0, stuck_at = Map<Cell, Int>(), killed_by = Map<Cell, Int>()
   for done, wave in waves {
     invariant killed <= waves[..done].sum(each => each.through + each.stuck)
+    invariant killed == killed_by.values().sum()
     invariant trips <= waves[..done].sum(each => each.through * daylight / (2 * each.minutes + 60))
 
     ambush = ambushes[done]
@@ -83,6 +108,8 @@ fn raid(edit forest: Forest, colony: Colony, waves: [Column], daylight: Size) ->
     }
   }
 
+  lost_earlier = counted / raiders_per_death
+  counted += sent - killed
   food = forest.hunt(last.target, trips / ants_per_prey)
   Haul {
     target: last.target,
@@ -93,7 +120,7 @@ fn raid(edit forest: Forest, colony: Colony, waves: [Column], daylight: Size) ->
     killed_by,
     food,
     prey_left: forest.prey_around(last.target),
-    dead: killed + (sent - killed) / raiders_per_death,
+    dead: killed + counted / raiders_per_death - lost_earlier,
   }
 }
 

@@ -322,6 +322,7 @@ pub fn Game.end_day(edit self) -> Evening {
   // The colony changes by just the births and deaths that are reported.
   claim @colony.size
     == old @colony.size - result.hauls.sum(haul => haul.dead) + (result.night.hatched else 0)
+  claim forage.lose_each_hundredth(result.hauls)
 
   // The food that's reported is what the raids brought, and all of it is eaten, spoils or is kept.
   claim result.food == result.hauls.sum(haul => haul.food)
@@ -392,6 +393,7 @@ fn Game.run_raids(edit self, flow: Traffic) -> List<Haul> {
   claim @forest.has_lost(result.sum(haul => haul.food), old @forest)
   claim result.map(haul => haul.target) == (old @colony).raids()
   claim forage.are_carried_by(result, flow.columns, @daylight)
+  claim forage.lose_each_hundredth(result)
   claim every cell: Cell {
     @colony.ants(:raid(cell)) == 0
       and @colony.ants(:crew(cell)) == (old @colony).ants(:crew(cell))

@@ -191,6 +191,14 @@ test "a raid of any size loses the rivals' share, to within one ant" (
   expect deaths_with(wall, raiders) == killed + (raiders - killed) / 100
 }
 
+test "the count toward the hundredth raider starts again each day" {
+  var game = game_in(["*"])
+  for _ in 0..3 {
+    game.raid(at("A1"), :exactly(199))
+    expect game.end_day().hauls[0].dead == 1
+  }
+}
+
 test "rivals don't wipe out a small raid" {
   var game = Game.new(1)
   game.raid(at("F5"), :exactly(6))

@@ -19,6 +19,7 @@ pub fn nests_along(forest: Forest, target: Cell, trail: [Cell]) -> List<Cell> {
 pub fn ambushes(forest: Forest, colony: Colony, waves: [Column]) -> List<Ambush> {
   claim result.size == waves.size
   claim every i in 0..waves.size { result[i].killed <= result[i].raiders == waves[i].through }
+  claim every ambush in result { ambush.nest is not none or ambush.killed == 0 }
   claim every i in 0..waves.size {
     result[i].nest == worst_nest(forest, colony, waves[i].target, waves[i].trail)
   }

@@ -90,7 +90,7 @@ fn pass_day(edit game: Game) {
 // Works out each raid's food and deaths from its waves, by the rules that the player is given.
 fn check_hauls(game: Game, hauls: [Haul]) {
   columns = game.traffic().columns
-  var ground = copy game.forest
+  var ground = copy game.forest, counted = 0
   for haul in hauls {
     var trips = 0, killed = 0, attacked = [0; cell_count]
     for wave in columns.filter(column => column.target == haul.target) {
@@ -105,7 +105,13 @@ fn check_hauls(game: Game, hauls: [Haul]) {
       trips += (wave.through - lost) * game.daylight / (2 * wave.minutes + 60)
     }
 
-    expect haul.dead == killed + (haul.sent - killed) / 100
+    var dead = killed
+    for _ in killed..haul.sent {
+      counted += 1
+      if counted % 100 == 0 { dead += 1 }
+    }
+
+    expect haul.dead == dead
     expect haul.food == min(trips / 30, ground.prey_around(haul.target))
     _ = ground.hunt(haul.target, haul.food)
   }

@@ -208,3 +208,16 @@ test "that warning comes before the weather, and only if an ant is missing" {
   for line in ["shelter 0", "bridge b1 {crew}"] { session.say(line) }
   expect session.say("go").contains(" + 0 resting\n{next_line}")
 }
+
+test "each hundredth raider of the day dies, in its own raid's row" {
+  var session = Session.new(Game.new(1))
+  for target in each(["m8", "m9", "m10"], ["m10", "m9", "m8"]) { session.say("raid {target} 99") }
+  lines = session.reply("go")
+  expect lines[1..5] == [
+    "Raid  Ants  Minutes  Food  Died",
+    "M8      99       10    29     0",
+    "M9      99        0    39     1",
+    "M10     99       10    29     1",
+  ]
+  expect lines.has("9,998 ants = 2,432 sheltering + 7,566 resting")
+}
