@@ -221,3 +221,9 @@ test "each hundredth raider of the day dies, in its own raid's row" {
   ]
   expect lines.has("9,998 ants = 2,432 sheltering + 7,566 resting")
 }
+
+test "a raid is shown, and sized for, the prey that an earlier one leaves" {
+  var session = Session.new(Game.new(1))
+  session.say("raid m8")
+  expect session.reply("raid m9")[0] == "1,358 ants will raid M9, 0 minutes away, for 543 prey."
+}
