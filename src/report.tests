@@ -1,8 +1,9 @@
 // These tests read the reports as a player does, and hold the game to what they say.
 import random { Rng }
+import ./forage
 import ./forest { Forest, Tile }
 import ./game { Game }
-import ./grid { Cell, cell_count, cell_name, parse_cell }
+import ./grid { Cell, cell_count, cell_name, cells_within, parse_cell }
 import ./rivals
 import ./session { Session }
 import ./sketch { at, sketch }
@@ -327,4 +328,80 @@ test "the evening says stripped exactly when a raid brought all of the prey" {
   var session = Session.new(Game.starting_in(sketch(["*.."]), at("A1")))
   evening = session.spend_day(each(1..=1300), each("a1", "c1"))
   expect evening.contains("stripped") == (number_after("Food brought home: ", evening) == 280)
+}
+
+// What a reply says of one raid. Its text includes the lines on jams and rivals.
+data Promise { target: Cell, ants: Int, prey: Int, text: Text }
+
+fn read_promises(reply: Str) -> List<Promise> {
+  var promises = List<Promise>()
+  for line in reply.lines() {
+    if line.starts_with("  ") { promises[promises.size - 1].text.add("\n{line}") }
+    [count, _, "will", "raid", square, ..] = line.words().list() else continue
+    target = parse_cell(square.trim_suffix(",")) else panic("it names no square")
+    promises.push(Promise {
+      target,
+      ants: number_in(count),
+      prey: number_after(" for ", line),
+      text: line,
+    })
+  }
+
+  promises
+}
+
+// Orders raids so close together that they share prey, and often a trail and its narrow places.
+fn crowded_orders(game: Game, edit rng: Rng) -> List<Text> {
+  from_home = game.ways()
+  nearby = cells_within(rng.below(10), game.home).filter(cell => from_home.reaches(cell))
+  targets = cells_within(2, rng.choice(nearby) else panic("home is reached"))
+  List.filled_by(8, _ => {
+    order = "raid {cell_name(targets[rng.below(targets.size)])}"
+    match rng.below(12) {
+      0 => "{order} all"
+      1 | 2 => "{order} 0"
+      3..=7 => "{order} {rng.below(2000)}"
+      else => order
+    }
+  })
+}
+
+test "each raid is shown the prey that's there at its turn, and brings it all only if it strips it" {
+  seed = u64(each(0..200))
+  game = Game.new(seed)
+  var session = Session.new(game), rng = random.new(seed), ground = copy game.forest
+  for order in crowded_orders(game, edit rng) { session.say(order) }
+
+  promises = read_promises(session.say("jobs"))
+  rows = rows_in(session.say("go").replace("\n ", " "))  // A long row is wrapped.
+  expect rows.size == promises.size
+  for turn, promise in promises {
+    food = number_in(rows[turn][3])
+    expect promise.prey == ground.prey_around(promise.target)
+    expect food <= promise.prey and rows[turn].has("stripped") == (food == promise.prey)
+    _ = ground.hunt(promise.target, food)
+  }
+}
+
+test "a raid with no number has prey to find, and no more ants than that prey calls for" {
+  set_time_limit(120s)
+  seed = u64(each(0..200))
+  game = Game.new(seed)
+  var session = Session.new(game), rng = random.new(seed)
+  for order in crowded_orders(game, edit rng) {
+    [promise, ..] = read_promises(session.say(order)) else continue
+    if order.words().count() == 2 { check_usual_size(game, session, promise) }
+  }
+}
+
+// It may have more ants than a plain walk takes only if that many would leave some prey.
+fn check_usual_size(game: Game, take session: Session, promise: Promise) {
+  minutes = game.ways().costs[promise.target] else panic("it's being raided")
+  plain = forage.ants_to_clear(promise.prey, minutes, game.daylight)
+  expect promise.prey > 0
+  if promise.ants <= plain { return }
+
+  name = cell_name(promise.target)
+  [smaller, ..] = read_promises(session.say("raid {name} {plain}")) else panic("it's accepted")
+  expect rows_in(session.say("go")).any(row => row[0] == name and number_in(row[3]) < smaller.prey)
 }
