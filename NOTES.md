@@ -13,6 +13,8 @@
 6. An order that's refused changes nothing.
 7. Apart from rivals' kills, a day's deaths are a hundredth of the remaining raiders, rounded down,
    however they're divided among raids.
+8. After `jobs` and then `go`, no raid brings more than the prey that it was shown, and one that's
+   marked "stripped" brings exactly that.
 
 ## Other rules
 The game tells the player its main rules, which are in src/rules.txt. Beyond those:
@@ -26,7 +28,10 @@ The game tells the player its main rules, which are in src/rules.txt. Beyond tho
 - Raiders in a jam take up no room on the rest of the trail, lay no scent and meet no rivals.
 - A raid hunts over open ground only, so its patch stops at a stream, a log or roots.
 - An order gives the minutes of a raid's first wave, and the evening gives those of its last.
-- A raid with no number allows for rivals and detours, but gets no extra ants for a jam.
+- An order's reply and `jobs` give the prey that will be in a raid's patch when its turn comes. That
+  allows for the raid's own scent and traffic, which can speed up or hold up the raids before it.
+- A raid with no number is sized for that prey, and is refused if there will be none. It gets extra
+  ants only for prey that it would otherwise leave, as with rivals or a detour, and none for a jam.
 - Raids that share a narrow place or some prey take turns in the map's reading order.
 - A wave that passes several nests suffers only the worst attack. Rivals attack nobody but raiders.
 - A nest's tenth is rounded up, once for the whole raid.
@@ -45,6 +50,6 @@ The game tells the player its main rules, which are in src/rules.txt. Beyond tho
   off, and a march that outlasts the daylight still arrives.
 - A colony that has to move and has no site in reach stays, and can't raid until it has built a way
   out and moved.
-- The scouts' "Ants to strip" is for a whole day with no scent, and their "Room for" takes no
-  account of other raids.
+- The scouts' "Ants to strip" is for a whole day with no scent, and their "Prey" and "Room for" take
+  no account of other raids.
 - Nothing is saved. The same seed and the same orders give the same game.

@@ -23,6 +23,9 @@ pub data Haul {
   dead: Size,
 }
 
+// Returns the prey that was in the raid's patch when its turn came.
+pub fn Haul.prey_found(self) -> Int { @food + @prey_left }
+
 // Raids take their turns in reading order. That decides who gets the prey where their patches
 // overlap, and which raid has each hundredth ant.
 pub fn gather(

@@ -61,6 +61,7 @@ pub type Refusal =
   | wrong_ground(Structure)
   | not_open_ground
   | no_prey
+  | prey_taken
   | no_way_there
   | nobody_there
   | must_move
@@ -127,8 +128,8 @@ pub fn Game.expected_hauls(self) -> List<Haul> {
   forage.gather(edit ground, @colony, @traffic().columns, @daylight)
 }
 
-// Sets the size of one of today's raids. The usual size is enough to strip its patch, or else as
-// many ants as are free.
+// Sets the size of one of today's raids. The usual size is enough to strip its patch of what the
+// raids before it will leave, or else as many ants as are free.
 pub fn Game.raid(edit self, target: Cell, amount: Amount) {
   claim if fails { identical(self, old self) }
   claim @colony.size == old @colony.size
@@ -141,18 +142,57 @@ pub fn Game.raid(edit self, target: Cell, amount: Amount) {
   from_home = @ways()
   if not from_home.reaches(target) { fail Refusal.no_way_there }
 
-  enough = forage.ants_to_clear(@forest.prey_around(target), from_home.cost(target), @daylight)
   free = @available(:raid(target))
-  if amount is :usual and enough == 0 { fail Refusal.no_prey }
-  if amount is not :exactly(_) and free == 0 { fail Refusal.too_few_ants(0) }
-  ants = @count(:raid(target), amount, usual: min(enough, free))
+  if amount is :all and free == 0 { fail Refusal.too_few_ants(0) }
+  ants = match amount {
+    :usual => (copy self).raiders_to_strip(target, from_home.cost(target))
+    :all => free
+    :exactly(asked) => asked
+  }
+
   assign(edit @colony, :raid(target), ants)
   proof ways.ways_outlast(@forest, old @colony, @forest, @colony)
+}
 
-  // That estimate leaves out rivals, detours and rounding.
-  while amount is :usual and @reinforce(target) {
-    invariant is_obeyed(:raid(target), amount, old @colony, @colony)
+// Finds a raid's usual size by trying it out. The first estimate can be too large, since the raid's
+// own scent speeds up the raids before it. It can be too small, since it leaves out rivals, detours
+// and rounding.
+fn Game.raiders_to_strip(take self, target: Cell, minutes: Size) -> Size {
+  proved require has_way(@forest, @colony, target, @home)
+
+  if @forest.prey_around(target) == 0 { fail Refusal.no_prey }
+  @resize_raid(target, 0)
+  free = @colony.resting
+  var sized_for = Int.max_value()
+  loop {
+    prey = @prey_at_turn(target)
+    if prey == 0 { fail Refusal.prey_taken }
+    if free == 0 { fail Refusal.too_few_ants(0) }
+    if prey < sized_for {
+      @resize_raid(target, min(forage.ants_to_clear(prey, minutes, @daylight), free))
+      sized_for = prey
+    } else if not @reinforce(target) {
+      return @colony.ants(:raid(target))
+    }
   }
+}
+
+// Returns the prey that the raids before this square's turn will leave around it.
+fn Game.prey_at_turn(self, target: Cell) -> Int {
+  var ground = copy @forest
+  for haul in @expected_hauls() {
+    if haul.target < target { _ = ground.hunt(haul.target, haul.food) }
+  }
+
+  ground.prey_around(target)
+}
+
+fn Game.resize_raid(edit self, target: Cell, ants: Size) {
+  proved require has_way(@forest, @colony, target, @home)
+  claim has_way(@forest, @colony, target, @home)
+
+  @colony.assign(:raid(target), ants) catch _ { panic("those ants are free") }
+  proof ways.ways_outlast(@forest, old @colony, @forest, @colony)
 }
 
 // The job has any number of ants that the order named, and no other job has changed.
@@ -176,9 +216,7 @@ fn Game.reinforce(edit self, target: Cell) -> Bool {
   if haul.prey_left == 0 or @colony.resting == 0 or not haul.stuck_at.is_empty() { return false }
 
   more = min(forage.ants_to_clear(haul.prey_left, haul.last_minutes, @daylight), @colony.resting)
-  ants = @colony.ants(:raid(target)) + more
-  @colony.assign(:raid(target), ants) catch _ { panic("those ants are free") }
-  proof ways.ways_outlast(@forest, old @colony, @forest, @colony)
+  @resize_raid(target, @colony.ants(:raid(target)) + more)
   true
 }
 

@@ -287,3 +287,12 @@ test "a raid of the usual size leaves prey only if it jams or runs out of ants" 
   is_held_back = game.colony.resting == 0 or game.traffic().columns.any(wave => wave.stuck > 0)
   expect is_held_back or game.end_day().food == prey
 }
+
+test "a raid of the usual size never goes out for nothing, however little is left for it" {
+  var game = game_in([".....*"])
+  game.raid(at("E1"), :exactly(each(1400..1600)))
+  game.raid(at("F1"), :usual) catch :prey_taken { return }
+
+  last = game.end_day().hauls[1]
+  expect last.food > 0 and last.prey_left == 0
+}

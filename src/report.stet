@@ -85,7 +85,7 @@ pub fn shelter(game: Game) -> Text {
 pub fn jobs(game: Game) -> List<Text> {
   [shelter(game)]
     + game.colony.crews().map(cell => crew(game, cell))
-    + game.expected_hauls().map(haul => outlook(game, haul))
+    + game.expected_hauls().map(haul => outlook(haul))
     + [census(game)]
 }
 
@@ -93,11 +93,11 @@ pub fn raid(game: Game, target: Cell) -> Text {
   hauls = game.expected_hauls()
   haul = hauls.first_where(each => each.target == target)
     else return "Nobody will raid {cell_name(target)}."
-  outlook(game, haul)
+  outlook(haul)
 }
 
-fn outlook(game: Game, haul: Haul) -> Text {
-  prey = game.forest.prey_around(haul.target)
+fn outlook(haul: Haul) -> Text {
+  prey = haul.prey_found()
   var text = "{ants(haul.sent)} will raid {cell_name(haul.target)}"
     + ", {haul.first_minutes} minutes away, for {prey.with_commas()} prey."
   for jam, stuck in haul.stuck_at { text.add("\n  {ants(stuck)} will jam at {cell_name(jam)}.") }
@@ -276,6 +276,7 @@ pub fn refusal(reason: Refusal) -> Text {
     :wrong_ground(:wall) => "A wall goes on a nest of rivals (X)."
     :not_open_ground | :bad_site(:not_open_ground) => "That has to be open ground."
     :no_prey => "There's no prey around there."
+    :prey_taken => "Today's other raids will take all the prey around there."
     :no_way_there | :bad_site(:no_way_there) => "The ants have no way to get there."
     :must_move => "The hungry brood allows no raids until the colony moves. Type move for sites,"
       + " or go to let the ants spend the day finding their own."

@@ -227,3 +227,30 @@ test "a raid is shown, and sized for, the prey that an earlier one leaves" {
   session.say("raid m8")
   expect session.reply("raid m9")[0] == "1,358 ants will raid M9, 0 minutes away, for 543 prey."
 }
+
+test "a raid that would find nothing left is refused, unless it's given a number or all" {
+  var session = Session.new(Game.new(1))
+  expect session.reply("raid l10")[0]
+    == "5,142 ants will raid L10, 20 minutes away, for 1,234 prey."
+  refusal = "Today's other raids will take all the prey around there."
+  expect session.say("raid m11") == refusal
+  expect session.reply("raid m11 50") == [
+    "50 ants will raid M11, 19 minutes away, for 0 prey.",
+    "10,000 ants = 3,000 sheltering + 5,192 raiding + 1,808 resting",
+  ]
+  expect session.say("raid m11") == refusal and session.game.colony.ants(:raid(at("M11"))) == 50
+  expect session.say("raid m11 all").starts_with("1,858 ants will raid M11")
+
+  // That's still the reason if no ants are free.
+  for line in ["release m11", "raid l10 all"] { session.say(line) }
+  expect session.say("raid m11") == refusal
+}
+
+test "a raid's size allows for what its own scent helps an earlier raid to take" {
+  var session = Session.new(Game.new(11))
+  session.say("raid l11 1481")
+  expect session.say("raid m12 1").contains("for 454 prey")
+  session.say("raid m12 {each("0", "1", "all")}")
+  reply = session.say("raid m12")
+  expect reply.starts_with("2,115 ants will raid M12") and reply.contains("for 423 prey")
+}
