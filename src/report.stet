@@ -89,11 +89,14 @@ pub fn jobs(game: Game) -> List<Text> {
     + [census(game)]
 }
 
-pub fn raid(game: Game, target: Cell) -> Text {
-  hauls = game.expected_hauls()
-  haul = hauls.first_where(each => each.target == target)
-    else return "Nobody will raid {cell_name(target)}."
-  outlook(haul)
+// Answers an order for a raid, and goes on to any other raids whose prey it has changed.
+pub fn raid(before: Game, after: Game, target: Cell) -> List<Text> {
+  hauls = after.expected_hauls()
+  ordered = hauls.first_where(haul => haul.target == target).map(haul => outlook(haul))
+  promised = Map.of(before.expected_hauls(), haul => (haul.target, haul.prey_found()))
+  changed =
+    hauls.filter(haul => haul.target != target and promised.get(haul.target) != haul.prey_found())
+  [ordered else "Nobody will raid {cell_name(target)}."] + changed.map(haul => outlook(haul))
 }
 
 fn outlook(haul: Haul) -> Text {

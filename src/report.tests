@@ -383,6 +383,30 @@ test "each raid is shown the prey that's there at its turn, and brings it all on
   }
 }
 
+test "an order for a raid repeats the lines of just those raids whose prey it changes" {
+  set_time_limit(120s)
+  seed = u64(each(0..100))
+  game = Game.new(seed)
+  var session = Session.new(game), rng = random.new(seed), before = List<Promise>()
+  for order in crowded_orders(game, edit rng) {
+    reply = session.say(order)
+    if not reply.contains(" will raid ") { continue }  // It was refused.
+
+    target = order.words().filter_map(word => parse_cell(word))[0]
+    jobs = session.reply("jobs")
+    after = read_promises(jobs.join("\n"))
+    ordered = after.first_where(now => now.target == target).map(now => now.text)
+    var expected: List<Text> = [ordered else "Nobody will raid {cell_name(target)}."]
+    for now in after {
+      has_changed = before.any(was => was.target == now.target and was.prey != now.prey)
+      if has_changed and now.target != target { expected.push(now.text) }
+    }
+
+    expect reply == (expected + jobs.last_items(1)).join("\n")
+    before = after
+  }
+}
+
 test "a raid with no number has prey to find, and no more ants than that prey calls for" {
   set_time_limit(120s)
   seed = u64(each(0..200))

@@ -43,7 +43,7 @@ fn Session.obey(edit self, order: Command) -> List<Text> {
   match order {
     :raid(target, amount) => {
       @game.raid(target, amount)
-      [report.raid(@game, target), report.census(@game)]
+      report.raid(before, @game, target) + [report.census(@game)]
     }
     :build(structure, cell, amount) => {
       walks = @game.build(structure, cell, amount)

@@ -224,8 +224,20 @@ test "each hundredth raider of the day dies, in its own raid's row" {
 
 test "a raid is shown, and sized for, the prey that an earlier one leaves" {
   var session = Session.new(Game.new(1))
-  session.say("raid m8")
-  expect session.reply("raid m9")[0] == "1,358 ants will raid M9, 0 minutes away, for 543 prey."
+  expect session.reply("raid m9")[0] == "3,343 ants will raid M9, 0 minutes away, for 1,337 prey."
+  expect session.reply("raid m8") == [
+    "3,590 ants will raid M8, 10 minutes away, for 1,077 prey.",
+    "3,343 ants will raid M9, 0 minutes away, for 543 prey.",
+    "10,000 ants = 3,000 sheltering + 6,933 raiding + 67 resting",
+  ]
+  expect session.reply("raid m9") == [
+    "1,358 ants will raid M9, 0 minutes away, for 543 prey.",
+    "10,000 ants = 3,000 sheltering + 4,948 raiding + 2,052 resting",
+  ]
+  expect session.reply("go")[2..4] == [
+    "M8    3,590        6  1,077    35  stripped",
+    "M9    1,358        0    543    14  stripped",
+  ]
 }
 
 test "a raid that would find nothing left is refused, unless it's given a number or all" {
