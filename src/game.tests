@@ -296,3 +296,22 @@ test "a raid of the usual size never goes out for nothing, however little is lef
   last = game.end_day().hauls[1]
   expect last.food > 0 and last.prey_left == 0
 }
+
+test "a raid's extra ants are in proportion to the prey that it would leave, and none join a jam" {
+  set_time_limit(120s)
+  var game = Game.new(each(1, 2, 5))
+  target = each(0..grid.cell_count)
+  minutes = game.ways().costs[target] else return
+  plain = forage.ants_to_clear(game.forest.prey_around(target), minutes, game.daylight)
+  game.raid(target, :exactly(plain)) catch _ { return }
+
+  [haul] = game.expected_hauls() else panic("there's one raid")
+  game.raid(target, :usual)
+  extra = game.colony.ants(:raid(target)) - plain
+  if haul.stuck_at.is_empty() {
+    // Some of the extra ants are killed or go around too, and so need others.
+    expect 0 <= extra <= 2 * forage.ants_to_clear(haul.prey_left, haul.last_minutes, game.daylight)
+  } else {
+    expect extra == 0
+  }
+}

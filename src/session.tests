@@ -266,3 +266,22 @@ test "a raid's size allows for what its own scent helps an earlier raid to take"
   reply = session.say("raid m12")
   expect reply.starts_with("2,115 ants will raid M12") and reply.contains("for 423 prey")
 }
+
+test "a raid with no number gets extra ants only for the prey that it would leave" {
+  var session = Session.new(Game.new(2))
+  expect session.say("move j8").contains("M8 L8 K8 J8.\nEvery ant has reached J8, with 560 minutes")
+  expect session.reply("raid j8") == [
+    "3,785 ants will raid J8, 0 minutes away, for 1,059 prey.",
+    "  Rivals from H8 will kill 379 ants, unless they're walled in.",
+    "10,000 ants = 3,000 sheltering + 3,785 raiding + 3,215 resting",
+  ]
+}
+
+test "a raid with no number gets no extra ants for a jam" {
+  var session = Session.new(Game.new(1))
+  expect session.reply("raid s11") == [
+    "2,178 ants will raid S11, 100 minutes away, for 201 prey.",
+    "  978 ants will jam at R11.",
+    "10,000 ants = 3,000 sheltering + 2,178 raiding + 4,822 resting",
+  ]
+}
