@@ -285,3 +285,26 @@ test "a raid with no number gets no extra ants for a jam" {
     "10,000 ants = 3,000 sheltering + 2,178 raiding + 4,822 resting",
   ]
 }
+
+test "the sites' minutes are for the way around a narrow place, if that's quicker" {
+  var session = Session.new(Game.new(1))
+  expect session.reply("move") == [
+    "Site  Prey nearby  Minutes to move",
+    "T5          2,854              515",
+    "R3          2,516              515",
+    "P5          2,476              210",
+    "S8          2,437              500",
+    "K11         2,299              160",
+  ]
+  expect session.say("move p5").contains("with {720 - 210} minutes of daylight left")
+}
+
+test "the column queues if the way around is too long for the brood" {
+  var session = Session.new(Game.new(2))
+  expect session.reply("move n16") == [
+    "The shelter unlinks, and the column carries the brood by N9 N10 N11 N12 N13 N14",
+    "N15 N16.",
+    "Every ant has reached N16, with 305 minutes of daylight left.",
+    "10,000 ants = 3,000 sheltering + 7,000 resting",
+  ]
+}
