@@ -15,8 +15,8 @@ pub type Ways {
   previous: [Cell; cell_count],
 }
   claim leads_back(@origin, @tolls, @costs, @previous)
-  // No square that has a way to the origin is missed.
-  claim @costs[@origin] is not none
+  // No square that has a way to the origin is missed, and nor is a cheaper way.
+  claim @costs[@origin] == 0
   claim every cell: Cell { is_explored(@tolls, @costs, cell) }
   claim are_bounded(@costs)
 
@@ -30,14 +30,22 @@ spec fn are_bounded(costs: [Size?; cell_count]) -> Bool {
 // This falls whenever a square is first reached, or a cheaper way to it is found.
 spec fn slack(costs: [Size?; cell_count]) -> Int { costs.sum(cost => cost else 1_000_000) }
 
-// If this square is reached and can be crossed, then all of its neighbors are reached.
+// If this square is reached and can be crossed, then all of its neighbors are reached, for no more
+// than the way across it costs.
 spec fn is_explored(tolls: [Minutes?; cell_count], costs: [Size?; cell_count], cell: Cell) -> Bool {
-  costs[cell] is none or tolls[cell] is none or every next: Cell {
-    if steps_between(cell, next) == 1 { costs[next] is not none }
+  if costs[cell] is some(cost) and tolls[cell] is some(toll) {
+    every next: Cell {
+      if steps_between(cell, next) == 1 { is_within(costs[next], cost + toll) }
+    }
+  } else {
+    true
   }
 }
 
-// Every square that's reached has a neighbor that can be crossed and is nearer to the origin.
+spec fn is_within(cost: Size?, most: Int) -> Bool { cost is some(known) and known <= most }
+
+// Every square that's reached has a neighbor that can be crossed, and is that much nearer to the
+// origin.
 spec fn leads_back(
   origin: Cell,
   tolls: [Minutes?; cell_count],
@@ -47,9 +55,9 @@ spec fn leads_back(
   every cell in 0..cell_count {
     if cell != origin and costs[cell] is some(cost) {
       steps_between(previous[cell], cell) == 1
-        and tolls[previous[cell]] is not none
+        and tolls[previous[cell]] is some(toll)
         and costs[previous[cell]] is some(nearer)
-        and nearer < cost
+        and nearer + toll <= cost
     }
   }
 }
@@ -72,7 +80,7 @@ pub fn cheapest(origin: Cell, tolls: [Minutes?; cell_count]) -> Ways {
   while frontier.pop((a, b) => a < b) is some((cost, cell)) {
     // Costs only ever fall, so each square stays farther away than the one before it.
     invariant leads_back(origin, tolls, costs, previous)
-    invariant costs[origin] is not none and are_bounded(costs)
+    invariant costs[origin] == 0 and are_bounded(costs)
     decreases (slack(costs), frontier.size)
 
     // A square waits in the frontier until it's explored, so none is left over at the end.
@@ -85,7 +93,7 @@ pub fn cheapest(origin: Cell, tolls: [Minutes?; cell_count]) -> Ways {
     spec slack_before = slack(costs)
     spec queued_before = frontier.size
     for turn, direction in Direction.all {
-      invariant are_bounded(costs)
+      invariant costs[origin] == 0 and are_bounded(costs)
       invariant slack(costs) < slack_before
         or (slack(costs) == slack_before and frontier.size == queued_before)
       invariant leads_back(origin, tolls, costs, previous) and costs[cell] == cost
@@ -95,9 +103,11 @@ pub fn cheapest(origin: Cell, tolls: [Minutes?; cell_count]) -> Ways {
           or is_queued(frontier.items(), costs, other)
       }
 
-      // Each neighbor that has been tried is reached.
+      // Each neighbor that has been tried is reached, at least as cheaply as from here.
       invariant every tried in 0..turn {
-        if neighbor(cell, Direction.all[tried]) is some(next) { costs[next] is not none }
+        if neighbor(cell, Direction.all[tried]) is some(next) {
+          is_within(costs[next], cost + toll)
+        }
       }
 
       next = neighbor(cell, direction) else continue
@@ -108,10 +118,11 @@ pub fn cheapest(origin: Cell, tolls: [Minutes?; cell_count]) -> Ways {
     }
 
     prove every next: Cell {
-      if steps_between(cell, next) == 1 { costs[next] is not none }
+      if steps_between(cell, next) == 1 { is_within(costs[next], cost + toll) }
     } by {
       // The four directions are the only steps that there are.
       grid.steps_go_to_neighbors(cell, next)
+      prove any tried in 0..4 { neighbor(cell, Direction.all[tried]) == next }
     }
   }
 
@@ -157,6 +168,7 @@ pub fn Ways.trail(self, start: Cell) -> List<Cell> {
   require @reaches(start)
   proved require @reaches(start)
   claim joins(start, result, @origin)
+  claim toll_for(@tolls, result) <= @cost(start)
   claim every cell in result {
     @tolls[cell] is not none and @reaches(cell) and @cost(cell) < @cost(start)
   }
@@ -165,6 +177,7 @@ pub fn Ways.trail(self, start: Cell) -> List<Cell> {
   while at != @origin {
     invariant joins(start, trail, at)
     invariant @reaches(at) and @cost(at) <= @cost(start)
+    invariant @cost(at) + toll_for(@tolls, trail) <= @cost(start)
     decreases @cost(at)
 
     at = @previous[at]
@@ -172,6 +185,10 @@ pub fn Ways.trail(self, start: Cell) -> List<Cell> {
   }
 
   trail
+}
+
+pub spec fn toll_for(tolls: [Minutes?; cell_count], trail: [Cell]) -> Int {
+  trail.sum(cell => Int(tolls[cell] else 0))
 }
 
 // The trail leads from `start` to `end` in single steps.

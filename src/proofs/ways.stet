@@ -112,3 +112,13 @@ pub proof fn ways_outlast(
     }
   }
 }
+
+// No trail to the origin is cheaper than the one that was found.
+pub proof fn none_is_cheaper(found: Ways, start: Cell, trail: [Cell]) {
+  require joins(start, trail, found.origin)
+  require every cell in trail { found.tolls[cell] is not none }
+  decreases trail.size
+  claim is_within(found.costs[start], toll_for(found.tolls, trail))
+
+  if trail.size > 0 { none_is_cheaper(found, trail[0], trail[1..]) }
+}
