@@ -306,6 +306,11 @@ pub fn Game.move(edit self, site: Cell) -> March {
     march.brings_everyone(result, old @forest, old @colony, old @home, site)
   }
 
+  // It took the quickest way that the brood could be carried.
+  claim if succeeds {
+    march.is_quickest(result, old @forest, old @colony, old @home, site)
+  }
+
   // The march uses up daylight, and the brood and its food come through it whole.
   claim if succeeds {
     0 < result.minutes and @daylight == old @daylight - result.minutes
@@ -341,6 +346,7 @@ fn Game.move_if_forced(edit self) -> March? {
   claim if result is some(journey) {
     (old @brood).forces_move()
       and march.brings_everyone(journey, old @forest, old @colony, old @home, @home)
+      and march.is_quickest(journey, old @forest, old @colony, old @home, @home)
       and is_gathered(@colony)
   } else {
     identical(self, old self)
@@ -380,10 +386,11 @@ pub fn Game.end_day(edit self) -> Evening {
     result.hauls.is_empty()
   }
 
-  // A forced move brings everyone along, as any other does, and nothing else changes the home.
+  // A forced move goes just as any other does, and nothing else changes the home.
   claim if result.forced_march is some(journey) {
     (old @brood).forces_move()
       and march.brings_everyone(journey, old @forest, old @colony, old @home, @home)
+      and march.is_quickest(journey, old @forest, old @colony, old @home, @home)
       and is_gathered(@colony)
       and result.evacuated.is_empty()
   } else {

@@ -4,7 +4,7 @@ import ./forage
 import ./forest { Forest }
 import ./grid { Cell, cells_where, cells_within, steps_between }
 import ./roads { Roads }
-import ./ways { Ways, has_way, leads }
+import ./ways { Route, Ways, has_way, leads }
 import ./withdrawal { Walk }
 
 pub const fewest_steps = 4
@@ -46,6 +46,7 @@ pub fn plan(forest: Forest, colony: Colony, home: Cell, site: Cell) -> March {
   proved require forest.tiles[site].terrain is :litter and has_way(forest, colony, site, home)
 
   claim brings_everyone(result, forest, colony, home, site)
+  claim is_quickest(result, forest, colony, home, site)
 
   standing = roads.survey(forest, colony)
   to_site = ways.quickest(site, forest, colony)
@@ -84,6 +85,67 @@ pub spec fn brings_everyone(
     and every cell: Cell {
       march.crews.any(walk => walk.from == cell) == (colony.ants(:crew(cell)) > 0)
     }
+}
+
+// The brood can be carried the column's way. No other such way takes fewer minutes in all, or as
+// many with a shorter walk. The march uses up that much of the day.
+pub spec fn is_quickest(
+  march: March,
+  forest: Forest,
+  colony: Colony,
+  home: Cell,
+  site: Cell,
+) -> Bool {
+  taken = march.column.trail
+  can_carry_brood(forest, colony, home, taken, site)
+    and march.minutes == min(minutes_in_all(forest, colony, taken), 12 * 60)
+    and every other: Route {
+      if can_carry_brood(forest, colony, home, other.trail, site) {
+        is_as_good(forest, colony, taken, other.trail)
+      }
+    }
+}
+
+spec fn can_carry_brood(
+  forest: Forest,
+  colony: Colony,
+  home: Cell,
+  trail: [Cell],
+  site: Cell,
+) -> Bool {
+  leads(forest, colony, home, trail, site) and walk_along(forest, colony, trail) <= 150
+}
+
+spec fn is_as_good(forest: Forest, colony: Colony, taken: [Cell], other: [Cell]) -> Bool {
+  saved = minutes_in_all(forest, colony, other) - minutes_in_all(forest, colony, taken)
+  saved > 0
+    or (saved == 0 and walk_along(forest, colony, taken) <= walk_along(forest, colony, other))
+}
+
+spec fn minutes_in_all(forest: Forest, colony: Colony, trail: [Cell]) -> Int {
+  120 + walk_along(forest, colony, trail) + wait_along(forest, colony, trail)
+}
+
+spec fn walk_along(forest: Forest, colony: Colony, trail: [Cell]) -> Int {
+  trail.sum(cell => roads.minutes_at(forest, colony, cell))
+}
+
+// Only the longest wait counts, which is at the narrowest place.
+spec fn wait_along(forest: Forest, colony: Colony, trail: [Cell]) -> Int {
+  claim every cell in trail { wait_at(forest, colony, cell) <= result }
+  claim result == 0 or any cell in trail { wait_at(forest, colony, cell) == result }
+  claim result >= 0
+
+  last = trail.last() else return 0
+  max(wait_along(forest, colony, trail[..trail.size - 1]), wait_at(forest, colony, last))
+}
+
+spec fn wait_at(forest: Forest, colony: Colony, cell: Cell) -> Int {
+  if roads.room_at(forest, colony, cell) is some(room) and room > 0 {
+    colony.size * 30 / room
+  } else {
+    0
+  }
 }
 
 // The whole colony has to file through the narrowest place on its way.

@@ -26,6 +26,17 @@ pub spec fn is_open(forest: Forest, colony: Colony, cell: Cell) -> Bool {
   }
 }
 
+// How long it takes to cross this square if it's open, by the numbers in NOTES.md.
+pub spec fn minutes_at(forest: Forest, colony: Colony, cell: Cell) -> Int {
+  is_built = colony.ants(:crew(cell)) >= forest.crew_needed(cell)
+  match forest.tiles[cell].terrain {
+    :roots if not is_built => 25
+    :log if not is_built => 50
+    :vine => 30
+    else => 10
+  }
+}
+
 // How many raiders may cross this square in a day, by the numbers in NOTES.md. Open ground has no
 // limit.
 pub spec fn room_at(forest: Forest, colony: Colony, cell: Cell) -> Int? {
@@ -52,7 +63,7 @@ pub fn survey(forest: Forest, colony: Colony) -> Roads {
   claim result.follow(forest, colony)
   claim every cell: Cell {
     if result.passages[cell] is some(way) {
-      way.width == room_at(forest, colony, cell) and way.minutes >= 10
+      way.width == room_at(forest, colony, cell) and way.minutes == minutes_at(forest, colony, cell)
     }
   }
 

@@ -205,7 +205,7 @@ pub spec fn leads(forest: Forest, colony: Colony, start: Cell, trail: [Cell], en
 }
 
 // A list in a spec type can be any size.
-spec data Route { trail: List<Cell> }
+pub spec data Route { trail: List<Cell> }
 
 // Ants on `start` can walk to `end`.
 pub spec fn has_way(forest: Forest, colony: Colony, start: Cell, end: Cell) -> Bool {
