@@ -15,6 +15,8 @@
    however they're divided among raids.
 8. After `jobs` and then `go`, no raid brings more than the prey that it was shown, and one that's
    marked "stripped" brings exactly that.
+9. The brood is never carried on a walk of over 150 minutes, and no way within that limit is quicker
+   in all than the one taken.
 
 ## Other rules
 The game tells the player its main rules, which are in src/rules.txt. Beyond those:
@@ -49,6 +51,10 @@ The game tells the player its main rules, which are in src/rules.txt. Beyond tho
 - Hungry nights needn't be in a row, and only a move clears their count.
 - The colony moves at most once a day, and takes its stored food along. The day's raids are called
   off, and a march that outlasts the daylight still arrives.
+- A march takes 120 minutes to pack, its walk, and a wait at its narrowest place of 30 minutes times
+  the colony's size, divided by that place's room. Of two ways that tie, the column takes the shorter
+  walk. A forced move goes the same way, and each crew takes its own shortest walk.
+- The list of sites gives those minutes, up to the day's 720.
 - A colony that has to move and has no site in reach stays, and can't raid until it has built a way
   out and moved.
 - The scouts' "Ants to strip" is for a whole day with no scent, and their "Prey" and "Room for" take

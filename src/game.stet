@@ -320,6 +320,7 @@ pub fn Game.move(edit self, site: Cell) -> March {
 
   if @daylight < forage.day_minutes { fail Refusal.has_moved }
   if march.objection(@forest, @ways(), site) is some(reason) { fail Refusal.bad_site(reason) }
+  proof march.is_in_reach(@ways(), @forest, @colony, site)
   journey = march.plan(@forest, @colony, @home, site)
 
   @colony.recall_all()

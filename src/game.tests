@@ -260,6 +260,45 @@ test "a march is slowed by the narrowest place on its way" {
   expect game.move(at("E1")).minutes == 120 + 100 + 10_000 * 30 / 1000
 }
 
+// The wait at the vine is 250 minutes. These ways around take 150 and 160.
+test "a march goes around a narrow place by a walk of up to 150 minutes, and no longer" {
+  var near = game_in([".+....", ".####.", ".####.", ".####.", ".####.", "......"])
+  expect near.move(at("F1")).minutes == 120 + 150
+
+  var far = game_in([".+....", ".####.", ".####.", ".####.", ".####.", ".####.", "......"])
+  expect far.move(at("F2")).minutes == 120 + 80 + 250
+}
+
+// Straight over the vine is a walk of 60 minutes, by the bridge 80, and over open ground 120.
+fn game_with_three_ways(crew: Size) -> Game {
+  var game = game_in([".+..*", ".###.", ".~...", ".###.", "....."])
+  game.bridge("B3", :exactly(crew))
+  game
+}
+
+test "the quickest way may be neither the shortest nor the widest, and wins a tie with a longer one" {
+  (crew, crossing, minutes) = each((1200, "B5", 120), (1250, "B3", 80 + 40), (2000, "B3", 80 + 25))
+  var game = game_with_three_ways(crew)
+  journey = game.move(at("E1"))
+  expect journey.column.trail.has(at(crossing)) and journey.minutes == 120 + minutes
+}
+
+test "of two marches that would both outlast the day, the column takes the quicker" {
+  var game = game_in([".=...", ".###.", ".+..."])
+  game.colony.hatch(20_000)
+  expect game.move(at("E1")).column.trail.has(at("B3")) and game.daylight == 0
+}
+
+test "a forced move goes around too, while its crews take their shortest walks" {
+  var game = game_in([".+......*", ".=##.", ".###.", "....."])
+  _ = game.build(:ramp, at("B2"), :exactly(1))
+  for _ in 0..3 { _ = game.end_day() }
+  var ordered = copy game
+  journey = game.end_day().forced_march else panic("the brood is hungry")
+  expect journey == ordered.move(at("E1")) and journey.minutes == 120 + 100
+  expect journey.crews[0].trail == [at("B1"), at("C1"), at("D1"), at("E1")]
+}
+
 test "a raid that's ordered again counts its own ants as free" {
   var game = game_in([".....*"])
   game.raid(at("F1"), :all)

@@ -1,9 +1,11 @@
 // Plans the colony's move to a new home.
+part proofs/march
+
 import ./colony { Colony }
 import ./forage
 import ./forest { Forest }
-import ./grid { Cell, cells_where, cells_within, steps_between }
-import ./roads { Roads }
+import ./grid { Cell, cell_count, cells_where, cells_within, steps_between }
+import ./roads { Minutes, Passage }
 import ./ways { Route, Ways, has_way, leads }
 import ./withdrawal { Walk }
 
@@ -17,6 +19,9 @@ pub type BadSite = not_open_ground | too_near | no_way_there | too_far
 // The column goes first, with the brood and every ant that isn't in a crew, while all that's built
 // still stands. Then the crews follow in order.
 pub data March { column: Walk, crews: List<Walk>, minutes: Size }
+
+// A way for the column, with the minutes of its walk and of its wait at the narrowest place.
+data Course { trail: List<Cell>, walk: Size, wait: Int }
 
 pub fn objection(forest: Forest, from_home: Ways, site: Cell) -> BadSite? {
   if forest.tiles[site].terrain is not :litter { return :not_open_ground }
@@ -44,11 +49,11 @@ pub fn prey_in_range(forest: Forest, site: Cell) -> Int {
 pub fn plan(forest: Forest, colony: Colony, home: Cell, site: Cell) -> March {
   proved require withdrawal.strands_nobody(forest, colony, home)
   proved require forest.tiles[site].terrain is :litter and has_way(forest, colony, site, home)
+  proved require any route: Route { can_carry_brood(forest, colony, home, route.trail, site) }
 
   claim brings_everyone(result, forest, colony, home, site)
   claim is_quickest(result, forest, colony, home, site)
 
-  standing = roads.survey(forest, colony)
   to_site = ways.quickest(site, forest, colony)
 
   // Whoever can get to the old home can go on from there to the new one.
@@ -59,14 +64,102 @@ pub fn plan(forest: Forest, colony: Colony, home: Cell, site: Cell) -> March {
     ways.reaches_both_ends(to_site, forest, colony, cell, home)
   }
 
-  trail = to_site.trail(home)
-  minutes =
-    minutes_to_pack + to_site.cost(home) + minutes_in_single_file(standing, trail, colony.size)
+  course = quickest_course(forest, colony, home, site)
+  minutes = minutes_to_pack + course.walk + course.wait
   March {
-    column: Walk { from: home, trail },
+    column: Walk { from: home, trail: course.trail },
     crews: withdrawal.rear_first(to_site, colony.crews()),
     minutes: min(minutes, forage.day_minutes),  // A longer march goes on into the night.
   }
+}
+
+// Tries the shortest walk, then the shortest that has less of a wait, and so on. The walks only get
+// longer, so a tie goes to the one that was found first.
+fn quickest_course(forest: Forest, colony: Colony, home: Cell, site: Cell) -> Course {
+  proved require any route: Route { can_carry_brood(forest, colony, home, route.trail, site) }
+  claim result.is_sound(forest, colony, home, site)
+  claim every other: Route {
+    if can_carry_brood(forest, colony, home, other.trail, site) {
+      is_as_good(forest, colony, result.trail, other.trail)
+    }
+  }
+
+  var best = shortest_course(forest, colony, home, site, longest_wait: Int.max_value())
+    else panic("the site is near enough")
+  var least_wait = best.wait
+  while least_wait > 0 {
+    invariant best.is_sound(forest, colony, home, site)
+    invariant every other: Route {
+      if can_carry_brood(forest, colony, home, other.trail, site) {
+        if wait_along(forest, colony, other.trail) >= least_wait {
+          is_as_good(forest, colony, best.trail, other.trail)
+        } else {
+          best.walk <= walk_along(forest, colony, other.trail)
+        }
+      }
+    }
+
+    decreases least_wait
+
+    wider = shortest_course(forest, colony, home, site, longest_wait: least_wait - 1) else break
+    least_wait = wider.wait
+    if wider.walk + wider.wait < best.walk + best.wait { best = wider }
+  }
+
+  best
+}
+
+// Returns none if every way with so short a wait is too long a walk for the brood.
+fn shortest_course(
+  forest: Forest,
+  colony: Colony,
+  home: Cell,
+  site: Cell,
+  longest_wait: Int,
+) -> Course? {
+  proved require longest_wait >= 0
+  claim if result is some(course) {
+    course.is_sound(forest, colony, home, site) and course.wait <= longest_wait
+  }
+
+  claim every other: Route {
+    if can_carry_brood(forest, colony, home, other.trail, site)
+        and wait_along(forest, colony, other.trail) <= longest_wait {
+      result is some(course) and course.walk <= walk_along(forest, colony, other.trail)
+    }
+  }
+
+  standing = roads.survey(forest, colony)
+  var tolls: [Minutes?; cell_count] = [none; cell_count]
+  for cell, passage in standing.passages {
+    if minutes_in_single_file(passage, colony.size) <= longest_wait {
+      tolls[cell] = passage?.minutes
+    }
+  }
+
+  to_site = ways.cheapest(site, tolls)
+  prove every other: Route {
+    if leads(forest, colony, home, other.trail, site)
+        and wait_along(forest, colony, other.trail) <= longest_wait {
+      to_site.costs[home] is some(least) and least <= walk_along(forest, colony, other.trail)
+    }
+  } by {
+    ways.none_is_cheaper(to_site, home, other.trail)
+    toll_is_walk(to_site, forest, colony, other.trail)
+  }
+
+  if not to_site.reaches(home) or to_site.cost(home) > most_minutes { return none }
+  trail = to_site.trail(home)
+  proof toll_is_walk(to_site, forest, colony, trail)
+  waits = trail.map(cell => minutes_in_single_file(standing.passages[cell], colony.size))
+  Course { trail, walk: to_site.cost(home), wait: waits.max() else 0 }
+}
+
+// The brood can be carried this way, and its minutes are right.
+spec fn Course.is_sound(self, forest: Forest, colony: Colony, home: Cell, site: Cell) -> Bool {
+  can_carry_brood(forest, colony, home, @trail, site)
+    and @walk == walk_along(forest, colony, @trail)
+    and @wait == wait_along(forest, colony, @trail)
 }
 
 // The column and every crew walk all the way to the site, over squares that were open as they set
@@ -148,8 +241,8 @@ spec fn wait_at(forest: Forest, colony: Colony, cell: Cell) -> Int {
   }
 }
 
-// The whole colony has to file through the narrowest place on its way.
-fn minutes_in_single_file(roads: Roads, trail: [Cell], ants: Size) -> Int {
-  narrowest = trail.filter_map(cell => roads.passages[cell]?.width).min() else return 0
-  ants * 30 / narrowest
+// The whole colony has to file through a narrow place.
+fn minutes_in_single_file(passage: Passage?, ants: Size) -> Int {
+  width = passage?.width else return 0
+  ants * 30 / width
 }

@@ -144,6 +144,7 @@ pub fn sites(game: Game) -> Text {
 
   var rows: List<List<Text>> = [["Site", "Prey nearby", "Minutes to move"]]
   for site in best {
+    proof march.is_in_reach(from_home, game.forest, game.colony, site)
     minutes = march.plan(game.forest, game.colony, game.home, site).minutes
     rows.push([cell_name(site), march.prey_in_range(game.forest, site).with_commas(), "{minutes}"])
   }

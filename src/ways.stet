@@ -132,6 +132,7 @@ pub fn cheapest(origin: Cell, tolls: [Minutes?; cell_count]) -> Ways {
 // The costs of these ways are plain walking times, which take no account of scent or jams.
 pub fn quickest(origin: Cell, forest: Forest, colony: Colony) -> Ways {
   claim result.origin == origin and result.follows(forest, colony)
+  claim result.has_walking_times(forest, colony)
 
   // It reaches exactly the squares that have a way to the origin.
   claim if is_open(forest, colony, origin) {
@@ -154,6 +155,12 @@ pub spec fn Ways.follows(self, forest: Forest, colony: Colony) -> Bool {
   every cell: Cell { (@tolls[cell] is not none) == is_open(forest, colony, cell) }
 }
 
+pub spec fn Ways.has_walking_times(self, forest: Forest, colony: Colony) -> Bool {
+  every cell: Cell {
+    if @tolls[cell] is some(toll) { toll == roads.minutes_at(forest, colony, cell) }
+  }
+}
+
 pub fn Ways.reaches(self, cell: Cell) -> Bool { @costs[cell] is not none }
 
 pub fn Ways.cost(self, cell: Cell) -> Size {
@@ -168,7 +175,7 @@ pub fn Ways.trail(self, start: Cell) -> List<Cell> {
   require @reaches(start)
   proved require @reaches(start)
   claim joins(start, result, @origin)
-  claim toll_for(@tolls, result) <= @cost(start)
+  claim toll_for(@tolls, result) == @cost(start)
   claim every cell in result {
     @tolls[cell] is not none and @reaches(cell) and @cost(cell) < @cost(start)
   }
@@ -177,7 +184,7 @@ pub fn Ways.trail(self, start: Cell) -> List<Cell> {
   while at != @origin {
     invariant joins(start, trail, at)
     invariant @reaches(at) and @cost(at) <= @cost(start)
-    invariant @cost(at) + toll_for(@tolls, trail) <= @cost(start)
+    invariant @cost(at) + toll_for(@tolls, trail) == @cost(start)
     decreases @cost(at)
 
     at = @previous[at]

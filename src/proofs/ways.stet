@@ -122,3 +122,22 @@ pub proof fn none_is_cheaper(found: Ways, start: Cell, trail: [Cell]) {
 
   if trail.size > 0 { none_is_cheaper(found, trail[0], trail[1..]) }
 }
+
+// The way that was found, walked from the origin outward.
+pub spec fn way_out(found: Ways, end: Cell) -> [Cell] {
+  decreases found.costs[end] else 0
+
+  if end == found.origin or found.costs[end] is none { return [] }
+  way_out(found, found.previous[end]) + [end]
+}
+
+// It crosses the same squares as the way back, but for its two ends.
+pub proof fn way_out_leads(found: Ways, forest: Forest, colony: Colony, end: Cell) {
+  require found.follows(forest, colony) and found.reaches(end) and is_open(forest, colony, end)
+  decreases found.costs[end] else 0
+  claim leads(forest, colony, found.origin, way_out(found, end), end)
+  claim toll_for(found.tolls, way_out(found, end)) + (found.tolls[found.origin] else 0)
+    == (found.costs[end] else 0) + (found.tolls[end] else 0)
+
+  if end != found.origin { way_out_leads(found, forest, colony, found.previous[end]) }
+}
