@@ -373,7 +373,12 @@ pub fn Game.end_day(edit self) -> Evening {
   claim result.food == result.hauls.sum(haul => haul.food)
   claim old @brood.larder + result.food == result.night.eaten + result.night.spoiled + @brood.larder
 
-  // It came from the ground, which then has just one night's recovery.
+  // The raids bring just what was foretold for them.
+  claim if (old self).expected_hauls() returns foretold {
+    if result.forced_march is none { identical(result.hauls, foretold) }
+  }
+
+  // The food came from the ground, which then has just one night's recovery.
   claim result.dusk.has_lost(result.food, old @forest)
   claim @forest.has_regrown_from(result.dusk, old @day)
 
@@ -440,6 +445,10 @@ fn Game.run_raids(edit self, flow: Traffic) -> List<Haul> {
   claim result.map(haul => haul.target) == (old @colony).raids()
   claim forage.are_carried_by(result, flow.columns, @daylight)
   claim forage.lose_each_hundredth(result)
+  claim if (old self).expected_hauls() returns foretold {
+    if identical(flow, (old self).traffic()) { identical(result, foretold) }
+  }
+
   claim every cell: Cell {
     @colony.ants(:raid(cell)) == 0
       and @colony.ants(:crew(cell)) == (old @colony).ants(:crew(cell))
