@@ -1,5 +1,9 @@
 # Notes
 
+## Open questions
+- A march that outlasts the day is listed at 720 minutes, the daylight that it costs, though its way
+  is chosen by its full length. Should the list of sites give the full length?
+
 ## Rules that must always hold
 1. Each ant has exactly one job, and the jobs add up to the colony. Only a birth or a death changes
    its size.
@@ -52,8 +56,8 @@ The game tells the player its main rules, which are in src/rules.txt. Beyond tho
 - The colony moves at most once a day, and takes its stored food along. The day's raids are called
   off, and a march that outlasts the daylight still arrives.
 - A march takes 120 minutes to pack, its walk, and a wait at its narrowest place of 30 minutes times
-  the colony's size, divided by that place's room. Of two ways that tie, the column takes the shorter
-  walk. A forced move goes the same way, and each crew takes its own shortest walk.
+  the colony's size, divided by that place's room. Of two ways that tie, the column takes the
+  shorter walk. A forced move goes the same way, and each crew takes its own shortest walk.
 - The list of sites gives those minutes, up to the day's 720.
 - A colony that has to move and has no site in reach stays, and can't raid until it has built a way
   out and moved.

@@ -47,11 +47,17 @@ never takes them from another job.
 - Building, releasing, moving and calling crews home always finish, and can't crash short of a crew
   of quadrillions. Printing their replies is only tested.
 
+**The march.** Whether a move is ordered or forced, the brood is never carried on a walk of over 150
+minutes. No way within that limit is quicker in all than the one taken, or as quick with a shorter
+walk. The march uses up those minutes of daylight, or else all of it.
+
 **Traffic and food.**
 - Every raid's trail is unbroken, and crosses a stream only where the bridge has the ants it needs.
 - No more raiders get through a narrow place in a day than the room that the rules give it.
 - An evening's food is exactly what the ground lost to the raids, and the ground then has one
   night's recovery. All of the food is eaten, spoils or is stored.
+- Each raid's food, and the prey that it leaves, are just what was worked out for `jobs` as the day
+  ended. The prey that's shown is the sum of those two, and printing it is only tested.
 - No raid brings more than those of its ants that got through could carry, in the daylight that was
   left after any move. That goes by each wave's walking time, which is only proved to be at least
   six minutes a square.
@@ -76,14 +82,17 @@ The proofs stop before anything is put into words. Tests read the printed report
   named.
 - Each jam and each nest is named with its own ants, "stripped" means that no prey is left, and the
   tables keep their columns.
+- A raid is shown the prey that's in its patch at its turn. It brings no more, and all of it if it's
+  "stripped". An order for a raid repeats the lines of just those raids whose prey it changes.
 - The move comes on the day that's printed for no more food, if none comes. It comes on the day for
   today's haul if that haul repeats, which is tested up to the first hatching.
 
 These are tested by examples, and many of them by seasons of random orders too:
 - Which orders are accepted, how many ants a bridge needs, and when it rains.
 - That a raid brings all that it can carry, from the patch around its target.
-- That raiders jam only if no way within an hour has room, and that a raid with no number strips
-  its patch unless it jams or runs out of ants.
-- Finding the nests along a trail, scent, how long a march takes, and the scouts' advice.
+- That raiders jam only if no way within an hour has room.
+- That a raid with no number strips its patch unless it jams or runs out of ants, and gets extra
+  ants only for prey that it would leave, and none for a jam.
+- Finding the nests along a trail, scent, the list of sites, and the scouts' advice.
 - In forests 1 to 3, a simple player wins if it builds, and loses if it doesn't. Not every forest
   is known to be winnable.
