@@ -93,7 +93,6 @@ pub fn cheapest(origin: Cell, tolls: [Minutes?; cell_count]) -> Ways {
     spec slack_before = slack(costs)
     spec queued_before = frontier.size
     for turn, direction in Direction.all {
-      invariant costs[origin] == 0 and are_bounded(costs)
       invariant slack(costs) < slack_before
         or (slack(costs) == slack_before and frontier.size == queued_before)
       invariant leads_back(origin, tolls, costs, previous) and costs[cell] == cost

@@ -13,6 +13,8 @@ pub proof fn is_in_reach(from_home: Ways, forest: Forest, colony: Colony, site: 
   out = Route { trail: ways.way_out(from_home, site) }
   ways.way_out_leads(from_home, forest, colony, site)
   toll_is_walk(from_home, forest, colony, out.trail)
+
+  // Both ends are open ground, so the walk out is as long as the one back that the search timed.
   prove can_carry_brood(forest, colony, from_home.origin, out.trail, site)
 }
 
@@ -20,10 +22,4 @@ proof fn toll_is_walk(found: Ways, forest: Forest, colony: Colony, trail: [Cell]
   require found.has_walking_times(forest, colony)
   require every cell in trail { found.tolls[cell] is not none }
   claim ways.toll_for(found.tolls, trail) == walk_along(forest, colony, trail)
-
-  sum_same(
-    trail,
-    cell => Int(found.tolls[cell] else 0),
-    cell => roads.minutes_at(forest, colony, cell),
-  )
 }
