@@ -36,9 +36,9 @@ The game tells the player its main rules, which are in src/rules.txt. Beyond tho
 - An order gives the minutes of a raid's first wave, and the evening gives those of its last.
 - An order's reply and `jobs` give the prey that will be in a raid's patch when its turn comes. That
   allows for the raid's own scent and traffic, which can speed up or hold up the raids before it.
-- The reply to a `raid` order also has the lines of any other raids whose prey it changes.
 - A raid with no number is sized for that prey, and is refused if there will be none. It gets extra
   ants only for prey that it would otherwise leave, as with rivals or a detour, and none for a jam.
+- The reply to a `raid` order also has the lines of any other raids whose prey it changes.
 - Raids that share a narrow place or some prey take turns in the map's reading order.
 - A wave that passes several nests suffers only the worst attack. Rivals attack nobody but raiders.
 - A nest's tenth is rounded up, once for the whole raid.

@@ -77,7 +77,8 @@ that return, and don't rule out a crash elsewhere, such as a count that overflow
 
 ## What's only tested
 The proofs stop before anything is put into words. Tests read the printed reports as a player does:
-- The line of jobs has the ants that were ordered, and adds up. The morning warns of a short shelter.
+- The line of jobs has the ants that were ordered, and adds up.
+- The morning warns of a short shelter.
 - Food, ants and larvae balance from each morning's report to the next, and crews that leave are
   named.
 - Each jam and each nest is named with its own ants, "stripped" means that no prey is left, and the

@@ -276,7 +276,7 @@ fn game_with_three_ways(crew: Size) -> Game {
   game
 }
 
-test "the quickest way may be neither the shortest nor the widest, and wins a tie with a longer one" {
+test "the quickest way may be neither the shortest nor the widest, and a tie goes to the shorter" {
   (crew, crossing, minutes) = each((1200, "B5", 120), (1250, "B3", 80 + 40), (2000, "B3", 80 + 25))
   var game = game_with_three_ways(crew)
   journey = game.move(at("E1"))

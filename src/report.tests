@@ -366,7 +366,7 @@ fn crowded_orders(game: Game, edit rng: Rng) -> List<Text> {
   })
 }
 
-test "each raid is shown the prey that's there at its turn, and brings it all only if it strips it" {
+test "each raid is shown the prey at its turn, and brings it all only if it strips it" {
   seed = u64(each(0..200))
   game = Game.new(seed)
   var session = Session.new(game), rng = random.new(seed), ground = copy game.forest
