@@ -1,8 +1,7 @@
 # Notes
 
 ## Open questions
-- A march that outlasts the day is listed at 720 minutes, the daylight that it costs, though its way
-  is chosen by its full length. Should the list of sites give the full length?
+None.
 
 ## Rules that must always hold
 1. Each ant has exactly one job, and the jobs add up to the colony. Only a birth or a death changes
@@ -21,6 +20,11 @@
    marked "stripped" brings exactly that.
 9. The brood is never carried on a walk of over 150 minutes, and no way within that limit is quicker
    in all than the one taken.
+10. `tonight` and `try` change nothing. The same orders, and then `go`, give exactly the evening that
+    was shown.
+11. If `feed` says that the brood will be fed, and `go` comes next, it eats its fill. No smaller raid
+    there would have fed it without adding to the jams.
+12. `feed` takes no ant from another job.
 
 ## Other rules
 The game tells the player its main rules, which are in src/rules.txt. Beyond those:
@@ -38,7 +42,17 @@ The game tells the player its main rules, which are in src/rules.txt. Beyond tho
   allows for the raid's own scent and traffic, which can speed up or hold up the raids before it.
 - A raid with no number is sized for that prey, and is refused if there will be none. It gets extra
   ants only for prey that it would otherwise leave, as with rivals or a detour, and none for a jam.
-- The reply to a `raid` order also has the lines of any other raids whose prey it changes.
+- The reply to `raid` or `feed` also has the lines of any other raids whose prey it changes.
+- `feed` replaces any raid on its square, and may use those ants and the resting ones. It considers
+  only numbers with which no more ants jam, over all raids, than with no raid there. It sends the
+  fewest of those that feed the brood, counting the stored food and every raid, or else the fewest
+  that give the most food in all. The raid then keeps its size, whatever is ordered later.
+- `feed` is refused as `raid` is for a forced move, no daylight, wrong ground or no way there. Then
+  it's refused if the brood would be fed with no raid there, if it has no ants to use, or if no
+  number adds food, in that order. A raid that's already there then stays.
+- `tonight` prints the evening that `go` would, with any forced march, under its own heading.
+- `try` skips empty parts, and goes on past an order that's refused or not understood. It plays
+  nothing if any part's first word is `go`, `quit` or `try`. The word `try` needs a space after it.
 - Raids that share a narrow place or some prey take turns in the map's reading order.
 - A wave that passes several nests suffers only the worst attack. Rivals attack nobody but raiders.
 - A nest's tenth is rounded up, once for the whole raid.
