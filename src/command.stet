@@ -10,6 +10,7 @@ pub type Command =
   | release(Cell)
   | move(Cell)
   | sites
+  | tonight
   | go
   | scout
   | jobs
@@ -41,6 +42,7 @@ pub fn parse(line: Str) -> Command? {
     "shelter" => :shelter(only_amount(rest))
     "release" => :release(only_cell(rest))
     "move" => if rest.is_empty() { :sites } else { :move(only_cell(rest)) }
+    "tonight" => alone(:tonight, rest)
     "go" => alone(:go, rest)
     "scout" => alone(:scout, rest)
     "jobs" => alone(:jobs, rest)

@@ -6,6 +6,7 @@ ORDERS (K7 stands for any square. N is a number of ants, or all, or left out.)
   shelter N     Size the shelter for tonight. If it's thin, larvae die of cold.
   release K7    Call those ants home.
   move K7       March to a new home now. By itself, move lists good sites.
+  tonight       Show the evening that go would bring, without ending the day.
   go            Set the raids going, and end the day.
   scout         Find the best raids, and the shortcuts that are worth a look.
   jobs          List every job, with its ants.

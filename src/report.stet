@@ -164,9 +164,27 @@ pub fn arrival(game: Game) -> Text {
 
 // `before` is the game as the day began, and `game` is the game on the morning after.
 pub fn evening(report: Evening, before: Game, game: Game) -> List<Text> {
-  var lines = report.forced_march.map(moved => journey(before, moved)) else []
-  if before.brood.forces_move() and report.forced_march is none { lines.push(penned_in) }
-  lines.push("--- Evening of day {report.day} ---")
+  forced_move(report, before)
+    + ["--- Evening of day {report.day} ---"]
+    + nightfall(report, before, game)
+}
+
+// Ends the day in a copy of the game, and tells how it went.
+pub fn tonight(game: Game) -> List<Text> {
+  var tomorrow = copy game
+  report = tomorrow.end_day()
+  ["--- If day {report.day} ended now ---"]
+    + forced_move(report, game)
+    + nightfall(report, game, tomorrow)
+}
+
+fn forced_move(report: Evening, before: Game) -> List<Text> {
+  if report.forced_march is some(moved) { return journey(before, moved) }
+  if before.brood.forces_move() { [penned_in] } else { [] }
+}
+
+fn nightfall(report: Evening, before: Game, game: Game) -> List<Text> {
+  var lines = List<Text>()
   if not report.hauls.is_empty() { lines.push(haul_table(report.hauls)) }
   lines.push("Food brought home: {report.food.with_commas()}. {meal(report.night)}")
   if report.night.chilled > 0 {

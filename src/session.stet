@@ -66,6 +66,7 @@ fn Session.obey(edit self, order: Command) -> List<Text> {
         + [report.arrival(@game), report.census(@game)]
     }
     :sites => [report.sites(@game)]
+    :tonight => report.tonight(@game)
     :go => {
       evening = @game.end_day()
       next = if @game.ending() is some(ending) {
