@@ -28,6 +28,9 @@ fn eggs_for(workers: Size) -> Size { workers * 2 / 5 }
 // Larvae eat more as they grow: about twice as much on their last night as on their first.
 pub fn Brood.appetite(self) -> Size { (@larvae * (10 + @age)).ceil_div(100) }
 
+// Returns how much the brood would lack tonight, if this much food came home.
+pub fn Brood.shortfall(self, food: Size) -> Size { max(@appetite() - @larder - food, 0) }
+
 pub fn Brood.shelter_needed(self) -> Size { @larvae * 3 / 4 }
 
 pub fn Brood.forces_move(self) -> Bool { @hungry_nights >= hungry_nights_to_move }

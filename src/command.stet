@@ -5,6 +5,7 @@ import ./grid { Cell, parse_cell }
 
 pub type Command =
   | raid(Cell, Amount)
+  | feed(Cell)
   | build(Structure, Cell, Amount)
   | shelter(Amount)
   | release(Cell)
@@ -39,6 +40,7 @@ pub fn parse(line: Str) -> Command? {
 
   match verb {
     "raid" => :raid(first_cell(rest), only_amount(rest[1..]))
+    "feed" => :feed(only_cell(rest))
     "shelter" => :shelter(only_amount(rest))
     "release" => :release(only_cell(rest))
     "move" => if rest.is_empty() { :sites } else { :move(only_cell(rest)) }
@@ -85,7 +87,7 @@ expect parse("Bridge b1") == :build(:bridge, 1, :usual)
 expect parse("  ramp  A2 1,200 ") == :build(:ramp, 24, :exactly(1200))
 expect parse("bridge b1 all") == :build(:bridge, 1, :all)
 expect parse("dance") fails :unknown
-expect parse(each("bridge", "raid")) fails :no_cell
+expect parse(each("bridge", "raid", "feed")) fails :no_cell
 expect parse("release z9") fails :no_cell
 expect parse("bridge b1 -5") fails :bad_amount
 expect parse("bridge b1 99999999999999999999") fails :bad_amount

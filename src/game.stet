@@ -2,6 +2,7 @@
 import random
 import ./brood { Brood, Night }
 import ./colony { Colony, Job }
+import ./feeding { Outcome }
 import ./forage { Haul }
 import ./forest { Forest, Structure, structure_for }
 import ./generate
@@ -62,6 +63,8 @@ pub type Refusal =
   | not_open_ground
   | no_prey
   | prey_taken
+  | already_fed
+  | adds_no_food
   | no_way_there
   | nobody_there
   | must_move
@@ -136,22 +139,51 @@ pub fn Game.raid(edit self, target: Cell, amount: Amount) {
   claim if succeeds { is_obeyed(:raid(target), amount, old @colony, @colony) }
   claim if (old @brood).forces_move() { fails }
 
-  if @brood.forces_move() { fail Refusal.must_move }
-  if @daylight == 0 { fail Refusal.no_daylight }
-  if @forest.tiles[target].terrain is not :litter { fail Refusal.not_open_ground }
-  from_home = @ways()
-  if not from_home.reaches(target) { fail Refusal.no_way_there }
-
+  minutes = @minutes_to_raid(target)
   free = @available(:raid(target))
   if amount is :all and free == 0 { fail Refusal.too_few_ants(0) }
   ants = match amount {
-    :usual => (copy self).raiders_to_strip(target, from_home.cost(target))
+    :usual => (copy self).raiders_to_strip(target, minutes)
     :all => free
     :exactly(asked) => asked
   }
 
   assign(edit @colony, :raid(target), ants)
   proof ways.ways_outlast(@forest, old @colony, @forest, @colony)
+}
+
+// Returns the plain walking time to a raid's target, and fails if no raid may go there today.
+fn Game.minutes_to_raid(self, target: Cell) -> Size {
+  if @brood.forces_move() { fail Refusal.must_move }
+  if @daylight == 0 { fail Refusal.no_daylight }
+  if @forest.tiles[target].terrain is not :litter { fail Refusal.not_open_ground }
+  from_home = @ways()
+  if not from_home.reaches(target) { fail Refusal.no_way_there }
+  from_home.cost(target)
+}
+
+// Orders a raid that's sized for tonight's meal, in place of any that's there. Returns how much
+// food the brood will still be short of.
+pub fn Game.feed(edit self, target: Cell) -> Size {
+  _ = @minutes_to_raid(target)
+  needed = @brood.shortfall(0)
+  if @outcome_with(target, 0).food >= needed { fail Refusal.already_fed }
+  free = @available(:raid(target))
+  if free == 0 { fail Refusal.too_few_ants(0) }
+
+  ants = feeding.best_size(free, needed, size => @outcome_with(target, size))
+  if ants == 0 { fail Refusal.adds_no_food }
+  @resize_raid(target, ants)
+  @brood.shortfall(feeding.outcome_of(@expected_hauls()).food)
+}
+
+// Returns what would come of the day's raids, if this one had so many ants.
+fn Game.outcome_with(self, target: Cell, ants: Size) -> Outcome {
+  proved require has_way(@forest, @colony, target, @home)
+
+  var trial = copy self
+  trial.resize_raid(target, ants)
+  feeding.outcome_of(trial.expected_hauls())
 }
 
 // Finds a raid's usual size by trying it out. The first estimate can be too large, since the raid's

@@ -354,3 +354,33 @@ test "a raid's extra ants are in proportion to the prey that it would leave, and
     expect extra == 0
   }
 }
+
+test "feed is refused as a raid is, and then for its own reasons in order" {
+  var game = game_in(["**~*", ".", ".", ".", "."])
+  expect game.feed(at("A5")) fails :adds_no_food
+  game.raid(at("A1"), :all)
+  expect game.feed(at("C1")) fails :not_open_ground
+  expect game.feed(at("D1")) fails :no_way_there
+  expect game.feed(at("A5")) fails :already_fed
+
+  game.raid(at("A1"), :exactly(999))
+  game.shelter(:all)
+  expect game.feed(at("A5")) fails :too_few_ants(0)
+  expect game.feed(at("A1")) == 1 and game.colony.ants(:raid(at("A1"))) == 998
+}
+
+test "a forced move or a lack of daylight is feed's first reason" {
+  var game = game_in([".=..*"])
+  game.colony.hatch(20_000)
+  for _ in 0..3 { _ = game.end_day() }
+  expect game.feed(at("B1")) fails :must_move
+  _ = game.move(at("E1"))
+  expect game.feed(at("B1")) fails :no_daylight
+}
+
+test "feed isn't put off by a jam that's there without it" {
+  var game = game_in(["*+..*", "*"])
+  game.raid(at("E1"), :exactly(3000))
+  expect game.feed(at("A1")) == 0 and game.colony.ants(:raid(at("E1"))) == 3000
+  expect game.end_day().food == 400
+}

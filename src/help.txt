@@ -1,5 +1,6 @@
 ORDERS (K7 stands for any square. N is a number of ants, or all, or left out.)
   raid K7 N     Hunt around K7 today. With no N, send enough to strip it.
+  feed K7       Raid K7 with the fewest ants that feed the brood tonight.
   bridge K7 N   Span a stream. More ants than it needs make it wider.
   ramp K7 N     Smooth the way over a log or roots.
   wall K7 N     Shut in a nest of rivals. Half a wall stops half of them.

@@ -99,6 +99,11 @@ pub fn raid(before: Game, after: Game, target: Cell) -> List<Text> {
   [ordered else "Nobody will raid {cell_name(target)}."] + changed.map(haul => outlook(haul))
 }
 
+pub fn prospect(shortfall: Size) -> Text {
+  if shortfall == 0 { return "The brood will be fed tonight." }
+  "The brood will still be {shortfall.with_commas()} food short."
+}
+
 fn outlook(haul: Haul) -> Text {
   prey = haul.prey_found()
   var text = "{ants(haul.sent)} will raid {cell_name(haul.target)}"
@@ -299,6 +304,8 @@ pub fn refusal(reason: Refusal) -> Text {
     :not_open_ground | :bad_site(:not_open_ground) => "That has to be open ground."
     :no_prey => "There's no prey around there."
     :prey_taken => "Today's other raids will take all the prey around there."
+    :already_fed => "The brood will be fed without that raid."
+    :adds_no_food => "A raid there would only jam, or add no food."
     :no_way_there | :bad_site(:no_way_there) => "The ants have no way to get there."
     :must_move => "The hungry brood allows no raids until the colony moves. Type move for sites,"
       + " or go to let the ants spend the day finding their own."

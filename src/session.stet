@@ -45,6 +45,10 @@ fn Session.obey(edit self, order: Command) -> List<Text> {
       @game.raid(target, amount)
       report.raid(before, @game, target) + [report.census(@game)]
     }
+    :feed(target) => {
+      shortfall = @game.feed(target)
+      report.raid(before, @game, target) + [report.prospect(shortfall), report.census(@game)]
+    }
     :build(structure, cell, amount) => {
       walks = @game.build(structure, cell, amount)
       report.walks(before, walks)

@@ -1,0 +1,32 @@
+// Sizes a raid for the night's meal.
+import ./forage { Haul }
+
+// What comes of all of a day's raids.
+pub data Outcome { food: Size, jammed: Int }
+
+pub fn outcome_of(hauls: [Haul]) -> Outcome {
+  Outcome {
+    food: hauls.sum(haul => haul.food),
+    jammed: hauls.sum(haul => haul.stuck_at.values().sum()),
+  }
+}
+
+// Returns the fewest ants that give `enough` food without adding to the jams, or else the fewest
+// that give the most. That's 0 if no number adds any.
+//
+// It has to try each number in turn. One more ant can divide the waves differently and turn a trail
+// aside, so both the food and the jams can fall as well as rise.
+pub fn best_size(free: Size, enough: Size, outcome_with: fn(Size) -> Outcome) -> Size {
+  without = outcome_with(0)
+  var best: Size = 0, most_food = without.food
+  for ants in 1..free + 1 {
+    if most_food >= enough { break }
+    outcome = outcome_with(ants)
+    if outcome.jammed <= without.jammed and outcome.food > most_food {
+      best = ants
+      most_food = outcome.food
+    }
+  }
+
+  best
+}
