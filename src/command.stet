@@ -12,6 +12,7 @@ pub type Command =
   | move(Cell)
   | sites
   | tonight
+  | trial(List<Text>)  // Each line is read in its turn, so that a mistake stops only that one.
   | go
   | scout
   | jobs
@@ -26,6 +27,8 @@ pub table Misread | message: Str {
   no_cell         | "Name a square from A1 to X16, such as K7."
   bad_amount      | "Give a number of ants, such as 500, or the word all."
   extra_words     | "That order has too many words. Type help to see how it goes."
+  nothing_to_try  | "Give the orders to try, such as try move K7; feed K7."
+  cannot_try      | "You can try any order but go, quit and try."
 }
 
 // Returns none for a blank line.
@@ -45,6 +48,7 @@ pub fn parse(line: Str) -> Command? {
     "release" => :release(only_cell(rest))
     "move" => if rest.is_empty() { :sites } else { :move(only_cell(rest)) }
     "tonight" => alone(:tonight, rest)
+    "try" => :trial(lines_to_try(rest.join(" ")))
     "go" => alone(:go, rest)
     "scout" => alone(:scout, rest)
     "jobs" => alone(:jobs, rest)
@@ -55,6 +59,18 @@ pub fn parse(line: Str) -> Command? {
     "quit" => alone(:quit, rest)
     else => fail Misread.unknown
   }
+}
+
+fn lines_to_try(text: Str) -> List<Text> {
+  var lines = List<Text>()
+  for line in text.split(';') {
+    verb = line.words().first() else continue
+    if verb is "go" | "quit" | "try" { fail Misread.cannot_try }
+    lines.push(line.trim())
+  }
+
+  if lines.is_empty() { fail Misread.nothing_to_try }
+  lines
 }
 
 fn alone(command: Command, rest: [Str]) -> Command {
@@ -92,3 +108,7 @@ expect parse("release z9") fails :no_cell
 expect parse("bridge b1 -5") fails :bad_amount
 expect parse("bridge b1 99999999999999999999") fails :bad_amount
 expect parse("map b1") fails :extra_words
+expect parse(each("feed b1 all", "tonight 2")) fails :extra_words
+expect parse("TRY ;Move K7;; \t;gone;") == :trial(["move k7", "gone"])
+expect parse(each("try", "try ; ;")) fails :nothing_to_try
+expect parse("try map;{each("GO", " Quit ", "go on", "try map")}; jobs") fails :cannot_try

@@ -131,6 +131,8 @@ pub fn Game.expected_hauls(self) -> List<Haul> {
   forage.gather(edit ground, @colony, @traffic().columns, @daylight)
 }
 
+pub fn Game.expected_food(self) -> Size { @expected_hauls().sum(haul => haul.food) }
+
 // Sets the size of one of today's raids. The usual size is enough to strip its patch of what the
 // raids before it will leave, or else as many ants as are free.
 pub fn Game.raid(edit self, target: Cell, amount: Amount) {
@@ -174,7 +176,7 @@ pub fn Game.feed(edit self, target: Cell) -> Size {
   ants = feeding.best_size(free, needed, size => @outcome_with(target, size))
   if ants == 0 { fail Refusal.adds_no_food }
   @resize_raid(target, ants)
-  @brood.shortfall(feeding.outcome_of(@expected_hauls()).food)
+  @brood.shortfall(@expected_food())
 }
 
 // Returns what would come of the day's raids, if this one had so many ants.

@@ -8,6 +8,7 @@ ORDERS (K7 stands for any square. N is a number of ants, or all, or left out.)
   release K7    Call those ants home.
   move K7       March to a new home now. By itself, move lists good sites.
   tonight       Show the evening that go would bring, without ending the day.
+  try A; B      Play out orders, such as try move K7; feed K7, and keep none.
   go            Set the raids going, and end the day.
   scout         Find the best raids, and the shortcuts that are worth a look.
   jobs          List every job, with its ants.

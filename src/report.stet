@@ -183,6 +183,11 @@ pub fn tonight(game: Game) -> List<Text> {
     + nightfall(report, game, tomorrow)
 }
 
+pub fn comparison(tried: Game, game: Game) -> Text {
+  "That would bring {tried.expected_food().with_commas()} food,"
+    + " against {game.expected_food().with_commas()} now. Nothing has changed."
+}
+
 fn forced_move(report: Evening, before: Game) -> List<Text> {
   if report.forced_march is some(moved) { return journey(before, moved) }
   if before.brood.forces_move() { [penned_in] } else { [] }

@@ -71,6 +71,7 @@ fn Session.obey(edit self, order: Command) -> List<Text> {
     }
     :sites => [report.sites(@game)]
     :tonight => report.tonight(@game)
+    :trial(lines) => @trial(lines)
     :go => {
       evening = @game.end_day()
       next = if @game.ending() is some(ending) {
@@ -92,6 +93,14 @@ fn Session.obey(edit self, order: Command) -> List<Text> {
       ["You leave the colony to the forest."]
     }
   }
+}
+
+// Gives these orders to a copy of the session, which is then thrown away.
+fn Session.trial(self, lines: [Text]) -> List<Text> {
+  var tried = copy self, replies: List<Text> = ["--- Just trying ---"]
+  for line in lines { replies.append(tried.reply(line)) }
+
+  replies + report.tonight(tried.game) + [report.comparison(tried.game, @game)]
 }
 
 // Splits paragraphs into lines, and wraps those that are too long for a terminal.
