@@ -1,0 +1,80 @@
+import random { Rng }
+import ./game { Game }
+import ./grid { Cell, cell_count, cells_within }
+
+// Each pair is the food and the jammed ants with that many raiders, from 0 up.
+fn best_of(outcomes: [(Size, Int)], enough: Size) -> Size {
+  best_size(outcomes.size - 1, enough, ants => {
+    Outcome { food: outcomes[ants].0, jammed: outcomes[ants].1 }
+  })
+}
+
+test "the search goes on past a number that jams, or that brings less" {
+  outcomes: List<(Size, Int)> = [(2, 5), (9, 6), (4, 5), (1, 0), (6, 4), (6, 0), (5, 0)]
+  expect best_of(outcomes, each(3, 4)) == 2
+  expect best_of(outcomes, each(5, 6, 7, 9)) == 4
+  expect best_of(outcomes[..2], 3) == 0
+}
+
+test "any number may be the only good one, even the last" {
+  good = each(1..=600)
+  expect best_size(600, each(1, 2), ants => {
+    Outcome { food: if ants == good { 1 } else { 0 }, jammed: 0 }
+  }) == good
+}
+
+// A slow model of `feed`, from the ticket's words. It orders each raid, and really ends the day.
+data Trial { ants: Size, food: Size, jammed: Int, short: Int }
+
+fn trial(take game: Game, target: Cell, ants: Size) -> Trial {
+  game.raid(target, :exactly(ants))
+  jammed = game.traffic().columns.sum(column => column.stuck)
+  evening = game.end_day()
+  Trial { ants, food: evening.food, jammed, short: evening.night.appetite - evening.night.eaten }
+}
+
+fn check_feed(take game: Game, target: Cell) {
+  free = game.colony.resting + game.colony.ants(:raid(target))
+  trials = List.filled_by(free + 1, ants => trial(game, target, ants))
+  considered = trials.filter(each => each.jammed <= trials[0].jammed)
+  most = considered.map(each => each.food).max()
+  best = considered.first_where(each => each.short == 0)
+    else considered.first_where(each => each.food == most)
+    else panic("no raid at all is always considered")
+
+  if trials[0].short == 0 {
+    expect game.feed(target) fails :already_fed
+  } else if free == 0 {
+    expect game.feed(target) fails :too_few_ants(0)
+  } else if best.ants == 0 {
+    expect game.feed(target) fails :adds_no_food
+  } else {
+    var ordered = copy game
+    ordered.raid(target, :exactly(best.ants))
+    expect game.feed(target) == best.short
+    expect game == ordered
+  }
+}
+
+// Returns the square that it could raid, of those around `center`.
+fn raid_near(edit game: Game, edit rng: Rng, center: Cell, ants: Size) -> Cell? {
+  target = try rng.choice(cells_within(2, center))
+  game.raid(target, :exactly(ants)) catch _ { return none }
+  target
+}
+
+test "feed agrees with the model among raids that share its prey and its way" {
+  set_time_limit(120s)
+  seed = u64(each(0..100))
+  var game = Game.new(seed), rng = random.new(seed)
+  game.raid(game.home, :exactly(900 + rng.below(800)))
+  _ = game.end_day()
+
+  center = rng.below(cell_count)
+  for _ in 0..rng.below(3) { _ = raid_near(edit game, edit rng, center, rng.below(1400)) }
+  target = raid_near(edit game, edit rng, center, rng.below(2) * 50) else return
+
+  // The shelter takes most of the other ants, which keeps the model quick.
+  game.shelter(:exactly(game.colony.ants(:shelter) + game.colony.resting - 100 * rng.below(6)))
+  check_feed(game, target)
+}
