@@ -1,6 +1,7 @@
 import random { Rng }
 import ./game { Game }
 import ./grid { Cell, cell_count, cells_within }
+import ./sketch { at }
 
 // Each pair is the food and the jammed ants with that many raiders, from 0 up.
 fn best_of(outcomes: [(Size, Int)], enough: Size) -> Size {
@@ -74,7 +75,25 @@ test "feed agrees with the model among raids that share its prey and its way" {
   for _ in 0..rng.below(3) { _ = raid_near(edit game, edit rng, center, rng.below(1400)) }
   target = raid_near(edit game, edit rng, center, rng.below(2) * 50) else return
 
-  // The shelter takes most of the other ants, which keeps the model quick.
+  // A raid at home brings most of the meal, so that few ants need be free and the model is quick.
+  rest_of_meal = forage.ants_to_clear(game.brood.shortfall(game.expected_food()), 0, game.daylight)
+  game.raid(game.home, :exactly(max(rest_of_meal + 10 - rng.below(100), 0)))
   game.shelter(:exactly(game.colony.ants(:shelter) + game.colony.resting - 100 * rng.below(6)))
   check_feed(game, target)
+}
+
+test "in a real forest, one more ant can bring less" {
+  set_time_limit(120s)
+  var game = Game.new(379)
+  game.raid(at("W7"), :exactly(1031))
+  expect trial(game, at("V5"), 161).food < trial(game, at("V5"), 160).food
+  expect game.feed(at("V5")) == 329 and game.colony.ants(:raid(at("V5"))) == 160
+}
+
+test "in a real forest, a larger raid can jam less" {
+  set_time_limit(120s)
+  var game = Game.new(264)
+  game.raid(at("S2"), :exactly(1400))
+  expect trial(game, at("R5"), 500).jammed > trial(game, at("R5"), 0).jammed
+  expect game.feed(at("R5")) == 264 and game.colony.ants(:raid(at("R5"))) == 1000
 }
