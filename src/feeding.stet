@@ -1,5 +1,8 @@
 // Sizes a raid for the night's meal.
+import parallel
 import ./forage { Haul }
+
+const batch_size = 128  // This many numbers are tried at once, on all cores.
 
 // What comes of all of a day's raids.
 pub data Outcome { food: Size, jammed: Int }
@@ -16,15 +19,18 @@ pub fn outcome_of(hauls: [Haul]) -> Outcome {
 //
 // It has to try each number in turn. One more ant can divide the waves differently and turn a trail
 // aside, so both the food and the jams can fall as well as rise.
-pub fn best_size(free: Size, enough: Size, outcome_with: fn(Size) -> Outcome) -> Size {
+pub fn best_size(free: Size, enough: Size, outcome_with: pure fn(Size) -> Outcome) -> Size {
   without = outcome_with(0)
-  var best: Size = 0, most_food = without.food
-  for ants in 1..free + 1 {
-    if most_food >= enough { break }
-    outcome = outcome_with(ants)
-    if outcome.jammed <= without.jammed and outcome.food > most_food {
-      best = ants
-      most_food = outcome.food
+  var tried: Size = 0, best: Size = 0, most_food = without.food
+  while tried < free and most_food < enough {
+    first = tried + 1
+    batch = parallel.filled_by(min(batch_size, free - tried), i => outcome_with(first + i))
+    for outcome in batch {
+      tried += 1
+      if most_food < enough and outcome.jammed <= without.jammed and outcome.food > most_food {
+        best = tried
+        most_food = outcome.food
+      }
     }
   }
 
