@@ -7,7 +7,7 @@ import ./colony { Colony }
 import ./forest { Forest, full_scent }
 import ./grid { Cell, cell_count }
 import ./roads { Minutes, Passage, Roads }
-import ./ways { has_way, joins, leads }
+import ./ways { Ways, has_way, joins, leads }
 import ./withdrawal { strands_nobody }
 
 const waves = 6
@@ -62,6 +62,7 @@ fn flow_on(roads: Roads, forest: Forest, colony: Colony, home: Cell) -> Traffic 
   }
 
   var traffic = Traffic { columns: [], load: [0; cell_count] }
+  var from_home = best_ways(roads, forest, traffic.load, home)
   targets = colony.raids()
   for wave in 0..waves {
     invariant fits(traffic, roads)
@@ -91,7 +92,16 @@ fn flow_on(roads: Roads, forest: Forest, colony: Colony, home: Cell) -> Traffic 
 
         decreases waiting
 
-        column = next_column(roads, forest, proof_only(colony), traffic.load, home, target, waiting)
+        // A column changes the tolls only on its own trail, and a small one seldom changes any.
+        if traffic.columns.last() is some(last)
+            and last.trail.any(
+              cell => toll(roads, forest, traffic.load, cell) != from_home.tolls[cell]
+            ) {
+          from_home = best_ways(roads, forest, traffic.load, home)
+        }
+
+        column =
+          next_column(roads, forest, proof_only(colony), traffic.load, from_home, target, waiting)
         waiting -= column.through + column.stuck
         traffic.add(column)
       }
@@ -122,19 +132,41 @@ spec fn crossing(columns: [Column], cell: Cell) -> Int {
 
 fn wave_size(ants: Size, wave: Int) -> Size { ants * (wave + 1) / waves - ants * wave / waves }
 
+fn best_ways(roads: Roads, forest: Forest, load: Load, home: Cell) -> Ways {
+  var tolls: [Minutes?; cell_count] = [none; cell_count]
+  for cell in 0..cell_count {
+    invariant every open in 0..cell_count {
+      (tolls[open] is not none) == (open < cell and roads.passages[open] is not none)
+    }
+
+    tolls[cell] = toll(roads, forest, load, cell)
+  }
+
+  ways.cheapest(home, tolls)
+}
+
+// Returns what a square counts for when a column chooses its way.
+fn toll(roads: Roads, forest: Forest, load: Load, cell: Cell) -> Minutes? {
+  passage = try roads.passages[cell]
+  is_full = passage.width is some(width) and load[cell] == width
+  pace(passage, forest.tiles[cell].scent_after(load[cell]))
+    + if is_full { longest_detour_minutes } else { 0 }
+}
+
 // Sends as many of these ants as the best way has room for. If it has none, they all jam.
 fn next_column(
   roads: Roads,
   forest: Forest,
   colony: ProofOnly<Colony>,
   load: Load,
-  home: Cell,
+  from_home: Ways,
   target: Cell,
   ants: Size,
 ) -> Column {
-  proved require roads.follow(forest, colony) and has_way(forest, colony, target, home)
+  proved require roads.follow(forest, colony) and from_home.follows(forest, colony)
+  proved require has_way(forest, colony, target, from_home.origin)
   proved require ants > 0
-  claim follows_roads(result, roads, home)
+  claim follows_roads(result, roads, from_home.origin)
   claim result.target == target and 0 < result.through + result.stuck <= ants
   claim every cell in result.trail {
     if roads.passages[cell]?.width is some(width) and load[cell] <= width {
@@ -142,20 +174,7 @@ fn next_column(
     }
   }
 
-  var tolls: [Minutes?; cell_count] = [none; cell_count]
-  for cell in 0..cell_count {
-    invariant every open in 0..cell_count {
-      (tolls[open] is not none) == (open < cell and roads.passages[open] is not none)
-    }
-
-    passage = roads.passages[cell] else continue
-    is_full = room(passage, load[cell], ants) == 0
-    tolls[cell] = pace(passage, forest.tiles[cell].scent_after(load[cell]))
-      + if is_full { longest_detour_minutes } else { 0 }
-  }
-
-  from_home = ways.cheapest(home, tolls)
-  proof ways.reaches_both_ends(from_home, forest, colony, target, home)
+  proof ways.reaches_both_ends(from_home, forest, colony, target, from_home.origin)
   trail = from_home.trail(target)
   var minutes: Size = 0, through = ants, jam: Cell? = none
   for cell in trail {
@@ -189,9 +208,8 @@ fn Traffic.add(edit self, take column: Column) {
       == (old @load)[cell] + if (old column).trail.has(cell) { (old column).through } else { 0 }
   }
 
-  for cell in 0..cell_count {
-    if column.trail.has(cell) { @load[cell] += column.through }
-  }
+  before = @load
+  for cell in column.trail { @load[cell] = before[cell] + column.through }
 
   @columns.push(column)
 }
