@@ -9,25 +9,38 @@ that reads and prints whole lines.
     tmp/main --seed 1    # the same forest and weather every time
 
 Each day, `scout` for prey, give ants to a `raid`, a `bridge`, a `ramp` or a `wall`, and `go`. When
-the ground is bare, `move`. `help` lists the orders, and `rules` explains the forest. In forest 1,
-with what you type marked by `>`:
+the ground is bare, `move`. `feed` sizes a raid for the night's meal, `tonight` shows the evening
+that `go` would bring, and `try` plays orders out without keeping them. `help` lists the orders, and
+`rules` explains the forest. In forest 1, with what you type marked by `>`:
 
-    > bridge h9
+    > try bridge h9; feed f9
+    --- Just trying ---
     The bridge at H9 has 400 ants. It takes 2,400 raiders a day.
     10,000 ants = 3,000 sheltering + 400 in bridges + 6,600 resting
-
-    > raid f9 2400
     2,400 ants will raid F9, 70 minutes away, for 551 prey.
+    The brood will still be 70 food short.
     10,000 ants = 3,000 sheltering + 400 in bridges + 2,400 raiding + 4,200 resting
-
-    > go
-    --- Evening of day 1 ---
+    --- If day 1 ended now ---
     Raid   Ants  Minutes  Food  Died
     F9    2,400       42   330    24
     Food brought home: 330. The brood got 330 of the 400 it needed.
     Larvae lost to hunger: 175.
     Hungry nights here: 1 of 3. The brood will force a move:
       on day 4 at today's haul, or on day 4 if no more food comes.
+    That would bring 330 food, against 0 now. Nothing has changed.
+
+    > feed m9
+    1,000 ants will raid M9, 0 minutes away, for 1,337 prey.
+    The brood will be fed tonight.
+    10,000 ants = 3,000 sheltering + 1,000 raiding + 6,000 resting
+
+    > tonight
+    --- If day 1 ended now ---
+    Raid   Ants  Minutes  Food  Died
+    M9    1,000        0   400    10
+    Food brought home: 400. The brood ate its fill of 400, and 0 spoiled.
+    Hungry nights here: 0 of 3. The brood will force a move:
+      on day 5 at today's haul, or on day 5 if no more food comes.
 
 ## What's proved
 These hold in every game. Most are claims on the orders that a session calls, in src/game.stet.

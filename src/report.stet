@@ -16,7 +16,7 @@ const penned_in = "There's no site within reach. Build a way out first."
 pub fn goal() -> Text {
   "You lead an army ant colony, whose home and roads are made of its own workers. Keep the brood"
     + " fed, and end day {last_day} with {ants(size_to_divide)}, so that the colony can divide."
-    + "\nTry scout, then raid a square, then go. Type help or rules to learn more."
+    + "\nTry scout, then feed M9, then tonight, then go. Type help or rules for more."
 }
 
 // Shows how the jobs add up to the colony.

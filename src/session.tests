@@ -129,6 +129,13 @@ test "the opening gives the goal, and the rules can be asked for" {
   expect session.say("rules").starts_with("THE SEASON")
 }
 
+test "the opening's advice and the help name the orders that plan a meal" {
+  var session = Session.new(Game.new(1))
+  expect session.opening()
+    .has("Try scout, then feed M9, then tonight, then go. Type help or rules for more.")
+  expect session.say("help").contains("\n  {each("feed K7", "tonight", "try")} ")
+}
+
 test "a thin wall is said to leak, and a lone ant is one ant" {
   var session = session_in([".X"])
   expect session.reply("wall b1 1")[0]
