@@ -156,6 +156,8 @@ pub fn Game.raid(edit self, target: Cell, amount: Amount) {
 
 // Returns the plain walking time to a raid's target, and fails if no raid may go there today.
 fn Game.minutes_to_raid(self, target: Cell) -> Size {
+  claim if succeeds { has_way(@forest, @colony, target, @home) and not @brood.forces_move() }
+
   if @brood.forces_move() { fail Refusal.must_move }
   if @daylight == 0 { fail Refusal.no_daylight }
   if @forest.tiles[target].terrain is not :litter { fail Refusal.not_open_ground }

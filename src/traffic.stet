@@ -65,12 +65,14 @@ fn flow_on(roads: Roads, forest: Forest, colony: Colony, home: Cell) -> Traffic 
   var from_home = best_ways(roads, forest, traffic.load, home)
   targets = colony.raids()
   for wave in 0..waves {
+    invariant from_home.origin == home and from_home.follows(forest, colony)
     invariant fits(traffic, roads)
     invariant every cell: Cell {
       sent_to(traffic.columns, cell) == colony.ants(:raid(cell)) * wave / waves
     }
 
     for done, target in targets {
+      invariant from_home.origin == home and from_home.follows(forest, colony)
       invariant every cell: Cell {
         sent_to(traffic.columns, cell)
           == if targets[..done].has(cell) {
@@ -84,6 +86,7 @@ fn flow_on(roads: Roads, forest: Forest, colony: Colony, home: Cell) -> Traffic 
       spec earlier = traffic.columns
       spec whole_wave = waiting
       while waiting > 0 {
+        invariant from_home.origin == home and from_home.follows(forest, colony)
         invariant fits(traffic, roads)
         invariant every cell: Cell {
           sent_to(traffic.columns, cell)
@@ -133,6 +136,9 @@ spec fn crossing(columns: [Column], cell: Cell) -> Int {
 fn wave_size(ants: Size, wave: Int) -> Size { ants * (wave + 1) / waves - ants * wave / waves }
 
 fn best_ways(roads: Roads, forest: Forest, load: Load, home: Cell) -> Ways {
+  claim result.origin == home
+  claim every cell: Cell { (result.tolls[cell] is not none) == (roads.passages[cell] is not none) }
+
   var tolls: [Minutes?; cell_count] = [none; cell_count]
   for cell in 0..cell_count {
     invariant every open in 0..cell_count {
