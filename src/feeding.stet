@@ -20,12 +20,36 @@ pub fn outcome_of(hauls: [Haul]) -> Outcome {
 // It has to try each number in turn. One more ant can divide the waves differently and turn a trail
 // aside, so both the food and the jams can fall as well as rise.
 pub fn best_size(free: Size, enough: Size, outcome_with: pure fn(Size) -> Outcome) -> Size {
+  claim result <= free and outcome_with(result).jammed <= outcome_with(0).jammed
+  claim every ants in 0..=free {
+    if outcome_with(ants).jammed <= outcome_with(0).jammed {
+      is_no_better(ants, outcome_with(ants).food, result, outcome_with(result).food, enough)
+    }
+  }
+
   without = outcome_with(0)
   var tried: Size = 0, best: Size = 0, most_food = without.food
   while tried < free and most_food < enough {
+    invariant best <= tried <= free and most_food == outcome_with(best).food
+    invariant outcome_with(best).jammed <= without.jammed
+    invariant every ants in 0..=tried {
+      if outcome_with(ants).jammed <= without.jammed {
+        is_no_better(ants, outcome_with(ants).food, best, most_food, enough)
+      }
+    }
+
     first = tried + 1
     batch = parallel.filled_by(min(batch_size, free - tried), i => outcome_with(first + i))
-    for outcome in batch {
+    for done, outcome in batch {
+      invariant tried + 1 == first + done
+      invariant best <= tried <= free and most_food == outcome_with(best).food
+      invariant outcome_with(best).jammed <= without.jammed
+      invariant every ants in 0..=tried {
+        if outcome_with(ants).jammed <= without.jammed {
+          is_no_better(ants, outcome_with(ants).food, best, most_food, enough)
+        }
+      }
+
       tried += 1
       if most_food < enough and outcome.jammed <= without.jammed and outcome.food > most_food {
         best = tried
@@ -35,4 +59,10 @@ pub fn best_size(free: Size, enough: Size, outcome_with: pure fn(Size) -> Outcom
   }
 
   best
+}
+
+// These ants give less of the meal than the chosen ones do, or else as much and are no fewer.
+pub spec fn is_no_better(ants: Int, food: Int, chosen: Int, its_food: Int, meal: Int) -> Bool {
+  min(food, meal) < min(its_food, meal)
+    or (min(food, meal) == min(its_food, meal) and ants >= chosen)
 }

@@ -1,4 +1,6 @@
 // The state of a game, and the orders that change it.
+part proofs/game
+
 import random
 import ./brood { Brood, Night }
 import ./colony { Colony, Job }
@@ -156,7 +158,9 @@ pub fn Game.raid(edit self, target: Cell, amount: Amount) {
 
 // Returns the plain walking time to a raid's target, and fails if no raid may go there today.
 fn Game.minutes_to_raid(self, target: Cell) -> Size {
-  claim if succeeds { has_way(@forest, @colony, target, @home) and not @brood.forces_move() }
+  claim if succeeds {
+    has_way(@forest, @colony, target, @home) and not @brood.forces_move()
+  }
 
   if @brood.forces_move() { fail Refusal.must_move }
   if @daylight == 0 { fail Refusal.no_daylight }
@@ -169,7 +173,17 @@ fn Game.minutes_to_raid(self, target: Cell) -> Size {
 // Orders a raid that's sized for tonight's meal, in place of any that's there. Returns how much
 // food the brood will still be short of.
 pub fn Game.feed(edit self, target: Cell) -> Size {
+  claim if fails { identical(self, old self) }
+  claim @colony.size == old @colony.size
+  claim is_obeyed(:raid(target), :usual, old @colony, @colony)
+  claim if (old @brood).forces_move() { fails }
+
   _ = @minutes_to_raid(target)
+  @raid(target, :exactly(@raiders_to_feed(target)))
+  @brood.shortfall(@expected_food())
+}
+
+fn Game.raiders_to_feed(self, target: Cell) -> Size {
   needed = @brood.shortfall(0)
   if @outcome_with(target, 0).food >= needed { fail Refusal.already_fed }
   free = @available(:raid(target))
@@ -177,16 +191,13 @@ pub fn Game.feed(edit self, target: Cell) -> Size {
 
   ants = feeding.best_size(free, needed, size => @outcome_with(target, size))
   if ants == 0 { fail Refusal.adds_no_food }
-  @resize_raid(target, ants)
-  @brood.shortfall(@expected_food())
+  ants
 }
 
 // Returns what would come of the day's raids, if this one had so many ants.
 fn Game.outcome_with(self, target: Cell, ants: Size) -> Outcome {
-  proved require has_way(@forest, @colony, target, @home)
-
   var trial = copy self
-  trial.resize_raid(target, ants)
+  trial.raid(target, :exactly(ants)) catch _ { panic("that raid is allowed") }
   feeding.outcome_of(trial.expected_hauls())
 }
 

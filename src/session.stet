@@ -38,6 +38,7 @@ pub fn Session.reply(edit self, line: Str) -> List<Text> {
 
 fn Session.obey(edit self, order: Command) -> List<Text> {
   claim if fails { identical(self, old self) }
+  claim if order is :tonight | :trial(_) { identical(self, old self) }
 
   before = @game
   match order {

@@ -137,7 +137,9 @@ fn wave_size(ants: Size, wave: Int) -> Size { ants * (wave + 1) / waves - ants *
 
 fn best_ways(roads: Roads, forest: Forest, load: Load, home: Cell) -> Ways {
   claim result.origin == home
-  claim every cell: Cell { (result.tolls[cell] is not none) == (roads.passages[cell] is not none) }
+  claim every cell: Cell {
+    (result.tolls[cell] is not none) == (roads.passages[cell] is not none)
+  }
 
   var tolls: [Minutes?; cell_count] = [none; cell_count]
   for cell in 0..cell_count {
