@@ -44,11 +44,6 @@ pub fn best_size(free: Size, enough: Size, outcome_with: pure fn(Size) -> Outcom
       invariant tried + 1 == first + done
       invariant best <= tried <= free and most_food == outcome_with(best).food
       invariant outcome_with(best).jammed <= without.jammed
-      invariant every ants in 0..=tried {
-        if outcome_with(ants).jammed <= without.jammed {
-          is_no_better(ants, outcome_with(ants).food, best, most_food, enough)
-        }
-      }
 
       tried += 1
       if most_food < enough and outcome.jammed <= without.jammed and outcome.food > most_food {

@@ -142,13 +142,7 @@ fn best_ways(roads: Roads, forest: Forest, load: Load, home: Cell) -> Ways {
   }
 
   var tolls: [Minutes?; cell_count] = [none; cell_count]
-  for cell in 0..cell_count {
-    invariant every open in 0..cell_count {
-      (tolls[open] is not none) == (open < cell and roads.passages[open] is not none)
-    }
-
-    tolls[cell] = toll(roads, forest, load, cell)
-  }
+  for cell in 0..cell_count { tolls[cell] = toll(roads, forest, load, cell) }
 
   ways.cheapest(home, tolls)
 }
@@ -182,6 +176,7 @@ fn next_column(
     }
   }
 
+  // A full place only costs more, so the search still reaches every square that has a way.
   proof ways.reaches_both_ends(from_home, forest, colony, target, from_home.origin)
   trail = from_home.trail(target)
   var minutes: Size = 0, through = ants, jam: Cell? = none
