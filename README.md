@@ -83,10 +83,19 @@ walk. The march uses up those minutes of daylight, or else all of it.
 worked out for "if no more food comes". The proof leaves out a warning to a colony of under three
 ants, which is tested. Once the brood does force a move, every raid is refused.
 
+**Planning the meal.**
+- `tonight` and `try` change nothing.
+- If the day ends straight after `feed`, the brood lacks just the food that `feed` worked out, so it
+  eats its fill if that's none.
+- With `feed`'s raid, no more ants jam than with no raid there. No other size that keeps to that
+  brings more of the meal, and no smaller one brings as much. Counting the jammed ants, and when
+  `feed` is refused, are only tested.
+- `feed` takes no ant from another job.
+
 **Refusals.** A line that isn't understood, or an order that's refused, changes nothing.
 
-The proofs take the standard library on trust. Apart from the orders named above, they cover calls
-that return, and don't rule out a crash elsewhere, such as a count that overflows.
+The proofs take the standard library on trust. Apart from the orders that are said above to finish,
+they cover calls that return, and don't rule out a crash elsewhere, such as a count that overflows.
 
 ## What's only tested
 The proofs stop before anything is put into words. Tests read the printed reports as a player does:
@@ -98,6 +107,7 @@ The proofs stop before anything is put into words. Tests read the printed report
   tables keep their columns.
 - A raid is shown the prey that's in its patch at its turn. It brings no more, and all of it if it's
   "stripped". An order for a raid repeats the lines of just those raids whose prey it changes.
+- `tonight` and `try` print the same replies and evening as the same orders and `go` then do.
 - The move comes on the day that's printed for no more food, if none comes. It comes on the day for
   today's haul if that haul repeats, which is tested up to the first hatching.
 
@@ -107,6 +117,7 @@ These are tested by examples, and many of them by seasons of random orders too:
 - That raiders jam only if no way within an hour has room.
 - That a raid with no number strips its patch unless it jams or runs out of ants, and gets extra
   ants only for prey that it would leave, and none for a jam.
+- That `feed` chooses, or refuses, as a slow model does that ends the day with each number of ants.
 - Finding the nests along a trail, scent, the list of sites, and the scouts' advice.
 - In forests 1 to 3, a simple player wins if it builds, and loses if it doesn't. Not every forest
   is known to be winnable.
