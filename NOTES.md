@@ -1,7 +1,10 @@
 # Notes
 
 ## Open questions
-None.
+- What should `release idle` do with an unused bridge that's a wall's only way home? The ticket has
+  every such bridge leave and every wall stay, which would strand the wall, against rule 3. For now
+  that bridge isn't idle, so both stay. The other choice is to call both home, as `release` does.
+  To see it, give `bridge o12`, `wall q15` and `release idle` in forest 26.
 
 ## Rules that must always hold
 1. Each ant has exactly one job, and the jobs add up to the colony. Only a birth or a death changes
@@ -25,6 +28,9 @@ None.
 11. If `feed` says that the brood will be fed, and `go` comes next, it eats its fill. No smaller raid
     there would have fed it without adding to the jams.
 12. `feed` takes no ant from another job.
+13. After `release idle`, each of the day's raids brings the same food, and loses the same ants, as
+    it would have without it.
+14. A second `release idle`, straight after the first, changes nothing.
 
 ## Other rules
 The game tells the player its main rules, which are in src/rules.txt. Beyond those:
@@ -60,6 +66,12 @@ The game tells the player its main rules, which are in src/rules.txt. Beyond tho
   hundredth dies, and is reported in its own raid's row. The count starts again each day.
 - Building and releasing take no daylight. A bridge or a ramp that's short of ants does nothing.
 - Closing a bridge calls off the raids, and calls home the crews, that would be cut off.
+- `release idle` calls home each bridge and ramp that has too few ants to hold today, or that's on
+  no raider's way. Every wave and detour counts, and so does the whole way of raiders who jam. It
+  changes no other job, and is refused if nothing is idle.
+- A bridge isn't idle if a wall would have no way home without it. Bridges are considered in the
+  order that crews leave, the longest walk first and ties in reading order, so of two that would
+  each do for a wall, the later stays.
 - The shelter forms again at its full size each dawn and after a move, if enough ants are free.
   If it's short at dawn, the morning warns of the cold, just after its line of jobs.
 - A night with no food kills a quarter of the larvae, and one with no shelter a tenth. Workers
