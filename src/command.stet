@@ -9,6 +9,7 @@ pub type Command =
   | build(Structure, Cell, Amount)
   | shelter(Amount)
   | release(Cell)
+  | release_idle
   | move(Cell)
   | sites
   | tonight
@@ -45,7 +46,7 @@ pub fn parse(line: Str) -> Command? {
     "raid" => :raid(first_cell(rest), only_amount(rest[1..]))
     "feed" => :feed(only_cell(rest))
     "shelter" => :shelter(only_amount(rest))
-    "release" => :release(only_cell(rest))
+    "release" => if rest is ["idle"] { :release_idle } else { :release(only_cell(rest)) }
     "move" => if rest.is_empty() { :sites } else { :move(only_cell(rest)) }
     "tonight" => alone(:tonight, rest)
     "try" => :trial(lines_to_try(rest.join(" ")))
@@ -109,6 +110,9 @@ expect parse("bridge b1 -5") fails :bad_amount
 expect parse("bridge b1 99999999999999999999") fails :bad_amount
 expect parse("map b1") fails :extra_words
 expect parse(each("feed b1 all", "tonight 2")) fails :extra_words
+expect parse(" Release  IDLE ") == :release_idle
+expect parse("release {each("idle 5", "idle idle", "b1 idle")}") fails :extra_words
+expect parse(each("release", "release idler", "bridge idle")) fails :no_cell
 expect parse("TRY ;Move K7;; \t;gone;") == :trial(["move k7", "gone"])
 expect parse(each("try", "try ; ;")) fails :nothing_to_try
 expect parse("try map;{each("GO", " Quit ", "go on", "try map")}; jobs") fails :cannot_try

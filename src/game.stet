@@ -9,6 +9,7 @@ import ./forage { Haul }
 import ./forest { Forest, Structure, structure_for }
 import ./generate
 import ./grid { Cell }
+import ./idle
 import ./march { BadSite, March }
 import ./roads { is_open }
 import ./traffic { Column, Load, Traffic }
@@ -69,6 +70,7 @@ pub type Refusal =
   | adds_no_food
   | no_way_there
   | nobody_there
+  | nothing_idle
   | must_move
   | has_moved
   | no_daylight
@@ -336,6 +338,21 @@ pub fn Game.release(edit self, cell: Cell) -> List<Walk> {
   before = @ways()
   crews = @colony.crews()
   @colony.dismiss(:crew(cell))
+  bring_home(edit @colony, @forest, before, crews)
+}
+
+// Calls home every idle bridge and ramp.
+pub fn Game.release_idle(edit self) -> List<Walk> {
+  claim if fails { identical(self, old self) }
+  claim @colony.size == old @colony.size
+
+  leaving = idle.crews(@forest, @colony, @home)
+  if leaving.is_empty() { fail Refusal.nothing_idle }
+
+  before = @ways()
+  crews = @colony.crews()
+  for cell in leaving { @colony.dismiss(:crew(cell)) }
+
   bring_home(edit @colony, @forest, before, crews)
 }
 

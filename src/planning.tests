@@ -4,6 +4,7 @@ import ./game { Game }
 import ./grid { cell_count, cell_name }
 import ./session { Session }
 import ./sketch { at, sketch }
+import ./transcript { check_transcript }
 
 fn Session.say(edit self, line: Str) -> ignorable Text { @reply(line).join("\n") }
 
@@ -34,15 +35,6 @@ test "tonight shows the evening that go then gives, whatever happens in it" {
   }
 
   expect season.any(line => line.starts_with(event))
-}
-
-// Plays forest 1. Each order is marked by ">", and followed by the whole of its reply.
-fn check_transcript(transcript: Str) {
-  var session = Session.new(Game.new(1))
-  for exchange in transcript.split_text("\n\n> ") {
-    (order, some(reply)) = exchange.cut('\n') else panic("an order has no reply")
-    expect session.say(order.trim_prefix("> ")) == reply
-  }
 }
 
 test "a hungry night is foreseen, and feed sends just enough to prevent it" {

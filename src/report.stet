@@ -319,6 +319,7 @@ pub fn refusal(reason: Refusal) -> Text {
     :bad_site(:too_near) => "A new home has to be at least {march.fewest_steps} steps away."
     :bad_site(:too_far) => "The brood can't be carried for more than {march.most_minutes} minutes."
     :nobody_there => "No ants have a job there."
+    :nothing_idle => "No bridge or ramp is idle."
   }
 }
 

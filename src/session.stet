@@ -64,6 +64,10 @@ fn Session.obey(edit self, order: Command) -> List<Text> {
       walks = @game.release(cell)
       report.walks(before, walks) + report.called_off(before, @game) + [report.census(@game)]
     }
+    :release_idle => {
+      walks = @game.release_idle()
+      report.walks(before, walks) + [report.census(@game)]
+    }
     :move(site) => {
       journey = @game.move(site)
       report.called_off(before, @game)

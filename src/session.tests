@@ -136,6 +136,11 @@ test "the opening's advice and the help name the orders that plan a meal" {
   expect session.say("help").contains("\n  {each("feed K7", "tonight", "try")} ")
 }
 
+test "the help lists release idle" {
+  var session = session_in(["."])
+  expect session.say("help").contains("\n  release idle  Call home ")
+}
+
 test "a thin wall is said to leak, and a lone ant is one ant" {
   var session = session_in([".X"])
   expect session.reply("wall b1 1")[0]
