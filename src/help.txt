@@ -6,7 +6,7 @@ ORDERS (K7 stands for any square. N is a number of ants, or all, or left out.)
   wall K7 N     Shut in a nest of rivals. Half a wall stops half of them.
   shelter N     Size the shelter for tonight. If it's thin, larvae die of cold.
   release K7    Call those ants home.
-  release idle  Call home the bridges and ramps that no raid needs today.
+  release idle  Call home the bridges and ramps that no raid or wall needs.
   move K7       March to a new home now. By itself, move lists good sites.
   tonight       Show the evening that go would bring, without ending the day.
   try A; B      Play out orders, such as try move K7; feed K7, and keep none.

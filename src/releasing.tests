@@ -1,4 +1,6 @@
 // Calls the idle builders home as a player does, and reads each reply.
+import ./game { Game }
+import ./session { Session }
 import ./transcript { check_transcript }
 
 test "a bridge stays on the day of its raid, and is idle on the next" {
@@ -326,4 +328,15 @@ test "release idle works on a day when the brood forces a move" {
     The shelter has 1,266 ants, and the brood will be warm.
     10,000 ants = 1,266 sheltering + 8,734 resting
     """)
+}
+
+test "a wall keeps its only way home, until the wall is released" {
+  var session = Session.new(Game.new(26))
+  for order in ["bridge o12", "wall q15"] { _ = session.reply(order) }
+  before = session
+  expect session.reply("release idle") == ["No bridge or ramp is idle."]
+  expect session == before
+
+  expect session.reply("release q15")[0].starts_with("The wall at Q15 comes apart")
+  expect session.reply("release idle")[0].starts_with("The bridge at O12 comes apart")
 }
