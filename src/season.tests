@@ -30,6 +30,70 @@ test "the rules hold through a season of random orders" {
   }
 }
 
+test "release idle takes just the idle crews, changes no raid, and leaves none for a second time" {
+  set_time_limit(120s)
+  seed = u64(each(0..30))
+  var game = Game.new(seed), rng = random.new(seed)
+  if each(false, true) { game = without_vines(game) }
+  for _ in 0..12 {
+    for _ in 0..rng.below(6) {
+      open_trail(edit game, edit rng) catch _ {}
+    }
+
+    for _ in 0..rng.below(6) {
+      give_order(edit game, edit rng) catch _ {}
+    }
+
+    before = game
+    walks = game.release_idle() catch :nothing_idle { [] }
+    expect walks.map(walk => walk.from) == idle_crews(before)
+    check_withdrawal(before, game, walks)
+    check_jobs(game)
+    expect game.traffic() == before.traffic()
+    expect (copy game).end_day().hauls == (copy before).end_day().hauls
+
+    once = game
+    expect game.release_idle() fails :nothing_idle
+    expect game == once
+    pass_day(edit game)
+  }
+}
+
+// Builds on and beside the way to a square or a nest, and then raids there, so that the raid has
+// ways to choose from and rivals to pass.
+fn open_trail(edit game: Game, edit rng: Rng) {
+  reached = walkable_from(game.home, game, game.colony.crews())
+  nests = reached.filter(cell => game.forest.tiles[cell].terrain is :rivals)
+  end = rng.choice(if rng.below(3) == 0 { nests } else { reached }) else return
+  trail = [end] + game.ways().trail(end)
+  for cell in reached.filter(near => trail.any(step => steps_between(near, step) <= 1)) {
+    structure = structure_for(game.forest.tiles[cell].terrain) else continue
+    amount: Amount = if rng.below(4) == 0 { :exactly(100 * rng.between(1, 4)) } else { :usual }
+    if structure is :wall or rng.below(3) == 0 { _ = game.build(structure, cell, amount) }
+  }
+
+  target = trail.first_where(cell => game.forest.tiles[cell].terrain is :litter)
+    else panic("home is open ground")
+  game.raid(target, :exactly(rng.below(min(game.colony.resting, 3000) + 1)))
+}
+
+// Lists the idle crews by the rules in NOTES.md, in the order that they leave.
+fn idle_crews(game: Game) -> List<Cell> {
+  crews = game.colony.crews()
+  walls = crews.filter(cell => game.forest.tiles[cell].terrain is :rivals)
+  trodden = game.traffic().columns.flat_map(column => column.trail)
+  from_home = game.ways()
+  var leaving = List<Cell>()
+  for cell in crews.sorted_by(crew => (-from_home.cost(crew), crew)) {
+    holds = game.colony.ants(:crew(cell)) >= game.forest.crew_needed(cell)
+    if walls.has(cell) or (holds and trodden.has(cell)) { continue }
+    standing = crews.filter(other => other != cell and not leaving.has(other))
+    if walls.all(wall => walkable_from(wall, game, standing).has(game.home)) { leaving.push(cell) }
+  }
+
+  leaving
+}
+
 // With no natural crossings, the loss of a bridge often cuts other crews off.
 fn without_vines(game: Game) -> Game {
   var forest = copy game.forest
