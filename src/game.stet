@@ -346,14 +346,27 @@ pub fn Game.release_idle(edit self) -> List<Walk> {
   claim if fails { identical(self, old self) }
   claim @colony.size == old @colony.size
 
-  leaving = idle.crews(@forest, @colony, @home)
-  if leaving.is_empty() { fail Refusal.nothing_idle }
+  // Just the idle crews leave, and nothing else changes.
+  claim identical(self, Game { ..old self, colony: @colony })
+  claim if (old self).traffic() returns flow {
+    idle.only_spares_leave(@forest, old @colony, @colony, flow.columns)
+      and idle.none_is_idle(@forest, @colony, @home, flow.columns)
+  }
+
+  claim if succeeds {
+    result.size > 0 and walk_home(result, old @forest, old @colony, @colony, @home)
+  }
 
   before = @ways()
   crews = @colony.crews()
-  for cell in leaving { @colony.dismiss(:crew(cell)) }
-
-  bring_home(edit @colony, @forest, before, crews)
+  flow = @traffic()
+  if not idle.dismiss(edit @colony, @forest, @home, flow.columns) { fail Refusal.nothing_idle }
+  proof idle.cuts_nobody_off(@forest, old @colony, @colony, @home, flow.columns)
+  spec dismissed = @colony
+  walks = bring_home(edit @colony, @forest, before, crews)
+  prove every job: Job { @colony.ants(job) == dismissed.ants(job) }
+  proof idle.lifelines_last(@forest, dismissed, @colony, @home)
+  walks
 }
 
 // Moves the colony, which takes part of the day. Nothing that it has built is left standing.

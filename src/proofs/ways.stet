@@ -113,6 +113,26 @@ pub proof fn ways_outlast(
   }
 }
 
+// A trail is a way for its start, and for each square on it.
+pub proof fn serves_every_square(
+  forest: Forest,
+  colony: Colony,
+  start: Cell,
+  trail: [Cell],
+  end: Cell,
+) {
+  require leads(forest, colony, start, trail, end)
+  decreases trail.size
+  claim has_way(forest, colony, start, end)
+  claim every cell in trail { has_way(forest, colony, cell, end) }
+
+  prove leads(forest, colony, start, Route { trail }.trail, end)
+
+  if trail.size > 0 {
+    serves_every_square(forest, colony, trail[0], trail[1..], end)
+  }
+}
+
 // No trail to the origin is cheaper than the one that was found.
 pub proof fn none_is_cheaper(found: Ways, start: Cell, trail: [Cell]) {
   require joins(start, trail, found.origin)
