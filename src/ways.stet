@@ -1,5 +1,5 @@
 // Finds the cheapest way from one square to all the others.
-part proofs/ways
+part proofs/ties, proofs/ways
 
 import ./colony { Colony }
 import ./forest { Forest }
@@ -19,6 +19,8 @@ pub type Ways {
   claim @costs[@origin] == 0
   claim every cell: Cell { is_explored(@tolls, @costs, cell) }
   claim are_bounded(@costs)
+  // A tie between ways is always broken in the same way.
+  claim every cell: Cell { wins_ties(@tolls, @costs, @previous, cell) }
 
 // No way is longer than one that crosses every square that's reached.
 spec fn are_bounded(costs: [Size?; cell_count]) -> Bool {
@@ -40,6 +42,30 @@ spec fn is_explored(tolls: [Minutes?; cell_count], costs: [Size?; cell_count], c
   } else {
     true
   }
+}
+
+// If the way across this square is as cheap as any to a neighbor, that neighbor is reached from it,
+// or from a square of lower rank.
+spec fn wins_ties(
+  tolls: [Minutes?; cell_count],
+  costs: [Size?; cell_count],
+  previous: [Cell; cell_count],
+  cell: Cell,
+) -> Bool {
+  if costs[cell] is some(cost) and tolls[cell] is some(toll) {
+    every next: Cell {
+      if steps_between(cell, next) == 1 and costs[next] is some(total) and total == cost + toll {
+        rank(costs, previous[next]) <= rank(costs, cell)
+      }
+    }
+  } else {
+    true
+  }
+}
+
+// Squares are explored from the nearest outward, with ties in reading order.
+spec fn rank(costs: [Size?; cell_count], cell: Cell) -> Int {
+  (costs[cell] else 0) * cell_count + cell
 }
 
 spec fn is_within(cost: Size?, most: Int) -> Bool { cost is some(known) and known <= most }
@@ -77,6 +103,7 @@ pub fn cheapest(origin: Cell, tolls: [Minutes?; cell_count]) -> Ways {
   var frontier = Heap<(Size, Cell)>()
   costs[origin] = 0
   frontier.push((0, origin), (a, b) => a < b)
+  spec var latest = 0
   while frontier.pop((a, b) => a < b) is some((cost, cell)) {
     // Costs only ever fall, so each square stays farther away than the one before it.
     invariant leads_back(origin, tolls, costs, previous)
@@ -85,11 +112,21 @@ pub fn cheapest(origin: Cell, tolls: [Minutes?; cell_count]) -> Ways {
 
     // A square waits in the frontier until it's explored, so none is left over at the end.
     invariant every other: Cell {
-      is_explored(tolls, costs, other) or is_queued(frontier.items(), costs, other)
+      (is_explored(tolls, costs, other) and wins_ties(tolls, costs, previous, other))
+        or is_queued(frontier.items(), costs, other)
     }
+
+    // The squares that the ways come by rank no higher than any that's still waiting.
+    invariant is_heap(frontier.items(), (a, b) => a < b)
+    invariant every other: Cell {
+      if other != origin and costs[other] is not none { rank(costs, previous[other]) <= latest }
+    }
+
+    invariant every waiting in frontier.items() { latest <= waiting.0 * cell_count + waiting.1 }
 
     if costs[cell] != cost { continue }  // A cheaper way was found after this one was queued.
     toll = tolls[cell] else continue
+    spec latest = rank(costs, cell)
     spec slack_before = slack(costs)
     spec queued_before = frontier.size
     for turn, direction in Direction.all {
@@ -98,9 +135,16 @@ pub fn cheapest(origin: Cell, tolls: [Minutes?; cell_count]) -> Ways {
       invariant leads_back(origin, tolls, costs, previous) and costs[cell] == cost
       invariant every other: Cell {
         other == cell
-          or is_explored(tolls, costs, other)
+          or (is_explored(tolls, costs, other) and wins_ties(tolls, costs, previous, other))
           or is_queued(frontier.items(), costs, other)
       }
+
+      invariant is_heap(frontier.items(), (a, b) => a < b)
+      invariant every other: Cell {
+        if other != origin and costs[other] is not none { rank(costs, previous[other]) <= latest }
+      }
+
+      invariant every waiting in frontier.items() { latest <= waiting.0 * cell_count + waiting.1 }
 
       // Each neighbor that has been tried is reached, at least as cheaply as from here.
       invariant every tried in 0..turn {
@@ -173,6 +217,7 @@ pub fn Ways.cost(self, cell: Cell) -> Size {
 pub fn Ways.trail(self, start: Cell) -> List<Cell> {
   require @reaches(start)
   proved require @reaches(start)
+  claim result == way_back(self, start)
   claim joins(start, result, @origin)
   claim toll_for(@tolls, result) == @cost(start)
   claim every cell in result {
@@ -181,6 +226,7 @@ pub fn Ways.trail(self, start: Cell) -> List<Cell> {
 
   var trail = List<Cell>(), at = start
   while at != @origin {
+    invariant trail + way_back(self, at) == way_back(self, start)
     invariant joins(start, trail, at)
     invariant @reaches(at) and @cost(at) <= @cost(start)
     invariant @cost(at) + toll_for(@tolls, trail) == @cost(start)

@@ -40,7 +40,7 @@ pub spec fn is_open_up_to(found: Ways, forest: Forest, colony: Colony, start: Ce
   }
 }
 
-spec fn way_back(found: Ways, start: Cell) -> [Cell] {
+pub spec fn way_back(found: Ways, start: Cell) -> [Cell] {
   decreases found.costs[start] else 0
 
   if start == found.origin or found.costs[start] is none { return [] }
