@@ -3,6 +3,8 @@
 // Raiders leave in waves. Each wave follows the scent of those before it, so trails merge. When it
 // fills a narrow place, the rest of it turns aside if there's another way close by, and otherwise
 // jams there.
+part proofs/traffic
+
 import ./colony { Colony }
 import ./forest { Forest, full_scent }
 import ./grid { Cell, cell_count }
@@ -57,6 +59,7 @@ fn flow_on(roads: Roads, forest: Forest, colony: Colony, home: Cell) -> Traffic 
   proved require roads.follow(forest, colony) and strands_nobody(forest, colony, home)
   claim every column in result.columns { follows_roads(column, roads, home) }
   claim fits(result, roads)
+  claim are_in_turn(result.columns, roads, forest, colony, home)
   claim every target: Cell {
     sent_to(result.columns, target) == colony.ants(:raid(target))
   }
@@ -66,6 +69,8 @@ fn flow_on(roads: Roads, forest: Forest, colony: Colony, home: Cell) -> Traffic 
   targets = colony.raids()
   for wave in 0..waves {
     invariant from_home.origin == home and from_home.follows(forest, colony)
+    invariant are_in_turn(traffic.columns, roads, forest, colony, home)
+    invariant lags_by_one(from_home, roads, forest, traffic)
     invariant fits(traffic, roads)
     invariant every cell: Cell {
       sent_to(traffic.columns, cell) == colony.ants(:raid(cell)) * wave / waves
@@ -73,6 +78,8 @@ fn flow_on(roads: Roads, forest: Forest, colony: Colony, home: Cell) -> Traffic 
 
     for done, target in targets {
       invariant from_home.origin == home and from_home.follows(forest, colony)
+      invariant are_in_turn(traffic.columns, roads, forest, colony, home)
+      invariant lags_by_one(from_home, roads, forest, traffic)
       invariant every cell: Cell {
         sent_to(traffic.columns, cell)
           == if targets[..done].has(cell) {
@@ -87,6 +94,8 @@ fn flow_on(roads: Roads, forest: Forest, colony: Colony, home: Cell) -> Traffic 
       spec whole_wave = waiting
       while waiting > 0 {
         invariant from_home.origin == home and from_home.follows(forest, colony)
+        invariant are_in_turn(traffic.columns, roads, forest, colony, home)
+        invariant lags_by_one(from_home, roads, forest, traffic)
         invariant fits(traffic, roads)
         invariant every cell: Cell {
           sent_to(traffic.columns, cell)
@@ -105,6 +114,10 @@ fn flow_on(roads: Roads, forest: Forest, colony: Colony, home: Cell) -> Traffic 
 
         column =
           next_column(roads, forest, proof_only(colony), traffic.load, from_home, target, waiting)
+        prove is_current(from_home, roads, forest, traffic.load)
+        prove is_due(target, wave, waiting, traffic.columns, colony)
+        spec turn = Turn { load: traffic.load, from_home, wave, waiting }
+        proof stay_in_turn(column, traffic.columns, turn, roads, forest, colony, home)
         waiting -= column.through + column.stuck
         traffic.add(column)
       }
@@ -137,6 +150,7 @@ fn wave_size(ants: Size, wave: Int) -> Size { ants * (wave + 1) / waves - ants *
 
 fn best_ways(roads: Roads, forest: Forest, load: Load, home: Cell) -> Ways {
   claim result.origin == home
+  claim is_current(result, roads, forest, load)
   claim every cell: Cell {
     (result.tolls[cell] is not none) == (roads.passages[cell] is not none)
   }
@@ -169,6 +183,7 @@ fn next_column(
   proved require has_way(forest, colony, target, from_home.origin)
   proved require ants > 0
   claim follows_roads(result, roads, from_home.origin)
+  claim takes_way(result, from_home) and is_sized(result, roads, forest, load, ants)
   claim result.target == target and 0 < result.through + result.stuck <= ants
   claim every cell in result.trail {
     if roads.passages[cell]?.width is some(width) and load[cell] <= width {
@@ -180,7 +195,9 @@ fn next_column(
   proof ways.reaches_both_ends(from_home, forest, colony, target, from_home.origin)
   trail = from_home.trail(target)
   var minutes: Size = 0, through = ants, jam: Cell? = none
-  for cell in trail {
+  for done, cell in trail {
+    invariant Trip { minutes, through, jam } == trip_along(trail[..done], roads, forest, load, ants)
+
     passage = roads.passages[cell] else panic("a trail keeps to the roads")
     minutes += pace(passage, forest.tiles[cell].scent_after(load[cell]))
     fitting = room(passage, load[cell], through)
