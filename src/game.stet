@@ -351,6 +351,7 @@ pub fn Game.release_idle(edit self) -> List<Walk> {
   claim if (old self).traffic() returns flow {
     idle.only_spares_leave(@forest, old @colony, @colony, flow.columns)
       and idle.none_is_idle(@forest, @colony, @home, flow.columns)
+      and fails == idle.none_is_idle(@forest, old @colony, @home, flow.columns)
   }
 
   claim if succeeds {

@@ -14,6 +14,7 @@ import ./withdrawal { strands_nobody }
 pub fn dismiss(edit colony: Colony, forest: Forest, home: Cell, columns: [Column]) -> Bool {
   proved require strands_nobody(forest, colony, home)
   claim colony.size == old colony.size
+  claim result == not none_is_idle(forest, old colony, home, columns)
   claim if result { has_lost_a_crew(old colony, colony) } else { identical(colony, old colony) }
   claim only_spares_leave(forest, old colony, colony, columns)
   claim walls_have_ways(forest, colony, home)
@@ -32,7 +33,7 @@ pub fn dismiss(edit colony: Colony, forest: Forest, home: Cell, columns: [Column
     }
 
     invariant if has_dismissed {
-      has_lost_a_crew(old colony, colony)
+      has_lost_a_crew(old colony, colony) and not none_is_idle(forest, old colony, home, columns)
     } else {
       identical(colony, old colony)
     }

@@ -34,6 +34,9 @@ pub data Traffic { columns: List<Column>, load: Load }
 pub fn flow(forest: Forest, colony: Colony, home: Cell) -> Traffic {
   proved require strands_nobody(forest, colony, home)
   claim keeps_the_rules(result.columns, forest, colony, home)
+  claim if roads.survey(forest, colony) returns surveyed {
+    are_in_turn(result.columns, surveyed, forest, colony, home)
+  }
 
   flow_on(roads.survey(forest, colony), forest, colony, home)
 }

@@ -1,5 +1,5 @@
-// What `feed` promises the player. Each rule gives real orders, so it's a function that nothing
-// calls, and that's proved to return true.
+// What `feed` and `release idle` promise the player. Each rule gives real orders, so it's a
+// function that nothing calls, and that's proved to return true.
 part of game
 
 // If the day ends next, the brood lacks just what `feed` said that it would.
@@ -28,4 +28,34 @@ pub fn no_raid_beats_feed(game: Game, target: Cell, ants: Size) -> Bool {
   gain = min(other.food, meal) - min(chosen.food, meal)
   chosen.jammed <= without.jammed
     and (other.jammed > without.jammed or gain < 0 or (gain == 0 and ants >= sent))
+}
+
+// A second `release idle` is refused, which changes nothing.
+pub fn release_idle_leaves_none(take game: Game) -> Bool {
+  claim result
+
+  before = game
+  _ = game.release_idle() catch _ {}
+  _ = has_same_traffic(before, game)
+  _ = game.release_idle() catch _ { return true }
+  false
+}
+
+// The same columns go out without the spare crews.
+fn has_same_traffic(before: Game, after: Game) -> Bool {
+  proved require after.forest == before.forest and after.home == before.home
+  proved require if before.traffic() returns flow {
+    idle.only_spares_leave(before.forest, before.colony, after.colony, flow.columns)
+  }
+
+  claim result
+
+  (columns, others) = (before.traffic().columns, after.traffic().columns)
+  built = roads.survey(before.forest, before.colony)
+  poorer = roads.survey(after.forest, after.colony)
+  prove traffic.spare_the_trails(poorer, built, columns)
+  proof traffic.flows_alike(
+    columns, others, built, poorer, before.forest, before.colony, after.colony, before.home,
+  )
+  columns == others
 }
