@@ -1,8 +1,7 @@
 // Turns the day's traffic into food.
-import ./colony { Colony }
 import ./forest { Forest }
 import ./grid { Cell }
-import ./rivals
+import ./rivals { Walls }
 import ./traffic { Column }
 
 pub const day_minutes = 12 * 60
@@ -30,7 +29,8 @@ pub fn Haul.prey_found(self) -> Int { @food + @prey_left }
 // overlap, and which raid has each hundredth ant.
 pub fn gather(
   edit forest: Forest,
-  colony: Colony,
+  targets: [Cell],
+  walls: Walls,
   columns: [Column],
   daylight: Size,
 ) -> List<Haul> {
@@ -38,16 +38,16 @@ pub fn gather(
   claim forest.has_lost(result.sum(haul => haul.food), old forest)
 
   // Each raid has a haul.
-  claim result.map(haul => haul.target) == colony.raids()
+  claim result.map(haul => haul.target) == targets
   claim are_carried_by(result, columns, daylight)
   claim lose_each_hundredth(result)
 
   var hauls = List<Haul>(), counted: Size = 0
-  for target in colony.raids() {
+  for target in targets {
     invariant counted == hauls.sum(haul => haul.spared()) and lose_each_hundredth(hauls)
 
     waves = columns.filter(column => column.target == target)
-    hauls.push(raid(edit forest, colony, waves, daylight, edit counted))
+    hauls.push(raid(edit forest, walls, waves, daylight, edit counted))
   }
 
   hauls
@@ -82,7 +82,7 @@ spec fn is_carried_by(haul: Haul, waves: [Column], daylight: Size) -> Bool {
 // `counted` is the day's running total of the raiders that rivals haven't killed.
 fn raid(
   edit forest: Forest,
-  colony: Colony,
+  walls: Walls,
   waves: [Column],
   daylight: Size,
   edit counted: Size,
@@ -95,7 +95,7 @@ fn raid(
 
   last = waves.last() else panic("every raid has at least one ant")
   sent = waves.sum(wave => wave.through + wave.stuck)
-  ambushes = rivals.ambushes(forest, colony, waves)
+  ambushes = rivals.ambushes(forest, walls, waves)
   var trips: Size = 0, killed: Size = 0, stuck_at = Map<Cell, Int>(), killed_by = Map<Cell, Int>()
   for done, wave in waves {
     invariant killed <= waves[..done].sum(each => each.through + each.stuck)

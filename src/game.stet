@@ -11,6 +11,7 @@ import ./generate
 import ./grid { Cell }
 import ./idle
 import ./march { BadSite, March }
+import ./rivals { Walls }
 import ./roads { is_open }
 import ./traffic { Column, Load, Traffic }
 import ./ways { Ways, has_way }
@@ -128,11 +129,12 @@ pub spec fn Game.can_stay_on(self, day: Int) -> Bool {
 
 pub fn Game.ways(self) -> Ways { ways.quickest(@home, @forest, @colony) }
 pub fn Game.traffic(self) -> Traffic { traffic.flow(@forest, @colony, @home) }
+pub fn Game.walls(self) -> Walls { rivals.walls_of(@forest, @colony) }
 
 // Returns what the raids would bring if the day ended now.
 pub fn Game.expected_hauls(self) -> List<Haul> {
   var ground = copy @forest
-  forage.gather(edit ground, @colony, @traffic().columns, @daylight)
+  forage.gather(edit ground, @colony.raids(), @walls(), @traffic().columns, @daylight)
 }
 
 pub fn Game.expected_food(self) -> Size { @expected_hauls().sum(haul => haul.food) }
@@ -533,7 +535,7 @@ fn Game.run_raids(edit self, flow: Traffic) -> List<Haul> {
       and is_open(@forest, @colony, cell) == is_open(old @forest, old @colony, cell)
   }
 
-  hauls = forage.gather(edit @forest, @colony, flow.columns, @daylight)
+  hauls = forage.gather(edit @forest, @colony.raids(), @walls(), flow.columns, @daylight)
   for done, haul in hauls {
     invariant every cell: Cell { @colony.ants(:crew(cell)) == (old @colony).ants(:crew(cell)) }
     invariant every cell: Cell {

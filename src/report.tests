@@ -282,7 +282,7 @@ test "so are the two jams of a raid that other raids draw onto a second way" {
 fn check_losses(game: Game, target: Cell) {
   waves = game.traffic().columns.filter(column => column.target == target)
   var stuck = Map<Cell, Int>(), killed = Map<Cell, Int>()
-  for i, ambush in rivals.ambushes(game.forest, game.colony, waves) {
+  for i, ambush in rivals.ambushes(game.forest, game.walls(), waves) {
     if waves[i].jam is some(jam) { stuck.get_or_insert(jam, 0) += waves[i].stuck }
     if ambush.nest is some(nest) and ambush.killed > 0 {
       killed.get_or_insert(nest, 0) += ambush.killed
