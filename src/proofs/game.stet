@@ -30,6 +30,22 @@ pub fn no_raid_beats_feed(game: Game, target: Cell, ants: Size) -> Bool {
     and (other.jammed > without.jammed or gain < 0 or (gain == 0 and ants >= sent))
 }
 
+// Each raid brings the same food, and loses the same ants, as it would have without `release idle`.
+// A day on which the brood forces a move has no raids.
+pub fn release_idle_changes_no_raid(take game: Game) -> Bool {
+  require not game.brood.forces_move()
+  claim result
+
+  var released = copy game
+  _ = released.release_idle() catch _ {}
+  _ = has_same_traffic(game, released)
+  (raids, others) = (game.colony.raids(), released.colony.raids())
+  proof same_members_sorted(raids, others, (a, b) => a < b)
+  prove released.walls() == game.walls()
+  released.expected_hauls() == game.expected_hauls()
+    and released.end_day().hauls == game.end_day().hauls
+}
+
 // A second `release idle` is refused, which changes nothing.
 pub fn release_idle_leaves_none(take game: Game) -> Bool {
   claim result
