@@ -69,6 +69,8 @@ fn has_same_traffic(before: Game, after: Game) -> Bool {
   (columns, others) = (before.traffic().columns, after.traffic().columns)
   built = roads.survey(before.forest, before.colony)
   poorer = roads.survey(after.forest, after.colony)
+
+  // A crew that didn't hold made no difference to its square, and the others were on no trail.
   prove traffic.spare_the_trails(poorer, built, columns)
   proof traffic.flows_alike(
     columns, others, built, poorer, before.forest, before.colony, after.colony, before.home,

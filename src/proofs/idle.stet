@@ -1,6 +1,7 @@
 // Lemmas on why nobody misses the idle crews.
 part of idle
 
+// Each job that stays is a wall, or is on a raid's trail or a wall's way home.
 pub proof fn cuts_nobody_off(
   forest: Forest,
   before: Colony,
@@ -18,18 +19,11 @@ pub proof fn cuts_nobody_off(
   require walls_have_ways(forest, after, home) and none_is_idle(forest, after, home, columns)
   claim strands_nobody(forest, after, home)
 
-  prove every column in columns { leads(forest, after, column.target, column.trail, home) }
   prove every column in columns {
     has_way(forest, after, column.target, home)
       and every cell in column.trail { has_way(forest, after, cell, home) }
   } by {
     ways.serves_every_square(forest, after, column.target, column.trail, home)
-  }
-
-  prove every cell: Cell {
-    if after.ants(:raid(cell)) > 0 {
-      any column in columns { column.target == cell }
-    }
   }
 
   prove every cell: Cell {

@@ -123,7 +123,8 @@ pub spec fn spare_the_trails(poorer: Roads, roads: Roads, columns: [Column]) -> 
   }
 }
 
-// The same raids send the same columns over poorer roads, if those spare their trails.
+// The same raids send the same columns over poorer roads, if those spare their trails. One list
+// could only be longer by sending more ants.
 pub proof fn flows_alike(
   columns: [Column],
   others: [Column],
@@ -148,7 +149,6 @@ pub proof fn flows_alike(
     last_sends_more(columns, roads, forest, colony, home)
   } else if columns.size < others.size {
     flows_alike(columns, others[..others.size - 1], roads, poorer, forest, colony, fewer, home)
-    last_sends_more(others, poorer, forest, fewer, home)
   } else if columns.size > 0 {
     last = columns.size - 1
     flows_alike(columns[..last], others[..last], roads, poorer, forest, colony, fewer, home)
@@ -174,8 +174,6 @@ pub proof fn flows_alike(
         home,
       )
     }
-
-    prove columns[last] == others[last]
   }
 }
 
@@ -195,7 +193,6 @@ proof fn last_sends_more(
   claim has_sent_more(columns, columns[..columns.size - 1])
 
   last = columns[columns.size - 1]
-  prove last.through + last.stuck > 0
   prove sent_to(columns, last.target) > sent_to(columns[..columns.size - 1], last.target)
 }
 
@@ -219,12 +216,8 @@ proof fn next_is_alike(
   claim column == other
 
   prove turn.load == other_turn.load
-  prove is_due(other.target, other_turn.wave, other_turn.waiting, earlier, colony)
 
   one_is_due(column.target, turn, other.target, other_turn, earlier, colony)
-  prove every cell: Cell {
-    if poorer.passages[cell] != roads.passages[cell] { turn.load[cell] == 0 }
-  }
 
   prove every cell: Cell {
     if other_turn.from_home.tolls[cell] is some(more) {
@@ -251,9 +244,11 @@ proof fn one_is_due(
   require is_due(other, other_turn.wave, other_turn.waiting, earlier, colony)
   claim target == other and turn.waiting == other_turn.waiting
 
+  // If the first wave were the earlier, it would have nobody left waiting.
   waves_add_up(colony.ants(:raid(target)), turn.wave + 1, other_turn.wave)
+
+  // The same goes the other way round.
   waves_add_up(colony.ants(:raid(other)), other_turn.wave + 1, turn.wave)
-  prove turn.wave == other_turn.wave
 }
 
 proof fn waves_add_up(ants: Size, fewer: Int, more: Int) {

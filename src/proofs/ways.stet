@@ -126,8 +126,6 @@ pub proof fn serves_every_square(
   claim has_way(forest, colony, start, end)
   claim every cell in trail { has_way(forest, colony, cell, end) }
 
-  prove leads(forest, colony, start, Route { trail }.trail, end)
-
   if trail.size > 0 {
     serves_every_square(forest, colony, trail[0], trail[1..], end)
   }
