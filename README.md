@@ -10,8 +10,10 @@ that reads and prints whole lines.
 
 Each day, `scout` for prey, give ants to a `raid`, a `bridge`, a `ramp` or a `wall`, and `go`. When
 the ground is bare, `move`. `feed` sizes a raid for the night's meal, `tonight` shows the evening
-that `go` would bring, and `try` plays orders out without keeping them. `help` lists the orders, and
-`rules` explains the forest. In forest 1, with what you type marked by `>`:
+that `go` would bring, and `try` plays orders out without keeping them. Once the raids are planned,
+`release idle` calls home the bridges and ramps that they don't use, except a bridge that's a wall's
+only way home. `help` lists the orders, and `rules` explains the forest. In forest 1, with what you
+type marked by `>`:
 
     > try bridge h9; feed f9
     --- Just trying ---
@@ -57,8 +59,8 @@ never takes them from another job.
 - When the colony moves, by order or by force, the column with the brood and every crew walk all the
   way to the new home over such squares, and no crew or raid stays out.
 - In all of those, no crew sets foot on a square whose own crew has already let go.
-- Building, releasing, moving and calling crews home always finish, and can't crash short of a crew
-  of quadrillions. Printing their replies is only tested.
+- Building, releasing a square, moving and calling home the crews that those cut off always finish,
+  and can't crash short of a crew of quadrillions. Printing their replies is only tested.
 
 **The march.** Whether a move is ordered or forced, the brood is never carried on a walk of over 150
 minutes. No way within that limit is quicker in all than the one taken, or as quick with a shorter
@@ -92,6 +94,13 @@ ants, which is tested. Once the brood does force a move, every raid is refused.
   `feed` is refused, are only tested.
 - `feed` takes no ant from another job.
 
+**Releasing the idle.**
+- `release idle` calls home only bridges and ramps that don't hold, or that are on no raider's way.
+  Any such crew that stays is a bridge, without which some wall would have no way home.
+- It changes no other job, and takes no daylight. It's refused just when no crew can leave.
+- Each raid then brings the same food, and loses the same ants, as it would have without it.
+- A second one, straight after the first, is refused.
+
 **Refusals.** A line that isn't understood, or an order that's refused, changes nothing.
 
 The proofs take the standard library on trust. Apart from the orders that are said above to finish,
@@ -118,6 +127,8 @@ These are tested by examples, and many of them by seasons of random orders too:
 - That a raid with no number strips its patch unless it jams or runs out of ants, and gets extra
   ants only for prey that it would leave, and none for a jam.
 - That `feed` chooses, or refuses, as a slow model does that ends the day with each number of ants.
+- That `release idle` finishes, that its crews leave by the longest walk first with ties in reading
+  order, and which of two bridges it keeps for a wall.
 - Finding the nests along a trail, scent, the list of sites, and the scouts' advice.
 - In forests 1 to 3, a simple player wins if it builds, and loses if it doesn't. Not every forest
   is known to be winnable.
