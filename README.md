@@ -46,6 +46,7 @@ type marked by `>`:
 
 ## What's proved
 These hold in every game. Most are claims on the orders that a session calls, in src/game.stet.
+Reading what you type, and putting the answers into words, are only tested.
 
 **Jobs.** The jobs, with the resting ants, add up to the colony, and so do the numbers that go into
 the printed line of jobs. The colony's size changes only by the births and deaths of an evening.
@@ -59,25 +60,26 @@ never takes them from another job.
 - When the colony moves, by order or by force, the column with the brood and every crew walk all the
   way to the new home over such squares, and no crew or raid stays out.
 - In all of those, no crew sets foot on a square whose own crew has already let go.
-- Building, releasing a square, moving and calling home the crews that those cut off always finish,
-  and can't crash short of a crew of quadrillions. Printing their replies is only tested.
+- Building, releasing a square and moving always finish, along with calling home any crews that
+  they cut off. They can't crash, short of a crew of quadrillions.
 
 **The march.** Whether a move is ordered or forced, the brood is never carried on a walk of over 150
-minutes. No way within that limit is quicker in all than the one taken, or as quick with a shorter
-walk. The march uses up those minutes of daylight, or else all of it.
+minutes. Within that limit it takes the quickest way, counting the wait at the narrowest place, and
+the shorter walk on a tie. Packing, walking and waiting use up daylight, until none is left.
 
 **Traffic and food.**
 - Every raid's trail is unbroken, and crosses a stream only where the bridge has the ants it needs.
-- No more raiders get through a narrow place in a day than the room that the rules give it.
+- No more raiders get through a narrow place in a day than the room that the rules give it. The
+  proof counts only those that reach their target, so a jam may be reported beyond a full place.
 - An evening's food is exactly what the ground lost to the raids, and the ground then has one
   night's recovery. All of the food is eaten, spoils or is stored.
-- Each raid's food, and the prey that it leaves, are just what was worked out for `jobs` as the day
-  ended. The prey that's shown is the sum of those two, and printing it is only tested.
-- No raid brings more than those of its ants that got through could carry, in the daylight that was
-  left after any move. That goes by each wave's walking time, which is only proved to be at least
-  six minutes a square.
-- Of the nests that are found along a trail, the least walled in is the one that attacks. It kills a
-  tenth of the raid's ants that it meets, less what its wall stops, rounded up once.
+- If `go` comes straight after `jobs`, each raid finds the prey that `jobs` worked out for it.
+- Jammed ants bring nothing, and the rest bring no more than they could carry in the daylight that's
+  left after any move. Their walk takes at least six minutes a square. How much scent speeds it up
+  is only tested.
+- Of the nests along a trail, the least walled in attacks. It kills a tenth of the raiders that it
+  meets, less what its wall stops, rounded up once for the raid. Only that choice and that sum are
+  proved. Finding the nests, and counting their kills among the raid's dead, are tested.
 - Apart from those kills, a day's deaths are a hundredth of the remaining raiders, rounded down,
   however they're divided. Each is counted in the raid that has the hundredth ant.
 
@@ -89,17 +91,17 @@ ants, which is tested. Once the brood does force a move, every raid is refused.
 - `tonight` and `try` change nothing.
 - If the day ends straight after `feed`, the brood lacks just the food that `feed` worked out, so it
   eats its fill if that's none.
-- With `feed`'s raid, no more ants jam than with no raid there. No other size that keeps to that
-  brings more of the meal, and no smaller one brings as much. Counting the jammed ants, and when
-  `feed` is refused, are only tested.
+- `feed` sends the fewest ants that bring as much of the meal as its raid can, without adding to the
+  day's jams. Only its choice among the sizes is proved. Adding up each size's food and jams, and
+  when `feed` is refused, are tested.
 - `feed` takes no ant from another job.
 
 **Releasing the idle.**
-- `release idle` calls home only bridges and ramps that don't hold, or that are on no raider's way.
-  Any such crew that stays is a bridge, without which some wall would have no way home.
+- `release idle` calls home every bridge and ramp that doesn't hold, or that's on no raider's way,
+  except a bridge that's left as a wall's only way home.
 - It changes no other job, and takes no daylight. It's refused just when no crew can leave.
 - Each raid then brings the same food, and loses the same ants, as it would have without it.
-- A second one, straight after the first, is refused.
+- A second `release idle`, straight after the first, is refused.
 
 **Refusals.** A line that isn't understood, or an order that's refused, changes nothing.
 
@@ -123,9 +125,11 @@ The proofs stop before anything is put into words. Tests read the printed report
 These are tested by examples, and many of them by seasons of random orders too:
 - Which orders are accepted, how many ants a bridge needs, and when it rains.
 - That a raid brings all that it can carry, from the patch around its target.
-- That raiders jam only if no way within an hour has room.
+- That raiders jam only if no way within an hour has room. This can fail at exactly an hour (bug 2
+  in REVIEWS.md).
 - That a raid with no number strips its patch unless it jams or runs out of ants, and gets extra
-  ants only for prey that it would leave, and none for a jam.
+  ants only for prey that it would leave, and none for a jam. That last part fails in some forests
+  (bug 1 in REVIEWS.md).
 - That `feed` chooses, or refuses, as a slow model does that ends the day with each number of ants.
 - That `release idle` finishes, that its crews leave by the longest walk first with ties in reading
   order, and which of two bridges it keeps for a wall.
