@@ -51,3 +51,61 @@ These look deliberate, or follow from a written rule, but could hurt a player.
   `bridge h9`, `feed f9`, `feed m9` and `raid b10 2400`. The reply gives B10's jam, but not that
   1,200 of F9's ants now jam too, since F9's prey is the same. 182 larvae starve, unless the player
   looks at `jobs` or `tonight`. Should a reply also repeat the raids whose jams it changes?
+
+## 2027-01-08, at 391653a
+This review looked where the last one didn't: at the scouts, moves, rivals, rain, the map and the end
+of the season. Two more small bugs were found. The two above weren't tried again, and the code hasn't
+changed since.
+
+### What was tried
+- A season in each of forests 301 to 420, through the built program, with moves, scouts' leads and
+  rain. 42,038 leads were tried as given, and none had the wrong prey, too few minutes or a jam within
+  its room (up to 1,000 ants). All 21,507 listed sites took the minutes shown, and the map agreed
+  with `jobs` on all 4,320 days. Nothing crashed, and no line was over 79 characters.
+- In forests 1 to 200: the scouts' leads on the day after a raid, the first forced move, and each
+  site's "Prey nearby" against the ground.
+- Twelve seasons played to win, with up to 17,000 ants before the last hatching. `tonight` agreed with
+  `go`, and the last count and the verdict were right. The slowest line, with two of `feed` beside
+  some twenty small raids, took 5.5 seconds on a busy machine.
+- The tests' simple player in forests 1 to 100. It won 78, and never ended below 18,532, so no forest
+  looks hopeless.
+- A real terminal, Ctrl-D, bad options, closed or unreadable input, a full disk, odd numbers, and
+  Unicode spaces meant to slip `go` into `try`.
+
+### Bugs
+**1. The scouts can show a raid as safe when it will pass a nest of rivals.**
+- Input: in forest 117, `raid j11`, `go`, `scout`, `raid l6`.
+- Right: the lead for L6 says "wall J7", as the lead for E10 says "wall D9". It's the only raid of the
+  day, and nothing jams. NOTES.md excuses only the scouts' "Ants to strip" from allowing for scent.
+- Seen: L6 is listed with nothing to build. The raid follows yesterday's scent by L9 L8 L7, and
+  "Rivals from J7 will kill 585 ants". That reply does warn, so the player can still build the wall.
+- Also: in forest 173, `raid p12`, `go`, `scout` and `raid p5` lose 693 ants to Q7 in the same way.
+  And the scouts can advise building what the raid then doesn't use. In forest 104, after `bridge h2`,
+  `raid d2` and `go`, they give "ramp G6" for E4. After `ramp g6` and `raid e4 1000`, `release idle`
+  takes that ramp away. Of the 42,038 leads, 64 missed a nest and 9 had an unused bridge or ramp.
+
+**2. A raid brings food from a place that it hasn't the daylight to reach.**
+- Input: in forest 3, `move e10`, `raid q10 1200`, `go`.
+- Right: no food. The move leaves 150 minutes, and even the last wave takes 174 to get there, one way.
+  README.md says, as proved, that raiders "bring no more than they could carry in the daylight that's
+  left after any move".
+- Seen: the raid brings 14 food. In forest 1, `move t5` and `raid f5 1000` bring 10, from 238 minutes
+  away with 205 left. The amounts are small. If parts of a trip are meant to count, then it's README.md
+  that's wrong, and no page gives that rule.
+
+### For the owner to decide
+These look deliberate, or follow from a written rule, but could hurt a player.
+- **Releasing a bridge can wreck a raid with no warning, if there's a long way around.** In forest 1,
+  give `bridge h9`, `feed f9`, `feed m9` and `release h9`. The reply says only that the bridge comes
+  apart. F9 isn't called off, but now takes 254 minutes, jams 1,400 ants and passes rivals. The day's
+  food falls from 400 to 110, and 725 larvae starve. Should `release` and the building orders repeat
+  the raids that they change, as `raid` does?
+- **The list of sites, and a forced move, take no account of rivals.** In forest 1, the first site is
+  T5, beside the nest at T6, so every raid from there loses a tenth until it's walled in. Four of `go`
+  leave the colony on rivals' ground in 53 of forests 1 to 200. Should the list name the nest?
+- **A site's "Prey nearby" counts prey across streams.** In forest 150, I13 comes first with 2,964,
+  but only 1,107 of that is within 150 minutes' walk without a bridge. A forced move goes by the same
+  number. No page says what it counts.
+- **"Unless they're walled in" may not save anyone.** Only the worst nest on a way is named. In forest
+  388, `bridge j12` and `raid f14 1000` say that G14 will kill 100. `wall g14` spends 500 ants and says
+  "It holds.", and then G15 kills the same 100. Should a raid's reply name every nest on its way?
