@@ -429,3 +429,97 @@ fn check_usual_size(game: Game, take session: Session, promise: Promise) {
   [smaller, ..] = read_promises(session.say("raid {name} {plain}")) else panic("it's accepted")
   expect rows_in(session.say("go")).any(row => row[0] == name and number_in(row[3]) < smaller.prey)
 }
+
+// Follows two of the scouts' leads, and then changes its mind about the jobs on their ways.
+fn fickle_orders(edit session: Session, edit rng: Rng) -> List<Text> {
+  leads = rows_in(session.say("scout").replace("\n ", " "))  // A long row is wrapped.
+  var jobs = List<(Text, Text)>(), orders = List<Text>()
+  for _ in 0..2 {
+    lead = rng.choice(leads) else return []
+    for at in 5..lead.size by 2 { jobs.push((lead[at], lead[at + 1])) }
+    jobs.push(("raid", lead[0]))
+  }
+
+  for (verb, square) in jobs {
+    orders.push(if verb == "raid" { "raid {square} {rng.below(3000)}" } else { "{verb} {square}" })
+  }
+
+  for _ in 0..6 {
+    (verb, square) = jobs[rng.below(jobs.size)]
+    orders.push(match rng.below(24) {
+      0 => "feed {square}"
+      1 => "move {square}"
+      2 | 3 => "shelter {rng.below(3000)}"
+      4 | 5 => "release idle"
+      6..=11 => "release {square}"
+      12..=15 => "{verb} {square}"
+      else => "{verb} {square} {100 * rng.below(10)}"
+    })
+  }
+
+  orders
+}
+
+fn Session.food_lacking(edit self) -> Int {
+  evening = @say("tonight")
+  got = number_after("The brood got ", evening)
+  number_after("The brood got {got.with_commas()} of the ", evening) - got
+}
+
+// Gives a day's orders, and remembers the last lines that each raid was shown with.
+fn check_replies(edit session: Session, orders: [Text]) {
+  var shown = Map<Cell, Text>(), lacked = session.food_lacking()
+  for order in orders {
+    reply = session.say(order)
+    jobs = session.say("jobs")
+    raids = read_promises(jobs)
+    lacking = session.food_lacking()
+    if reply.contains(" ants = ") {  // It was accepted.
+      changed = raids.filter(raid => shown.get(raid.target) != raid.text)
+      check_news(order, reply, raids, changed, lacked, lacking)
+    }
+
+    for promise in read_promises(reply) { shown[promise.target] = promise.text }
+    for raid in raids { expect shown.get(raid.target) == raid.text }
+    lacked = lacking
+  }
+}
+
+// A reply has its own raid, the others that changed and any word on the brood, just before the line
+// of jobs. It has no other raid or warning.
+fn check_news(
+  order: Str,
+  reply: Str,
+  raids: [Promise],
+  changed: [Promise],
+  lacked: Int,
+  lacking: Int,
+) {
+  words = order.words().list()
+  own = if words[0] is "raid" | "feed" { parse_cell(words[1]) } else { none }
+  told = raids.filter(raid => raid.target == own) + changed.filter(raid => raid.target != own)
+  expect read_promises(reply) == told
+
+  var news = told.map(raid => raid.text)
+  is_warned = words[0] is not "feed" | "move" and lacked == 0 and lacking > 0
+  if is_warned {
+    news.push("The brood will now be {lacking.with_commas()} food short.")
+  }
+
+  if words[0] == "feed" { news.push(prospect(lacking)) }
+  expect reply.contains("will now be") == is_warned
+
+  news.push("{read_census(reply).0.with_commas()} ants = ")
+  expect reply.contains(news.join("\n"))
+}
+
+test "after any order, the last lines shown for each raid are true, and a lost meal is told" {
+  set_time_limit(120s)
+  seed = u64(each(0..30))
+  var session = Session.new(Game.new(seed)), rng = random.new(seed)
+  for _ in 0..4 {
+    orders = fickle_orders(edit session, edit rng)
+    check_replies(edit session, orders)
+    session.say("go")
+  }
+}
