@@ -31,6 +31,8 @@
 13. After `release idle`, each of the day's raids brings the same food, and loses the same ants, as
     it would have without it.
 14. A second `release idle`, straight after the first, changes nothing.
+15. The last lines that were shown for each of today's raids, outside `try`, are those that `jobs`
+    would give now.
 
 ## Other rules
 The game tells the player its main rules, which are in src/rules.txt. Beyond those:
@@ -48,7 +50,11 @@ The game tells the player its main rules, which are in src/rules.txt. Beyond tho
   allows for the raid's own scent and traffic, which can speed up or hold up the raids before it.
 - A raid with no number is sized for that prey, and is refused if there will be none. It gets extra
   ants only for prey that it would otherwise leave, as with rivals or a detour, and none for a jam.
-- The reply to `raid` or `feed` also has the lines of any other raids whose prey it changes.
+- An accepted `raid`, `feed`, `bridge`, `ramp`, `wall` or `release K7` repeats in full, in reading
+  order, every other remaining raid whose lines in `jobs` have changed. They come just before
+  `feed`'s line about the brood, or else the line of jobs. If the brood would have eaten its fill,
+  counting stored food, and now wouldn't, "The brood will now be 290 food short." follows them.
+  `feed` has its own line instead.
 - `feed` replaces any raid on its square, and may use those ants and the resting ones. It considers
   only numbers with which no more ants jam, over all raids, than with no raid there. It sends the
   fewest of those that feed the brood, counting the stored food and every raid, or else the fewest

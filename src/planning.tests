@@ -167,6 +167,7 @@ test "feed is refused where it would only jam, or isn't needed" {
 
     > raid n3 all
     5,800 ants will raid N3, 70 minutes away, for 1,148 prey.
+    1,200 ants will raid S11, 99 minutes away, for 201 prey.
     10,000 ants = 3,000 sheltering + 7,000 raiding + 0 resting
 
     > feed m9

@@ -89,17 +89,36 @@ pub fn jobs(game: Game) -> List<Text> {
     + [census(game)]
 }
 
-// Answers an order for a raid, and goes on to any other raids whose prey it has changed.
-pub fn raid(before: Game, after: Game, target: Cell) -> List<Text> {
-  hauls = after.expected_hauls()
-  ordered = hauls.first_where(haul => haul.target == target).map(haul => outlook(haul))
-  promised = Map.of(before.expected_hauls(), haul => (haul.target, haul.prey_found()))
-  changed =
-    hauls.filter(haul => haul.target != target and promised.get(haul.target) != haul.prey_found())
-  [ordered else "Nobody will raid {cell_name(target)}."] + changed.map(haul => outlook(haul))
+// Tells what an order has done to the day's raids, and warns if it has cost the brood its fill.
+pub fn changes(before: Game, after: Game, ordered_raid: Cell? = none) -> List<Text> {
+  (was, now) = (before.expected_hauls(), after.expected_hauls())
+  var lines = changed_raids(was, now, ordered_raid)
+  shortfall = after.brood.shortfall(now.sum(haul => haul.food))
+  if shortfall > 0 and before.brood.shortfall(was.sum(haul => haul.food)) == 0 {
+    lines.push("The brood will now be {shortfall.with_commas()} food short.")
+  }
+
+  lines
 }
 
-pub fn prospect(shortfall: Size) -> Text {
+pub fn feed(before: Game, after: Game, target: Cell, shortfall: Size) -> List<Text> {
+  changed_raids(before.expected_hauls(), after.expected_hauls(), target) + [prospect(shortfall)]
+}
+
+// Gives the raid that was ordered, if any, and then each other raid whose lines have changed.
+fn changed_raids(was: [Haul], now: [Haul], ordered_raid: Cell?) -> List<Text> {
+  shown = Map.of(was, haul => (haul.target, outlook(haul)))
+  others = now.filter_map(haul => {
+    text = outlook(haul)
+    if haul.target != ordered_raid and shown.get(haul.target) != text { text } else { none }
+  })
+
+  target = ordered_raid else return others
+  own = now.first_where(haul => haul.target == target).map(haul => outlook(haul))
+  [own else "Nobody will raid {cell_name(target)}."] + others
+}
+
+fn prospect(shortfall: Size) -> Text {
   if shortfall == 0 { return "The brood will be fed tonight." }
   "The brood will still be {shortfall.with_commas()} food short."
 }

@@ -383,30 +383,6 @@ test "each raid is shown the prey at its turn, and brings it all only if it stri
   }
 }
 
-test "an order for a raid repeats the lines of just those raids whose prey it changes" {
-  set_time_limit(120s)
-  seed = u64(each(0..100))
-  game = Game.new(seed)
-  var session = Session.new(game), rng = random.new(seed), before = List<Promise>()
-  for order in crowded_orders(game, edit rng) {
-    reply = session.say(order)
-    if not reply.contains(" will raid ") { continue }  // It was refused.
-
-    target = order.words().filter_map(word => parse_cell(word))[0]
-    jobs = session.reply("jobs")
-    after = read_promises(jobs.join("\n"))
-    ordered = after.first_where(now => now.target == target).map(now => now.text)
-    var expected: List<Text> = [ordered else "Nobody will raid {cell_name(target)}."]
-    for now in after {
-      has_changed = before.any(was => was.target == now.target and was.prey != now.prey)
-      if has_changed and now.target != target { expected.push(now.text) }
-    }
-
-    expect reply == (expected + jobs.last_items(1)).join("\n")
-    before = after
-  }
-}
-
 test "a raid with no number has prey to find, and no more ants than that prey calls for" {
   set_time_limit(120s)
   seed = u64(each(0..200))
@@ -476,7 +452,7 @@ fn check_replies(edit session: Session, orders: [Text]) {
     lacking = session.food_lacking()
     if reply.contains(" ants = ") {  // It was accepted.
       changed = raids.filter(raid => shown.get(raid.target) != raid.text)
-      check_news(order, reply, raids, changed, lacked, lacking)
+      check_news(order, reply, jobs, changed, lacked, lacking)
     }
 
     for promise in read_promises(reply) { shown[promise.target] = promise.text }
@@ -487,20 +463,18 @@ fn check_replies(edit session: Session, orders: [Text]) {
 
 // A reply has its own raid, the others that changed and any word on the brood, just before the line
 // of jobs. It has no other raid or warning.
-fn check_news(
-  order: Str,
-  reply: Str,
-  raids: [Promise],
-  changed: [Promise],
-  lacked: Int,
-  lacking: Int,
-) {
+fn check_news(order: Str, reply: Str, jobs: Str, changed: [Promise], lacked: Int, lacking: Int) {
+  raids = read_promises(jobs)
   words = order.words().list()
   own = if words[0] is "raid" | "feed" { parse_cell(words[1]) } else { none }
   told = raids.filter(raid => raid.target == own) + changed.filter(raid => raid.target != own)
   expect read_promises(reply) == told
 
   var news = told.map(raid => raid.text)
+  if own is some(target) and raids.all(raid => raid.target != target) {
+    news.insert(0, "Nobody will raid {cell_name(target)}.")
+  }
+
   is_warned = words[0] is not "feed" | "move" and lacked == 0 and lacking > 0
   if is_warned {
     news.push("The brood will now be {lacking.with_commas()} food short.")
@@ -509,8 +483,10 @@ fn check_news(
   if words[0] == "feed" { news.push(prospect(lacking)) }
   expect reply.contains("will now be") == is_warned
 
-  news.push("{read_census(reply).0.with_commas()} ants = ")
-  expect reply.contains(news.join("\n"))
+  lines = jobs.lines()
+  census_at = lines.find_where(line => line.contains(" ants = ")) else panic("it has no census")
+  ending = (news + [lines[census_at..].join("\n")]).join("\n")
+  expect if own is none { reply.ends_with(ending) } else { reply == ending }
 }
 
 test "after any order, the last lines shown for each raid are true, and a lost meal is told" {
@@ -522,4 +498,12 @@ test "after any order, the last lines shown for each raid are true, and a lost m
     check_replies(edit session, orders)
     session.say("go")
   }
+}
+
+test "so they are among raids that share their prey" {
+  set_time_limit(120s)
+  seed = u64(each(0..100))
+  game = Game.new(seed)
+  var session = Session.new(game), rng = random.new(seed)
+  check_replies(edit session, crowded_orders(game, edit rng))
 }

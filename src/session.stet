@@ -44,17 +44,19 @@ fn Session.obey(edit self, order: Command) -> List<Text> {
   match order {
     :raid(target, amount) => {
       @game.raid(target, amount)
-      report.raid(before, @game, target) + [report.census(@game)]
+      report.changes(before, @game, target) + [report.census(@game)]
     }
     :feed(target) => {
       shortfall = @game.feed(target)
-      report.raid(before, @game, target) + [report.prospect(shortfall), report.census(@game)]
+      report.feed(before, @game, target, shortfall) + [report.census(@game)]
     }
     :build(structure, cell, amount) => {
       walks = @game.build(structure, cell, amount)
       report.walks(before, walks)
         + report.called_off(before, @game)
-        + [report.crew(@game, cell), report.census(@game)]
+        + [report.crew(@game, cell)]
+        + report.changes(before, @game)
+        + [report.census(@game)]
     }
     :shelter(amount) => {
       @game.shelter(amount)
@@ -62,7 +64,10 @@ fn Session.obey(edit self, order: Command) -> List<Text> {
     }
     :release(cell) => {
       walks = @game.release(cell)
-      report.walks(before, walks) + report.called_off(before, @game) + [report.census(@game)]
+      report.walks(before, walks)
+        + report.called_off(before, @game)
+        + report.changes(before, @game)
+        + [report.census(@game)]
     }
     :release_idle => {
       walks = @game.release_idle()
