@@ -72,11 +72,17 @@ pub spec fn are_carried_by(hauls: [Haul], columns: [Column], daylight: Size) -> 
 }
 
 // It takes 30 trips to carry one prey. Only the ants that got through make any, and each trip takes
-// the walk there and back, and an hour's hunting.
+// the walk there and back, and an hour's hunting. Those without the daylight for one whole trip
+// carry nothing.
 spec fn is_carried_by(haul: Haul, waves: [Column], daylight: Size) -> Bool {
   haul.sent == waves.sum(wave => wave.through + wave.stuck)
     and haul.dead <= haul.sent
-    and 30 * haul.food <= waves.sum(wave => wave.through * daylight / (2 * wave.minutes + 60))
+    and 30 * haul.food <= waves.sum(wave => most_trips(wave, daylight))
+}
+
+spec fn most_trips(wave: Column, daylight: Size) -> Int {
+  trip = 2 * wave.minutes + 60
+  if trip <= daylight { wave.through * daylight / trip } else { 0 }
 }
 
 // `counted` is the day's running total of the raiders that rivals haven't killed.
@@ -100,7 +106,7 @@ fn raid(
   for done, wave in waves {
     invariant killed <= waves[..done].sum(each => each.through + each.stuck)
     invariant killed == killed_by.values().sum()
-    invariant trips <= waves[..done].sum(each => each.through * daylight / (2 * each.minutes + 60))
+    invariant trips <= waves[..done].sum(each => most_trips(each, daylight))
 
     ambush = ambushes[done]
     killed += ambush.killed

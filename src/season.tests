@@ -166,7 +166,8 @@ fn check_hauls(game: Game, hauls: [Haul]) {
       }
 
       killed += lost
-      trips += (wave.through - lost) * game.daylight / (2 * wave.minutes + 60)
+      trip = 2 * wave.minutes + 60
+      if trip <= game.daylight { trips += (wave.through - lost) * game.daylight / trip }
     }
 
     var dead = killed
