@@ -33,6 +33,7 @@
 14. A second `release idle`, straight after the first, changes nothing.
 15. The last lines that were shown for each of today's raids, outside `try`, are those that `jobs`
     would give now.
+16. No raider brings food without the daylight for one whole trip.
 
 ## Other rules
 The game tells the player its main rules, which are in src/rules.txt. Beyond those:
@@ -44,6 +45,11 @@ The game tells the player its main rules, which are in src/rules.txt. Beyond tho
 - Raiders leave in six waves. They take the quickest way that has room, and those that don't fit
   go up to an hour out of their way around each full place.
 - Raiders in a jam take up no room on the rest of the trail, lay no scent and meet no rivals.
+- A trip is the walk there and back and an hour's hunting. `raid` and `feed` are refused if one trip
+  by the quickest way, without scent, outlasts the daylight. An exact fit is enough. That check comes
+  straight after the one for a way there, and spares `raid K7 0`.
+- Raiders whose own trip doesn't fit, as after a detour or a release, bring nothing, but travel and
+  die like the rest. For those whose trip fits, a last part of a trip counts too.
 - A raid hunts over open ground only, so its patch stops at a stream, a log or roots.
 - An order gives the minutes of a raid's first wave, and the evening gives those of its last.
 - An order's reply and `jobs` give the prey that will be in a raid's patch when its turn comes. That
@@ -59,9 +65,9 @@ The game tells the player its main rules, which are in src/rules.txt. Beyond tho
   only numbers with which no more ants jam, over all raids, than with no raid there. It sends the
   fewest of those that feed the brood, counting the stored food and every raid, or else the fewest
   that give the most food in all. The raid then keeps its size, whatever is ordered later.
-- `feed` is refused as `raid` is for a forced move, no daylight, wrong ground or no way there. Then
-  it's refused if the brood would be fed with no raid there, if it has no ants to use, or if no
-  number adds food, in that order. A raid that's already there then stays.
+- `feed` is refused as `raid` is for a forced move, no daylight, wrong ground, no way there or too
+  long a trip. Then it's refused if the brood would be fed with no raid there, if it has no ants to
+  use, or if no number adds food, in that order. A raid that's already there then stays.
 - `tonight` prints the evening that `go` would, with any forced march, under its own heading.
 - `try` skips empty parts, and goes on past an order that's refused or not understood. It plays
   nothing if any part's first word is `go`, `quit` or `try`. The word `try` needs a space after it.

@@ -35,6 +35,11 @@ fn trial(take game: Game, target: Cell, ants: Size) -> Trial {
 }
 
 fn check_feed(take game: Game, target: Cell) {
+  if game.ways().costs[target] is some(minutes) and 2 * minutes + 60 > game.daylight {
+    expect game.feed(target) fails :too_little_daylight
+    return
+  }
+
   free = game.colony.resting + game.colony.ants(:raid(target))
   trials = List.filled_by(free + 1, ants => trial(game, target, ants))
   considered = trials.filter(each => each.jammed <= trials[0].jammed)

@@ -110,7 +110,10 @@ fn raid(
 
     ambush = ambushes[done]
     killed += ambush.killed
-    trips += (wave.through - ambush.killed) * daylight / round_trip(wave.minutes)
+    if trip_fits(wave.minutes, daylight) {
+      trips += (wave.through - ambush.killed) * daylight / round_trip(wave.minutes)
+    }
+
     if wave.jam is some(jam) { stuck_at.get_or_insert(jam, 0) += wave.stuck }
     if ambush.nest is some(nest) and ambush.killed > 0 {
       killed_by.get_or_insert(nest, 0) += ambush.killed
@@ -141,3 +144,4 @@ pub fn ants_to_clear(prey: Size, minutes: Size, daylight: Size) -> Size {
 }
 
 pub fn round_trip(minutes: Size) -> Size { 2 * minutes + hunting_minutes }
+pub fn trip_fits(minutes: Size, daylight: Size) -> Bool { round_trip(minutes) <= daylight }

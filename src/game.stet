@@ -75,6 +75,7 @@ pub type Refusal =
   | must_move
   | has_moved
   | no_daylight
+  | too_little_daylight
   | bad_site(BadSite)
 
 pub fn Game.new(seed: u64) -> Game {
@@ -147,7 +148,7 @@ pub fn Game.raid(edit self, target: Cell, amount: Amount) {
   claim if succeeds { is_obeyed(:raid(target), amount, old @colony, @colony) }
   claim if (old @brood).forces_move() { fails }
 
-  minutes = @minutes_to_raid(target)
+  minutes = @minutes_to_raid(target, amount)
   free = @available(:raid(target))
   if amount is :all and free == 0 { fail Refusal.too_few_ants(0) }
   ants = match amount {
@@ -160,8 +161,8 @@ pub fn Game.raid(edit self, target: Cell, amount: Amount) {
   proof ways.ways_outlast(@forest, old @colony, @forest, @colony)
 }
 
-// Returns the plain walking time to a raid's target, and fails if no raid may go there today.
-fn Game.minutes_to_raid(self, target: Cell) -> Size {
+// Returns the plain walking time to a raid's target, and fails if it may not go there today.
+fn Game.minutes_to_raid(self, target: Cell, amount: Amount) -> Size {
   claim if succeeds {
     has_way(@forest, @colony, target, @home) and not @brood.forces_move()
   }
@@ -171,7 +172,12 @@ fn Game.minutes_to_raid(self, target: Cell) -> Size {
   if @forest.tiles[target].terrain is not :litter { fail Refusal.not_open_ground }
   from_home = @ways()
   if not from_home.reaches(target) { fail Refusal.no_way_there }
-  from_home.cost(target)
+  minutes = from_home.cost(target)
+  if amount != :exactly(0) and not forage.trip_fits(minutes, @daylight) {
+    fail Refusal.too_little_daylight
+  }
+
+  minutes
 }
 
 // Orders a raid that's sized for tonight's meal, in place of any that's there. Returns how much
@@ -182,7 +188,7 @@ pub fn Game.feed(edit self, target: Cell) -> Size {
   claim is_obeyed(:raid(target), :usual, old @colony, @colony)
   claim if (old @brood).forces_move() { fails }
 
-  _ = @minutes_to_raid(target)
+  _ = @minutes_to_raid(target, :usual)
   @raid(target, :exactly(@raiders_to_feed(target)))
   @brood.shortfall(@expected_food())
 }

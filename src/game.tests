@@ -384,3 +384,28 @@ test "feed isn't put off by a jam that's there without it" {
   expect game.feed(at("A1")) == 0 and game.colony.ants(:raid(at("E1"))) == 3000
   expect game.end_day().food == 400
 }
+
+// A march over the vine leaves 280 minutes, which is just one trip to a square 110 minutes away.
+fn game_at_dusk(minutes_late: Size) -> Game {
+  var game = game_in([".+..............*~*"])
+  game.colony.hatch(40 * minutes_late)
+  _ = game.move(at("F1"))
+  expect game.daylight == 280 - minutes_late
+  game
+}
+
+test "a trip that exactly fits the daylight is enough" {
+  var game = game_at_dusk(minutes_late: 0)
+  game.raid(at("Q1"), :exactly(300))
+  expect game.end_day().food == 10
+}
+
+test "a minute less is refused, after the way there and before the count of ants" {
+  var game = game_at_dusk(minutes_late: 1)
+  game.shelter(each(Amount.usual, :all))
+  amount = each(Amount.usual, :all, :exactly(1), :exactly(99_999))
+  expect game.raid(at("S1"), amount) fails :no_way_there
+  expect game.raid(at("Q1"), amount) fails :too_little_daylight
+  expect game.feed(at("Q1")) fails :too_little_daylight
+  expect game.raid(at("Q1"), :exactly(0)) succeeds
+}

@@ -335,6 +335,7 @@ pub fn refusal(reason: Refusal) -> Text {
       + " or go to let the ants spend the day finding their own."
     :has_moved => "The colony has already moved today."
     :no_daylight => "The march took all day, so it's too late to raid."
+    :too_little_daylight => "There isn't enough daylight for that raid."
     :bad_site(:too_near) => "A new home has to be at least {march.fewest_steps} steps away."
     :bad_site(:too_far) => "The brood can't be carried for more than {march.most_minutes} minutes."
     :nobody_there => "No ants have a job there."

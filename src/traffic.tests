@@ -93,7 +93,7 @@ fn with_random_raids(seed: u64) -> Game {
     cells_where(cell => game.forest.tiles[cell].terrain is :litter and from_home.reaches(cell))
   for _ in 0..3 {
     target = rng.choice(targets) else panic("home is reached")
-    game.raid(target, :exactly(rng.below(game.colony.resting + 1)))
+    game.raid(target, :exactly(rng.below(game.colony.resting + 1))) catch :too_little_daylight {}
   }
 
   game
