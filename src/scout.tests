@@ -1,3 +1,4 @@
+import random { Rng }
 import ./sketch { at, sketch }
 
 test "scouts rank near and rich ground first, and skip what's being raided" {
@@ -17,4 +18,54 @@ test "scouts find what to build, in an order that it can be built in" {
   _ = game.build(:bridge, at("B1"), :usual)
   _ = game.build(:ramp, at("D1"), :usual)
   expect shortcuts(game).is_empty() and raids(game)[0].minutes == 40
+}
+
+// Lays yesterday's trails at random, and gives out some crews and a raid.
+fn scented_game(seed: u64) -> Game {
+  fresh = Game.new(seed)
+  var forest = copy fresh.forest, rng = random.new(seed)
+  for edit tile in forest.tiles { tile.scent = 50 * rng.below(2) }
+
+  var game = Game.starting_in(forest, fresh.home)
+  if rng.choice(shortcuts(game)) is some(found) {
+    build_all(edit game, (found.works + found.nests).first_items(rng.below(4)))
+  }
+
+  if rng.choice(raids(game)) is some(found) { game.raid(found.target, :exactly(rng.below(3000))) }
+  game
+}
+
+fn build_all(edit game: Game, cells: [Cell]) {
+  for cell in cells {
+    structure = structure_for(game.forest.tiles[cell].terrain) else panic("the scouts chose it")
+    _ = game.build(structure, cell, :usual)
+  }
+}
+
+// Builds what a lead advises, and sends one raider as the day's only raid.
+fn check_lead(take game: Game, found: Lead) {
+  game.shelter(:exactly(0))
+  for target in game.colony.raids() { _ = game.release(target) }
+  build_all(edit game, found.works)
+  game.raid(found.target, :exactly(1))
+
+  trail = game.traffic().columns[0].trail
+  passages = roads.survey(game.forest, game.colony).passages
+  expect found.works == trail.reversed().filter(cell => found.works.has(cell))
+  expect found.narrowest == trail.filter_map(cell => passages[cell]?.width).min()
+
+  var attackers = List<Cell>()
+  while game.expected_hauls()[0].killed_by.keys() is [nest] {
+    build_all(edit game, [nest])
+    attackers.push(nest)
+  }
+
+  expect found.nests == attackers.sorted()
+}
+
+test "a lead's raiders use all that it builds, and meet just its narrowest place and its nests" {
+  set_time_limit(120s)
+  game = scented_game(u64(each(0..100)))
+  for found in raids(game) + shortcuts(game) { check_lead(game, found) }
+  expect shortcuts(game).all(found => not found.works.is_empty())
 }
