@@ -99,6 +99,9 @@ The game tells the player its main rules, which are in src/rules.txt. Beyond tho
 - The list of sites gives those minutes, up to the day's 720.
 - A colony that has to move and has no site in reach stays, and can't raid until it has built a way
   out and moved.
-- The scouts' "Ants to strip" is for a whole day with no scent, and their "Prey" and "Room for" take
-  no account of other raids.
+- The scouts choose their leads, and give "Minutes" and "Ants to strip", for a whole day with no
+  scent. Their "Prey" takes no account of other raids.
+- A lead's walls, bridges, ramps and "Room for" are for the way that its first raiders would take,
+  with today's scent, as the day's only raid, once the works that it was chosen for are built. An
+  "If you build" row whose way then uses none of those is dropped, and isn't replaced.
 - Nothing is saved. The same seed and the same orders give the same game.

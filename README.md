@@ -12,8 +12,12 @@ Each day, `scout` for prey, give ants to a `raid`, a `bridge`, a `ramp` or a `wa
 the ground is bare, `move`. `feed` sizes a raid for the night's meal, `tonight` shows the evening
 that `go` would bring, and `try` plays orders out without keeping them. Once the raids are planned,
 `release idle` calls home the bridges and ramps that they don't use, except a bridge that's a wall's
-only way home. `help` lists the orders, and `rules` explains the forest. In forest 1, with what you
-type marked by `>`:
+only way home. `help` lists the orders, and `rules` explains the forest.
+
+A lead's walls, bridges, ramps and "Room for" describe the way that its first raiders would take as
+the day's only raid. Other raids and detours can lead elsewhere, so read the raid's own reply too.
+
+In forest 1, with what you type marked by `>`:
 
     > try bridge h9; feed f9
     --- Just trying ---

@@ -4,7 +4,8 @@ import ./forest { structure_for }
 import ./game { Game }
 import ./grid { Cell, cell_count, cells_where, spread_out, steps_between }
 import ./rivals
-import ./roads { Minutes, level_minutes }
+import ./roads { Minutes, Passage, Roads, level_minutes }
+import ./traffic
 import ./ways { Ways }
 
 const lead_count = 5
@@ -44,9 +45,11 @@ pub fn shortcuts(game: Game) -> List<Lead> {
   planned = ways.cheapest(game.home, tolls)
   targets =
     ranked_targets(game, planned).filter(target => planned.trail(target).any(cell => is_work[cell]))
-  spread_out(targets, steps_apart, lead_count).map(target => {
-    lead(game, planned, target, planned.trail(target).filter(cell => is_work[cell]).reversed())
+  leads = spread_out(targets, steps_apart, lead_count).map(target => {
+    lead(game, planned, target, planned.trail(target).filter(cell => is_work[cell]))
   })
+
+  leads.filter(found => not found.works.is_empty())
 }
 
 // Much prey and a short trip rank first. Ground that's being raided today is left out.
@@ -67,32 +70,36 @@ fn ranked_targets(game: Game, from_home: Ways) -> List<Cell> {
   scored.filter(((score, _)) => score < 0).sorted().map(((_, target)) => target)
 }
 
-fn lead(game: Game, from_home: Ways, target: Cell, works: [Cell]) -> Lead {
+// Its minutes are for the way in `from_home`, once the planned works are built. Scent may then lead
+// the first raiders another way, and it's that one whose works, room and nests are given.
+fn lead(game: Game, from_home: Ways, target: Cell, planned_works: [Cell]) -> Lead {
   proved require from_home.reaches(target)
 
-  trail = from_home.trail(target)
-  passages = trail.map(cell => {
-    crew = if works.has(cell) {
-      game.forest.crew_needed(cell)
-    } else {
-      game.colony.ants(:crew(cell))
-    }
+  var built = roads.survey(game.forest, game.colony)
+  for cell in planned_works {
+    built.passages[cell] = roads.passage(game.forest, cell, game.forest.crew_needed(cell))
+  }
 
-    roads.passage(game.forest, cell, crew) else panic("the works open the whole trail")
-  })
+  by_scent = traffic.first_ways(built, game.forest, game.home)
+  if not by_scent.reaches(target) { panic("the works open a way there") }
+  trail = by_scent.trail(target)
 
   prey = game.forest.prey_around(target)
-  minutes = passages.sum(passage => Int(passage.minutes))
+  minutes = passages_along(built, from_home.trail(target)).sum(passage => Int(passage.minutes))
   Lead {
     target,
     prey,
     minutes,
     raiders: forage.ants_to_clear(prey, minutes, forage.day_minutes),
-    works,
-    narrowest: passages.filter_map(passage => passage.width).min(),
+    works: trail.filter(cell => planned_works.has(cell)).reversed(),
+    narrowest: passages_along(built, trail).filter_map(passage => passage.width).min(),
     nests: rivals.nests_along(game.forest, target, trail)
       .filter(nest => lacking_at(game, nest) > 0),
   }
+}
+
+fn passages_along(built: Roads, trail: [Cell]) -> List<Passage> {
+  trail.map(cell => built.passages[cell] else panic("the works open the whole trail"))
 }
 
 fn lacking_at(game: Game, cell: Cell) -> Size {

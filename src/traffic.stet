@@ -68,7 +68,7 @@ fn flow_on(roads: Roads, forest: Forest, colony: Colony, home: Cell) -> Traffic 
   }
 
   var traffic = Traffic { columns: [], load: [0; cell_count] }
-  var from_home = best_ways(roads, forest, traffic.load, home)
+  var from_home = first_ways(roads, forest, home)
   targets = colony.raids()
   for wave in 0..waves {
     invariant from_home.origin == home and from_home.follows(forest, colony)
@@ -150,6 +150,11 @@ spec fn crossing(columns: [Column], cell: Cell) -> Int {
 }
 
 fn wave_size(ants: Size, wave: Int) -> Size { ants * (wave + 1) / waves - ants * wave / waves }
+
+// Returns the ways that the day's first raiders choose from.
+pub fn first_ways(roads: Roads, forest: Forest, home: Cell) -> Ways {
+  best_ways(roads, forest, [0; cell_count], home)
+}
 
 fn best_ways(roads: Roads, forest: Forest, load: Load, home: Cell) -> Ways {
   claim result.origin == home
