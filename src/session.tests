@@ -298,6 +298,13 @@ test "a raid with no number gets no extra ants for a jam" {
   ]
 }
 
+test "a raid with no number gets no extra ants if its prey's size just fills the ways" {
+  var session = Session.new(Game.new(19))
+  session.say("bridge j9")
+  expect session.say("raid h9").starts_with("2,400 ants will raid H9")
+  expect session.say("go").contains("Food brought home: 321.")
+}
+
 test "the sites' minutes are for the way around a narrow place, if that's quicker" {
   var session = Session.new(Game.new(1))
   expect session.reply("move") == [
