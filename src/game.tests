@@ -355,6 +355,37 @@ test "a raid's extra ants are in proportion to the prey that it would leave, and
   }
 }
 
+fn stuck_with(take game: Game, target: Cell, ants: Size) -> Int {
+  game.raid(target, :exactly(ants))
+  game.end_day().hauls.sum(haul => haul.stuck_at.values().sum())
+}
+
+// Rivals or a detour leave prey for extra ants, and another raid may need the same narrow places.
+test "a raid's extra ants add to no jam, and stop only where they would or aren't needed" {
+  set_time_limit(120s)
+  var rng = random.new(u64(each(0..150)))
+  var forest = sketch([
+    [".+...", ".=..."][rng.below(2)],
+    ["##.X.", ".+.X.", ".=.#."][rng.below(3)],
+    "####.",
+    "####.",
+  ])
+  (target, other) = [(at("E1"), at("E4")), (at("E4"), at("E1"))][rng.below(2)]
+  prey = 50 + rng.below(250)
+  forest.tiles[target].prey = prey
+
+  var game = Game.starting_in(forest, at("A1"))
+  game.raid(other, :exactly(rng.below(2) * rng.below(1200)))
+  plain = forage.ants_to_clear(prey, game.ways().cost(target), game.daylight)
+  game.raid(target, :usual)
+  sent = game.colony.ants(:raid(target))
+  allowed = stuck_with(game, target, plain)
+  expect sent >= plain and stuck_with(game, target, sent) <= allowed
+
+  haul = game.expected_hauls().first_where(each => each.target == target) else panic("it was sent")
+  expect haul.prey_left == 0 or stuck_with(game, target, sent + 1) > allowed
+}
+
 test "feed is refused as a raid is, and then for its own reasons in order" {
   var game = game_in(["**~*", ".", ".", ".", "."])
   expect game.feed(at("A5")) fails :adds_no_food
