@@ -34,6 +34,7 @@
 15. The last lines that were shown for each of today's raids, outside `try`, are those that `jobs`
     would give now.
 16. No raider brings food without the daylight for one whole trip.
+17. A raid's extra ants never add to the day's jams.
 
 ## Other rules
 The game tells the player its main rules, which are in src/rules.txt. Beyond those:
@@ -56,6 +57,8 @@ The game tells the player its main rules, which are in src/rules.txt. Beyond tho
   allows for the raid's own scent and traffic, which can speed up or hold up the raids before it.
 - A raid with no number is sized for that prey, and is refused if there will be none. It gets extra
   ants only for prey that it would otherwise leave, as with rivals or a detour, and none for a jam.
+  Of those, it sends the most with which no more ants jam, over all raids, than with none. The size
+  for its prey stays, even if that jams.
 - An accepted `raid`, `feed`, `bridge`, `ramp`, `wall` or `release K7` repeats in full, in reading
   order, every other remaining raid whose lines in `jobs` have changed. They come just before
   `feed`'s line about the brood, or else the line of jobs. If the brood would have eaten its fill,

@@ -152,7 +152,10 @@ pub fn Game.raid(edit self, target: Cell, amount: Amount) {
   free = @available(:raid(target))
   if amount is :all and free == 0 { fail Refusal.too_few_ants(0) }
   ants = match amount {
-    :usual => (copy self).raiders_to_strip(target, minutes)
+    :usual => {
+      (for_prey, reinforced) = (copy self).raiders_to_strip(target, minutes)
+      @most_without_jamming(target, for_prey, reinforced)
+    }
     :all => free
     :exactly(asked) => asked
   }
@@ -211,27 +214,61 @@ fn Game.outcome_with(self, target: Cell, ants: Size) -> Outcome {
   feeding.outcome_of(trial.expected_hauls())
 }
 
-// Finds a raid's usual size by trying it out. The first estimate can be too large, since the raid's
-// own scent speeds up the raids before it. It can be too small, since it leaves out rivals, detours
-// and rounding.
-fn Game.raiders_to_strip(take self, target: Cell, minutes: Size) -> Size {
+// Returns a raid's size for its prey, and then its size with extra ants, by trying it out. The
+// first estimate can be too large, since the raid's own scent speeds up the raids before it. It can
+// be too small, since it leaves out rivals, detours and rounding.
+fn Game.raiders_to_strip(take self, target: Cell, minutes: Size) -> (Size, Size) {
   proved require has_way(@forest, @colony, target, @home)
 
   if @forest.prey_around(target) == 0 { fail Refusal.no_prey }
   @resize_raid(target, 0)
   free = @colony.resting
-  var sized_for = Int.max_value()
+  var sized_for = Int.max_value(), for_prey: Size = 0
   loop {
     prey = @prey_at_turn(target)
     if prey == 0 { fail Refusal.prey_taken }
     if free == 0 { fail Refusal.too_few_ants(0) }
     if prey < sized_for {
-      @resize_raid(target, min(forage.ants_to_clear(prey, minutes, @daylight), free))
+      for_prey = min(forage.ants_to_clear(prey, minutes, @daylight), free)
+      @resize_raid(target, for_prey)
       sized_for = prey
     } else if not @reinforce(target) {
-      return @colony.ants(:raid(target))
+      return (for_prey, @colony.ants(:raid(target)))
     }
   }
+}
+
+// Returns the largest size for a raid with which no more ants jam than with `fewest`. It has to try
+// each in turn, since a larger raid can jam less.
+fn Game.most_without_jamming(self, target: Cell, fewest: Size, most: Size) -> Size {
+  require fewest <= most
+  proved require has_way(@forest, @colony, target, @home)
+  claim fewest <= result <= most
+  claim @jammed_with(target, result) <= @jammed_with(target, fewest)
+  claim every larger in result + 1..=most {
+    @jammed_with(target, larger) > @jammed_with(target, fewest)
+  }
+
+  if most == fewest { return most }
+  allowed = @jammed_with(target, fewest)
+  var ants = most
+  while @jammed_with(target, ants) > allowed {
+    invariant fewest <= ants <= most
+    invariant every larger in ants + 1..=most { @jammed_with(target, larger) > allowed }
+
+    ants -= 1
+  }
+
+  ants
+}
+
+// Returns how many ants would jam over all raids, if this one had so many.
+fn Game.jammed_with(self, target: Cell, ants: Size) -> Int {
+  proved require has_way(@forest, @colony, target, @home)
+
+  var trial = copy self
+  trial.resize_raid(target, ants)
+  trial.traffic().columns.sum(column => column.stuck)
 }
 
 // Returns the prey that the raids before this square's turn will leave around it.
@@ -262,7 +299,7 @@ spec fn is_obeyed(job: Job, amount: Amount, before: Colony, after: Colony) -> Bo
 }
 
 // Adds resting ants to a raid for the prey that it would leave. Returns false if it needs no more,
-// if none are free, or if they would only join a jam.
+// if none are free, or if it already jams.
 fn Game.reinforce(edit self, target: Cell) -> Bool {
   require @colony.ants(:raid(target)) > 0
   claim @colony.size == old @colony.size
