@@ -322,3 +322,36 @@ test "a raid with no number stops short of a jam, and one with a number doesn't"
     seed: 51,
   )
 }
+
+test "raiders go around a full place by a way that's exactly an hour longer" {
+  check_transcript(
+    """
+      > raid s8 1200
+      1,200 ants will raid S8, 130 minutes away, for 318 prey.
+      10,000 ants = 3,000 sheltering + 1,200 raiding + 5,800 resting
+
+      > tonight
+      --- If day 1 ended now ---
+      Raid   Ants  Minutes  Food  Died
+      S8    1,200      164    91    12
+      Food brought home: 91. The brood got 91 of the 400 it needed.
+      Larvae lost to hunger: 772.
+      Hungry nights here: 1 of 3. The brood will force a move:
+        on day 4 at today's haul, or on day 4 if no more food comes.
+
+      > raid s8 2400
+      2,400 ants will raid S8, 130 minutes away, for 318 prey.
+      10,000 ants = 3,000 sheltering + 2,400 raiding + 4,600 resting
+
+      > tonight
+      --- If day 1 ended now ---
+      Raid   Ants  Minutes  Food  Died
+      S8    2,400      178   154    24
+      Food brought home: 154. The brood got 154 of the 400 it needed.
+      Larvae lost to hunger: 615.
+      Hungry nights here: 1 of 3. The brood will force a move:
+        on day 4 at today's haul, or on day 4 if no more food comes.
+      """,
+    seed: 30,
+  )
+}
