@@ -63,15 +63,28 @@ test "a wave that's too large for either of two vines still uses both" {
 }
 
 test "raiders take the quickest way with room, and jam only if there's none within an hour" {
-  seed = u64(each(0..200))
-  game = with_random_raids(seed)
+  check_ways(with_random_raids(u64(each(0..200))))
+}
+
+test "so they do where old scent makes the ways around just about an hour longer" {
+  var rng = random.new(u64(each(0..100)))
+  var forest = sketch([each(".+.", ".=."), ".#.", each(".#.", ".+."), ".#.", "..."])
+  for edit tile in forest.tiles { tile.scent = rng.below(51) }
+
+  var game = Game.starting_in(forest, at("A1"))
+  for target in ["C1", "C2"] { game.raid(at(target), :exactly(rng.below(3500))) }
+  check_ways(game)
+}
+
+fn check_ways(game: Game) {
   standing = roads.survey(game.forest, game.colony)
   var load: Load = [0; cell_count]
   for column in game.traffic().columns {
     var paces: [Minutes?; cell_count] = [none; cell_count]
     for cell in 0..cell_count {
       bare = standing.passages[cell]?.minutes else continue
-      paces[cell] = bare - bare * min(load[cell] / 20, 100) * 4 / 1000
+      scent = min(game.forest.tiles[cell].scent + load[cell] / 20, 100)
+      paces[cell] = bare - bare * scent * 4 / 1000
     }
 
     if column.through > 0 {
@@ -80,7 +93,7 @@ test "raiders take the quickest way with room, and jam only if there's none with
 
     for cell in column.trail { load[cell] += column.through }
     if column.stuck > 0 and quickest_with_room(game, paces, load, column.target) is some(around) {
-      expect around >= column.minutes + 60
+      expect around > column.minutes + 60
     }
   }
 }
