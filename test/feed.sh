@@ -11,7 +11,8 @@ set -e
   printf 'feed S11\ngo\n'
 } | "$PROGRAM" --seed 1 > crowded
 
-grep -q '^1,058 ants will raid S11' crowded
+test "$(grep -c 'enough daylight for that raid' crowded)" = 20
+grep -q '^1,060 ants will raid S11' crowded
 grep -q '^The brood will still be 263 food short' crowded
 grep -q 'The brood got 137 of the 400 it needed' crowded
 
