@@ -35,6 +35,7 @@
     would give now.
 16. No raider brings food without the daylight for one whole trip.
 17. A raid's extra ants never add to the day's jams.
+18. Nobody jams while a way that's up to an hour longer has room.
 
 ## Other rules
 The game tells the player its main rules, which are in src/rules.txt. Beyond those:
@@ -44,7 +45,8 @@ The game tells the player its main rules, which are in src/rules.txt. Beyond tho
   bare log 50. Scent saves up to 40% of that, halves each night, and is washed away by rain.
 - In a day, roots take 1,500 raiders, a vine 1,200 and a log 1,000. A ramp's room is added to that.
 - Raiders leave in six waves. They take the quickest way that has room, and those that don't fit
-  go up to an hour out of their way around each full place.
+  go up to an hour out of their way around each full place. A way with room wins a tie with one
+  that jams.
 - Raiders in a jam take up no room on the rest of the trail, lay no scent and meet no rivals.
 - A trip is the walk there and back and an hour's hunting. `raid` and `feed` are refused if one trip
   by the quickest way, without scent, outlasts the daylight. An exact fit is enough. That check comes

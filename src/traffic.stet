@@ -60,6 +60,7 @@ pub spec fn sent_to(columns: [Column], target: Cell) -> Int {
 
 fn flow_on(roads: Roads, forest: Forest, colony: Colony, home: Cell) -> Traffic {
   proved require roads.follow(forest, colony) and strands_nobody(forest, colony, home)
+  proved require are_brisk(roads)
   claim every column in result.columns { follows_roads(column, roads, home) }
   claim fits(result, roads)
   claim are_in_turn(result.columns, roads, forest, colony, home)
@@ -68,10 +69,11 @@ fn flow_on(roads: Roads, forest: Forest, colony: Colony, home: Cell) -> Traffic 
   }
 
   var traffic = Traffic { columns: [], load: [0; cell_count] }
-  var from_home = first_ways(roads, forest, home)
+  var from_home = first_ways(roads, forest, home), with_room: Ways? = none
   targets = colony.raids()
   for wave in 0..waves {
     invariant from_home.origin == home and from_home.follows(forest, colony)
+    invariant if with_room is some(around) { shuns_full_places(around, from_home) }
     invariant are_in_turn(traffic.columns, roads, forest, colony, home)
     invariant lags_by_one(from_home, roads, forest, traffic)
     invariant fits(traffic, roads)
@@ -81,6 +83,7 @@ fn flow_on(roads: Roads, forest: Forest, colony: Colony, home: Cell) -> Traffic 
 
     for done, target in targets {
       invariant from_home.origin == home and from_home.follows(forest, colony)
+      invariant if with_room is some(around) { shuns_full_places(around, from_home) }
       invariant are_in_turn(traffic.columns, roads, forest, colony, home)
       invariant lags_by_one(from_home, roads, forest, traffic)
       invariant every cell: Cell {
@@ -97,6 +100,7 @@ fn flow_on(roads: Roads, forest: Forest, colony: Colony, home: Cell) -> Traffic 
       spec whole_wave = waiting
       while waiting > 0 {
         invariant from_home.origin == home and from_home.follows(forest, colony)
+        invariant if with_room is some(around) { shuns_full_places(around, from_home) }
         invariant are_in_turn(traffic.columns, roads, forest, colony, home)
         invariant lags_by_one(from_home, roads, forest, traffic)
         invariant fits(traffic, roads)
@@ -113,12 +117,16 @@ fn flow_on(roads: Roads, forest: Forest, colony: Colony, home: Cell) -> Traffic 
               cell => toll(roads, forest, traffic.load, cell) != from_home.tolls[cell]
             ) {
           from_home = best_ways(roads, forest, traffic.load, home)
+          with_room = none
         }
 
-        column =
-          next_column(roads, forest, proof_only(colony), traffic.load, from_home, target, waiting)
         prove is_current(from_home, roads, forest, traffic.load)
         prove is_due(target, wave, waiting, traffic.columns, colony)
+
+        // A full place only costs more, so the search still reaches every square that has a way.
+        proof ways.reaches_both_ends(from_home, forest, colony, target, home)
+        column =
+          next_column(roads, forest, traffic.load, from_home, edit with_room, target, waiting)
         spec turn = Turn { load: traffic.load, from_home, wave, waiting }
         proof stay_in_turn(column, traffic.columns, turn, roads, forest, colony, home)
         waiting -= column.through + column.stuck
@@ -177,30 +185,80 @@ fn toll(roads: Roads, forest: Forest, load: Load, cell: Cell) -> Minutes? {
     + if is_full { longest_detour_minutes } else { 0 }
 }
 
-// Sends as many of these ants as the best way has room for. If it has none, they all jam.
+// Searches again with the full places closed. No square takes over an hour to cross, so those are
+// the ones whose toll is over an hour.
+fn ways_with_room(from_home: Ways) -> Ways {
+  claim shuns_full_places(result, from_home)
+
+  var tolls = copy from_home.tolls
+  for cell in 0..cell_count {
+    if tolls[cell] is some(minutes) and minutes > longest_detour_minutes { tolls[cell] = none }
+  }
+
+  ways.cheapest(from_home.origin, tolls)
+}
+
+// Sends these ants by the best way, and a way with room wins a tie with one that jams. `with_room`
+// is only worked out once a column would jam, and is kept for as long as `from_home` is.
 fn next_column(
   roads: Roads,
   forest: Forest,
-  colony: ProofOnly<Colony>,
+  load: Load,
+  from_home: Ways,
+  edit with_room: Ways?,
+  target: Cell,
+  ants: Size,
+) -> Column {
+  proved require are_brisk(roads) and is_current(from_home, roads, forest, load)
+  proved require if with_room is some(around) { shuns_full_places(around, from_home) }
+  proved require from_home.reaches(target) and ants > 0
+  claim if with_room is some(around) { shuns_full_places(around, from_home) }
+  claim result.target == target and takes_best_way(result, from_home)
+  claim is_sound(result, roads, forest, load, from_home.origin, ants)
+
+  column = column_by(roads, forest, load, from_home, target, ants)
+  if column.stuck == 0 { return column }
+
+  if with_room is none { with_room = ways_with_room(from_home) }
+  if with_room is some(around) and around.costs[target] == from_home.costs[target] {
+    return column_by(roads, forest, load, around, target, ants)
+  }
+
+  column
+}
+
+// The column keeps to the roads, has some of these ants, and overfills no narrow place.
+spec fn is_sound(
+  column: Column,
+  roads: Roads,
+  forest: Forest,
+  load: Load,
+  home: Cell,
+  ants: Int,
+) -> Bool {
+  follows_roads(column, roads, home)
+    and is_sized(column, roads, forest, load, ants)
+    and 0 < column.through + column.stuck <= ants
+    and every cell in column.trail {
+      if roads.passages[cell]?.width is some(width) and load[cell] <= width {
+        load[cell] + column.through <= width
+      }
+    }
+}
+
+// Sends as many of these ants as the way that was found has room for. If it has none, they all jam.
+fn column_by(
+  roads: Roads,
+  forest: Forest,
   load: Load,
   from_home: Ways,
   target: Cell,
   ants: Size,
 ) -> Column {
-  proved require roads.follow(forest, colony) and from_home.follows(forest, colony)
-  proved require has_way(forest, colony, target, from_home.origin)
-  proved require ants > 0
-  claim follows_roads(result, roads, from_home.origin)
-  claim takes_way(result, from_home) and is_sized(result, roads, forest, load, ants)
-  claim result.target == target and 0 < result.through + result.stuck <= ants
-  claim every cell in result.trail {
-    if roads.passages[cell]?.width is some(width) and load[cell] <= width {
-      load[cell] + result.through <= width
-    }
-  }
+  proved require from_home.reaches(target) and ants > 0
+  claim result.target == target and takes_way(result, from_home)
+  claim is_sound(result, roads, forest, load, from_home.origin, ants)
 
-  // A full place only costs more, so the search still reaches every square that has a way.
-  proof ways.reaches_both_ends(from_home, forest, colony, target, from_home.origin)
   trail = from_home.trail(target)
   var minutes: Size = 0, through = ants, jam: Cell? = none
   for done, cell in trail {

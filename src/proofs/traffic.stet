@@ -32,7 +32,7 @@ spec fn is_next(
     and turn.from_home.origin == home
     and is_current(turn.from_home, roads, forest, turn.load)
     and is_due(column.target, turn.wave, turn.waiting, earlier, colony)
-    and takes_way(column, turn.from_home)
+    and takes_best_way(column, turn.from_home)
     and is_sized(column, roads, forest, turn.load, turn.waiting)
 }
 
@@ -64,6 +64,38 @@ spec fn is_due(target: Cell, wave: Int, waiting: Int, earlier: [Column], colony:
     least <= sent <= most
       and sent == if cell < target { most } else if cell == target { most - waiting } else { least }
   }
+}
+
+// No square takes over an hour to cross.
+spec fn are_brisk(roads: Roads) -> Bool {
+  every cell: Cell {
+    if roads.passages[cell] is some(way) { way.minutes <= longest_detour_minutes }
+  }
+}
+
+spec fn is_full(from_home: Ways, cell: Cell) -> Bool {
+  from_home.tolls[cell] is some(minutes) and minutes > longest_detour_minutes
+}
+
+spec fn shuns_full_places(around: Ways, from_home: Ways) -> Bool {
+  around.origin == from_home.origin and every cell: Cell {
+    around.tolls[cell] == if is_full(from_home, cell) { none } else { from_home.tolls[cell] }
+  }
+}
+
+spec fn takes_best_way(column: Column, from_home: Ways) -> Bool {
+  takes_clear_way(column, from_home) or any around: Ways { prefers_room(column, from_home, around) }
+}
+
+spec fn takes_clear_way(column: Column, from_home: Ways) -> Bool {
+  takes_way(column, from_home) and every cell in column.trail { not is_full(from_home, cell) }
+}
+
+// The column goes around the full places if that costs no more.
+spec fn prefers_room(column: Column, from_home: Ways, around: Ways) -> Bool {
+  is_tied = around.costs[column.target] == from_home.costs[column.target]
+  shuns_full_places(around, from_home)
+    and if is_tied { takes_way(column, around) } else { takes_way(column, from_home) }
 }
 
 spec fn takes_way(column: Column, from_home: Ways) -> Bool {
@@ -228,8 +260,83 @@ proof fn next_is_alike(
   }
 
   prove every cell in column.trail { poorer.passages[cell] == roads.passages[cell] }
-  ways.keeps_its_trail(turn.from_home, other_turn.from_home, column.target)
+  way_is_alike(column, other, turn.from_home, other_turn.from_home)
   trip_is_alike(column.trail, roads, poorer, forest, turn.load, turn.waiting)
+}
+
+// A column chooses the same way when squares that aren't on it cost more, or close.
+proof fn way_is_alike(column: Column, other: Column, found: Ways, dearer: Ways) {
+  require takes_best_way(column, found) and takes_best_way(other, dearer)
+  require column.target == other.target
+  require found.origin == dearer.origin and ways.is_no_cheaper(dearer, found)
+  require every cell in column.trail { dearer.tolls[cell] == found.tolls[cell] }
+  claim column.trail == other.trail
+
+  target = column.target
+  prove if takes_clear_way(column, found) and takes_clear_way(other, dearer) {
+    column.trail == other.trail
+  } by {
+    ways.keeps_its_trail(found, dearer, target)
+  }
+
+  prove every around: Ways {
+    if takes_clear_way(column, found) and prefers_room(other, dearer, around) {
+      column.trail == other.trail
+    }
+  } by {
+    ways.keeps_its_trail(found, dearer, target)
+    ways.keeps_its_trail(dearer, around, target)
+  }
+
+  prove every around: Ways {
+    if prefers_room(column, found, around) and takes_clear_way(other, dearer) {
+      column.trail == other.trail
+    }
+  } by {
+    if around.costs[target] == found.costs[target] {
+      ways.way_back_adds_up(around, target)
+      ways.way_back_adds_up(dearer, target)
+      ways.break_ties_alike(around, dearer, target)
+    } else {
+      ways.keeps_its_trail(found, dearer, target)
+    }
+  }
+
+  prove every around: Ways {
+    every dearer_around: Ways {
+      if prefers_room(column, found, around) and prefers_room(other, dearer, dearer_around) {
+        column.trail == other.trail
+      }
+    }
+  } by {
+    detour_is_alike(column, other, found, dearer, around, dearer_around)
+  }
+}
+
+proof fn detour_is_alike(
+  column: Column,
+  other: Column,
+  found: Ways,
+  dearer: Ways,
+  around: Ways,
+  dearer_around: Ways,
+) {
+  require prefers_room(column, found, around) and prefers_room(other, dearer, dearer_around)
+  require column.target == other.target
+  require found.origin == dearer.origin and ways.is_no_cheaper(dearer, found)
+  require every cell in column.trail { dearer.tolls[cell] == found.tolls[cell] }
+  claim column.trail == other.trail
+
+  target = column.target
+  if around.costs[target] == found.costs[target] {
+    ways.keeps_its_trail(around, dearer_around, target)
+    ways.costs_no_less(found, dearer, target)
+    ways.costs_no_less(dearer, dearer_around, target)
+  } else {
+    ways.keeps_its_trail(found, dearer, target)
+    ways.costs_no_less(found, around, target)
+    ways.costs_no_less(around, dearer_around, target)
+  }
 }
 
 proof fn one_is_due(

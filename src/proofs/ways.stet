@@ -47,6 +47,15 @@ pub spec fn way_back(found: Ways, start: Cell) -> [Cell] {
   [found.previous[start]] + way_back(found, found.previous[start])
 }
 
+pub proof fn way_back_adds_up(found: Ways, start: Cell) {
+  require found.reaches(start)
+  decreases found.costs[start] else 0
+  claim every cell in way_back(found, start) { found.tolls[cell] is not none }
+  claim toll_for(found.tolls, way_back(found, start)) == (found.costs[start] else 0)
+
+  if start != found.origin { way_back_adds_up(found, found.previous[start]) }
+}
+
 proof fn way_back_leads(found: Ways, forest: Forest, colony: Colony, start: Cell) {
   require found.reaches(start) and is_open_up_to(found, forest, colony, start)
   decreases found.costs[start] else 0
