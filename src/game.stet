@@ -509,6 +509,7 @@ pub fn Game.end_day(edit self) -> Evening {
   // left. A day that's spent on a forced move has no raids.
   claim if result.forced_march is none {
     traffic.keeps_the_rules(result.columns, old @forest, old @colony, old @home)
+      and traffic.jam_only_if_they_must(result.columns, old @forest, old @colony, old @home)
       and result.hauls.map(haul => haul.target) == (old @colony).raids()
       and forage.are_carried_by(result.hauls, result.columns, old @daylight)
   } else {

@@ -3,13 +3,13 @@
 // Raiders leave in waves. Each wave follows the scent of those before it, so trails merge. When it
 // fills a narrow place, the rest of it turns aside if there's another way close by, and otherwise
 // jams there.
-part proofs/traffic
+part proofs/jams, proofs/traffic
 
 import ./colony { Colony }
 import ./forest { Forest, full_scent }
 import ./grid { Cell, cell_count }
 import ./roads { Minutes, Passage, Roads }
-import ./ways { Ways, has_way, joins, leads }
+import ./ways { Route, Ways, has_way, joins, leads }
 import ./withdrawal { strands_nobody }
 
 const waves = 6
@@ -34,11 +34,15 @@ pub data Traffic { columns: List<Column>, load: Load }
 pub fn flow(forest: Forest, colony: Colony, home: Cell) -> Traffic {
   proved require strands_nobody(forest, colony, home)
   claim keeps_the_rules(result.columns, forest, colony, home)
+  claim jam_only_if_they_must(result.columns, forest, colony, home)
   claim if roads.survey(forest, colony) returns surveyed {
     are_in_turn(result.columns, surveyed, forest, colony, home)
   }
 
-  flow_on(roads.survey(forest, colony), forest, colony, home)
+  standing = roads.survey(forest, colony)
+  traffic = flow_on(standing, forest, colony, home)
+  proof no_jam_is_needless(traffic.columns, standing, forest, colony, home)
+  traffic
 }
 
 pub spec fn keeps_the_rules(columns: [Column], forest: Forest, colony: Colony, home: Cell) -> Bool {
@@ -52,6 +56,39 @@ pub spec fn keeps_the_rules(columns: [Column], forest: Forest, colony: Colony, h
     and every cell: Cell {
       if roads.room_at(forest, colony, cell) is some(most) { crossing(columns, cell) <= most }
     }
+}
+
+// When a column jams, every way that still had room was more than an hour longer.
+pub spec fn jam_only_if_they_must(
+  columns: [Column],
+  forest: Forest,
+  colony: Colony,
+  home: Cell,
+) -> Bool {
+  last = columns.last() else return true
+  earlier = columns[..columns.size - 1]
+  jam_only_if_they_must(earlier, forest, colony, home) and every other: Route {
+    if last.stuck > 0
+        and leads(forest, colony, last.target, other.trail, home)
+        and has_room(other.trail, earlier, forest, colony) {
+      minutes_along(other.trail, earlier, forest, colony) > last.minutes + 60
+    }
+  }
+}
+
+spec fn has_room(trail: [Cell], earlier: [Column], forest: Forest, colony: Colony) -> Bool {
+  every cell in trail {
+    if roads.room_at(forest, colony, cell) is some(most) { crossing(earlier, cell) < most }
+  }
+}
+
+// Scent saves up to 40% of a square's minutes, and each 20 ants add a hundredth of full scent.
+spec fn minutes_along(trail: [Cell], earlier: [Column], forest: Forest, colony: Colony) -> Int {
+  trail.sum(cell => {
+    plain = roads.minutes_at(forest, colony, cell)
+    scent = min(forest.tiles[cell].scent + crossing(earlier, cell) / 20, 100)
+    plain - plain * scent * 40 / 10_000
+  })
 }
 
 pub spec fn sent_to(columns: [Column], target: Cell) -> Int {
