@@ -252,13 +252,7 @@ fn Game.most_without_jamming(self, target: Cell, fewest: Size, most: Size) -> Si
   if most == fewest { return most }
   allowed = @jammed_with(target, fewest)
   var ants = most
-  while @jammed_with(target, ants) > allowed {
-    invariant fewest <= ants <= most
-    invariant every larger in ants + 1..=most { @jammed_with(target, larger) > allowed }
-
-    ants -= 1
-  }
-
+  while @jammed_with(target, ants) > allowed { ants -= 1 }
   ants
 }
 

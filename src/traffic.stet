@@ -112,17 +112,9 @@ fn flow_on(roads: Roads, forest: Forest, colony: Colony, home: Cell) -> Traffic 
     invariant from_home.origin == home and from_home.follows(forest, colony)
     invariant if with_room is some(around) { shuns_full_places(around, from_home) }
     invariant are_in_turn(traffic.columns, roads, forest, colony, home)
-    invariant lags_by_one(from_home, roads, forest, traffic)
-    invariant fits(traffic, roads)
-    invariant every cell: Cell {
-      sent_to(traffic.columns, cell) == colony.ants(:raid(cell)) * wave / waves
-    }
 
     for done, target in targets {
       invariant from_home.origin == home and from_home.follows(forest, colony)
-      invariant if with_room is some(around) { shuns_full_places(around, from_home) }
-      invariant are_in_turn(traffic.columns, roads, forest, colony, home)
-      invariant lags_by_one(from_home, roads, forest, traffic)
       invariant every cell: Cell {
         sent_to(traffic.columns, cell)
           == if targets[..done].has(cell) {
@@ -137,8 +129,6 @@ fn flow_on(roads: Roads, forest: Forest, colony: Colony, home: Cell) -> Traffic 
       spec whole_wave = waiting
       while waiting > 0 {
         invariant from_home.origin == home and from_home.follows(forest, colony)
-        invariant if with_room is some(around) { shuns_full_places(around, from_home) }
-        invariant are_in_turn(traffic.columns, roads, forest, colony, home)
         invariant lags_by_one(from_home, roads, forest, traffic)
         invariant fits(traffic, roads)
         invariant every cell: Cell {

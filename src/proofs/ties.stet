@@ -11,7 +11,6 @@ pub proof fn keeps_its_trail(found: Ways, dearer: Ways, start: Cell) {
 
   way_back_adds_up(found, start)
   costs_no_more(found, dearer, start)
-  costs_no_less(found, dearer, start)
   way_back_adds_up(dearer, start)
   break_ties_alike(found, dearer, start)
 }
