@@ -1,10 +1,10 @@
 # Notes
 
 ## Open questions
-- What should `release idle` do with an unused bridge that's a wall's only way home? The ticket has
-  every such bridge leave and every wall stay, which would strand the wall, against rule 3. For now
-  that bridge isn't idle, so both stay. The other choice is to call both home, as `release` does.
-  To see it, give `bridge o12`, `wall q15` and `release idle` in forest 26.
+- Should a raid with no number get extra ants whose detour outlasts the daylight? They bring
+  nothing, but their scent can bring later waves within it. For now it gets them, as it does for any
+  prey that it would leave. In forest 38, after `move u8`, `raid x8` sends all 7,000 for 116 food,
+  where 3,000 bring 94.
 
 ## Rules that must always hold
 1. Each ant has exactly one job, and the jobs add up to the colony. Only a birth or a death changes
@@ -49,8 +49,8 @@ The game tells the player its main rules, which are in src/rules.txt. Beyond tho
   that jams.
 - Raiders in a jam take up no room on the rest of the trail, lay no scent and meet no rivals.
 - A trip is the walk there and back and an hour's hunting. `raid` and `feed` are refused if one trip
-  by the quickest way, without scent, outlasts the daylight. An exact fit is enough. That check comes
-  straight after the one for a way there, and spares `raid K7 0`.
+  by the quickest way, without scent, outlasts the daylight. An exact fit is enough. That check
+  comes straight after the one for a way there, and spares `raid K7 0`.
 - Raiders whose own trip doesn't fit, as after a detour or a release, bring nothing, but travel and
   die like the rest. For those whose trip fits, a last part of a trip counts too.
 - A raid hunts over open ground only, so its patch stops at a stream, a log or roots.
@@ -60,7 +60,8 @@ The game tells the player its main rules, which are in src/rules.txt. Beyond tho
 - A raid with no number is sized for that prey, and is refused if there will be none. It gets extra
   ants only for prey that it would otherwise leave, as with rivals or a detour, and none for a jam.
   Of those, it sends the most with which no more ants jam, over all raids, than with none. The size
-  for its prey stays, even if that jams.
+  for its prey stays, even if that jams. Where the prey depends on the raid's own size, that's for
+  the least prey that was found while sizing it.
 - An accepted `raid`, `feed`, `bridge`, `ramp`, `wall` or `release K7` repeats in full, in reading
   order, every other remaining raid whose lines in `jobs` have changed. They come just before
   `feed`'s line about the brood, or else the line of jobs. If the brood would have eaten its fill,

@@ -75,12 +75,18 @@ the shorter walk on a tie. Packing, walking and waiting use up daylight, until n
 - Every raid's trail is unbroken, and crosses a stream only where the bridge has the ants it needs.
 - No more raiders get through a narrow place in a day than the room that the rules give it. The
   proof counts only those that reach their target, so a jam may be reported beyond a full place.
+- Nobody jams while a way that's up to an hour longer has room, going by the scent and the traffic
+  as they set out.
 - An evening's food is exactly what the ground lost to the raids, and the ground then has one
   night's recovery. All of the food is eaten, spoils or is stored.
 - If `go` comes straight after `jobs`, each raid finds the prey that `jobs` worked out for it.
 - Jammed ants bring nothing, and the rest bring no more than they could carry in the daylight that's
-  left after any move. Their walk takes at least six minutes a square. How much scent speeds it up
-  is only tested.
+  left after any move. That's nothing without the daylight for one whole trip, and with it a last
+  part of a trip counts too. Their walk takes at least six minutes a square. How much scent speeds
+  it up is only tested.
+- Of the extra ants that a raid with no number could use, it sends the most that don't add to the
+  day's jams. Only its choice among the sizes is proved. The size for its prey, how many more it
+  could use, and adding up each size's jams, are tested.
 - Of the nests along a trail, the least walled in attacks. It kills a tenth of the raiders that it
   meets, less what its wall stops, rounded up once for the raid. Only that choice and that sum are
   proved. Finding the nests, and counting their kills among the raid's dead, are tested.
@@ -121,7 +127,9 @@ The proofs stop before anything is put into words. Tests read the printed report
 - Each jam and each nest is named with its own ants, "stripped" means that no prey is left, and the
   tables keep their columns.
 - A raid is shown the prey that's in its patch at its turn. It brings no more, and all of it if it's
-  "stripped". An order for a raid repeats the lines of just those raids whose prey it changes.
+  "stripped".
+- An order repeats just the other raids whose lines it changes, so the last lines shown for each
+  raid are those that `jobs` gives. It warns if it costs the brood its fill, unless it's a move.
 - `tonight` and `try` print the same replies and evening as the same orders and `go` then do.
 - The move comes on the day that's printed for no more food, if none comes. It comes on the day for
   today's haul if that haul repeats, which is tested up to the first hatching.
@@ -129,14 +137,13 @@ The proofs stop before anything is put into words. Tests read the printed report
 These are tested by examples, and many of them by seasons of random orders too:
 - Which orders are accepted, how many ants a bridge needs, and when it rains.
 - That a raid brings all that it can carry, from the patch around its target.
-- That raiders jam only if no way within an hour has room. This can fail at exactly an hour (bug 2
-  in REVIEWS.md).
-- That a raid with no number strips its patch unless it jams or runs out of ants, and gets extra
-  ants only for prey that it would leave, and none for a jam. That last part fails in some forests
-  (bug 1 in REVIEWS.md).
+- That raiders take the quickest way that has room.
+- That a raid with no number strips its patch unless it jams, runs out of ants or would add to the
+  jams, and gets extra ants only for prey that it would leave.
+- That a lead's first raider uses all that it builds, and meets just its nests and narrowest place.
 - That `feed` chooses, or refuses, as a slow model does that ends the day with each number of ants.
 - That `release idle` finishes, that its crews leave by the longest walk first with ties in reading
   order, and which of two bridges it keeps for a wall.
-- Finding the nests along a trail, scent, the list of sites, and the scouts' advice.
+- Finding the nests along a trail, scent, the list of sites, and the scouts' choice of leads.
 - In forests 1 to 3, a simple player wins if it builds, and loses if it doesn't. Not every forest
   is known to be winnable.
