@@ -102,3 +102,14 @@ test "in a real forest, a larger raid can jam less" {
   expect trial(game, at("R5"), 500).jammed > trial(game, at("R5"), 0).jammed
   expect game.feed(at("R5")) == 264 and game.colony.ants(:raid(at("R5"))) == 1000
 }
+
+// F6 jams in two places without the new raid, and in one with it.
+test "feed counts every jam of a raid that jams in two places" {
+  set_time_limit(120s)
+  var game = Game.new(5125)
+  game.shelter(:exactly(0))
+  game.raid(at("H4"), :exactly(1036))
+  game.raid(at("F6"), :exactly(6191))
+  expect game.expected_hauls()[1].stuck_at.size == 2
+  expect game.feed(at("H5")) == 0 and game.colony.ants(:raid(at("H5"))) == 1208
+}

@@ -305,6 +305,21 @@ test "a raid with no number gets no extra ants if its prey's size just fills the
   expect session.say("go").contains("Food brought home: 321.")
 }
 
+// A raid of 3,650 would add to no jam here, so it's only the raid's own jam that holds it back.
+test "a raid with no number gets no extra ants once it jams, even if they would add to no jam" {
+  var session = Session.new(Game.new(42))
+  session.say("raid c6 1429")
+  expect session.reply("raid e7")[..2]
+    == ["2,613 ants will raid E7, 157 minutes away, for 165 prey.", "  2,089 ants will jam at F7."]
+}
+
+test "a raid with no number may get extra ants whose detour outlasts the daylight" {
+  var session = Session.new(Game.new(38))
+  session.say("move u8")
+  expect session.reply("raid x8")[0] == "7,000 ants will raid X8, 70 minutes away, for 135 prey."
+  expect session.say("tonight").contains("Food brought home: 116.")
+}
+
 test "the sites' minutes are for the way around a narrow place, if that's quicker" {
   var session = Session.new(Game.new(1))
   expect session.reply("move") == [
