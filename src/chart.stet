@@ -40,7 +40,7 @@ fn colony_mark(game: Game, cell: Cell) -> Text? {
 
   structure = try structure_for(game.forest.tiles[cell].terrain)
   initial = structure.name[..1]
-  if crew < game.forest.crew_needed(cell) { "[{initial}]" } else { "[{initial.upper_ascii()}]" }
+  if game.forest.crew_is_short(cell, crew) { "[{initial}]" } else { "[{initial.upper_ascii()}]" }
 }
 
 fn framed(square: fn(Cell) -> Text) -> Text {

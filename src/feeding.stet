@@ -9,7 +9,7 @@ pub data Outcome { food: Size, jammed: Int }
 
 pub fn outcome_of(hauls: [Haul]) -> Outcome {
   Outcome {
-    food: hauls.sum(haul => haul.food),
+    food: forage.total_food(hauls),
     jammed: hauls.sum(haul => haul.stuck_at.values().sum()),
   }
 }

@@ -25,6 +25,8 @@ pub data Haul {
 // Returns the prey that was in the raid's patch when its turn came.
 pub fn Haul.prey_found(self) -> Int { @food + @prey_left }
 
+pub fn total_food(hauls: [Haul]) -> Size { hauls.sum(haul => haul.food) }
+
 // Raids take their turns in reading order. That decides who gets the prey where their patches
 // overlap, and which raid has each hundredth ant.
 pub fn gather(

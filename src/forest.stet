@@ -46,6 +46,16 @@ pub fn Forest.crew_needed(self, cell: Cell) -> Size {
   }
 }
 
+// Returns how many more ants a crew of this size needs on this square today.
+pub fn Forest.crew_shortfall(self, cell: Cell, crew: Size) -> Size {
+  max(@crew_needed(cell) - crew, 0)
+}
+
+// A bridge or a ramp that's short of ants doesn't hold, and such a wall lets some rivals out.
+pub fn Forest.crew_is_short(self, cell: Cell, crew: Size) -> Bool {
+  @crew_shortfall(cell, crew) > 0
+}
+
 // Returns the open ground that ants cover when they fan out two steps from `center`. They cross
 // nothing on the way, so they never hunt on the far side of a stream.
 pub fn Forest.patch(self, center: Cell) -> List<Cell> {

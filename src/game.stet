@@ -138,7 +138,7 @@ pub fn Game.expected_hauls(self) -> List<Haul> {
   forage.gather(edit ground, @colony.raids(), @walls(), @traffic().columns, @daylight)
 }
 
-pub fn Game.expected_food(self) -> Size { @expected_hauls().sum(haul => haul.food) }
+pub fn Game.expected_food(self) -> Size { forage.total_food(@expected_hauls()) }
 
 // Sets the size of one of today's raids. The usual size is enough to strip its patch of what the
 // raids before it will leave, or else as many ants as are free.
@@ -537,7 +537,7 @@ pub fn Game.end_day(edit self) -> Evening {
   flow = @traffic()
   hauls = @run_raids(flow)
   prove if forced_march is not none and hauls.size > 0 { settled.raids().has(hauls[0].target) }
-  food = hauls.sum(haul => haul.food)
+  food = forage.total_food(hauls)
   spec dusk = @forest
   evacuated = @weather_the_night(flow.load)
   prove if forced_march is not none and evacuated.size > 0 {

@@ -51,7 +51,7 @@ pub fn dismiss(edit colony: Colony, forest: Forest, home: Cell, columns: [Column
 // This goes by the trails and not by the load, which leaves out the raiders who jam.
 fn is_unused(forest: Forest, colony: Colony, columns: [Column], cell: Cell) -> Bool {
   if structure_for(forest.tiles[cell].terrain) is not some(:bridge | :ramp) { return false }
-  colony.ants(:crew(cell)) < forest.crew_needed(cell)
+  forest.crew_is_short(cell, colony.ants(:crew(cell)))
     or not columns.any(column => column.trail.has(cell))
 }
 

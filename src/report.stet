@@ -63,7 +63,7 @@ pub fn morning(game: Game) -> List<Text> {
 
   if game.rainy_days.has(Size(game.day + 1)) { lines.push("It will rain tomorrow.") }
   for cell in game.colony.crews() {
-    if game.colony.ants(:crew(cell)) < game.forest.crew_needed(cell) {
+    if game.forest.crew_is_short(cell, game.colony.ants(:crew(cell))) {
       lines.push(crew(game, cell))
     }
   }
@@ -93,8 +93,8 @@ pub fn jobs(game: Game) -> List<Text> {
 pub fn changes(before: Game, after: Game, ordered_raid: Cell? = none) -> List<Text> {
   (was, now) = (before.expected_hauls(), after.expected_hauls())
   var lines = changed_raids(was, now, ordered_raid)
-  shortfall = after.brood.shortfall(now.sum(haul => haul.food))
-  if shortfall > 0 and before.brood.shortfall(was.sum(haul => haul.food)) == 0 {
+  shortfall = after.brood.shortfall(forage.total_food(now))
+  if shortfall > 0 and before.brood.shortfall(forage.total_food(was)) == 0 {
     lines.push("The brood will now be {shortfall.with_commas()} food short.")
   }
 
@@ -289,11 +289,9 @@ fn haul_table(hauls: [Haul]) -> Text {
 
 pub fn crew(game: Game, cell: Cell) -> Text {
   size = game.colony.ants(:crew(cell))
-  needed = game.forest.crew_needed(cell)
-  state = if size < needed and structure_at(game, cell) is :wall {
-    "It needs {needed.with_commas()}, so some rivals get out."
-  } else if size < needed {
-    "It needs {needed.with_commas()}, so it doesn't hold."
+  state = if game.forest.crew_is_short(cell, size) {
+    harm = if structure_at(game, cell) is :wall { "some rivals get out" } else { "it doesn't hold" }
+    "It needs {game.forest.crew_needed(cell).with_commas()}, so {harm}."
   } else if roads.passage(game.forest, cell, size)?.width is some(width) {
     "It takes {width.with_commas()} raiders a day."
   } else {

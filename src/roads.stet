@@ -79,7 +79,7 @@ pub fn survey(forest: Forest, colony: Colony) -> Roads {
 pub fn passage(forest: Forest, cell: Cell, crew: Size) -> Passage? {
   terrain = forest.tiles[cell].terrain
   bare = bare_passage(terrain)
-  if terrain is not :stream | :log | :roots or crew < forest.crew_needed(cell) { return bare }
+  if terrain is not :stream | :log | :roots or forest.crew_is_short(cell, crew) { return bare }
 
   bare_width = if bare is some(ground) { ground.width else panic("it's a narrow place") } else { 0 }
   width = Width.of(bare_width + raiders_per_builder * crew) else too_wide()

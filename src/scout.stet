@@ -103,5 +103,5 @@ fn passages_along(built: Roads, trail: [Cell]) -> List<Passage> {
 }
 
 fn lacking_at(game: Game, cell: Cell) -> Size {
-  max(game.forest.crew_needed(cell) - game.colony.ants(:crew(cell)), 0)
+  game.forest.crew_shortfall(cell, game.colony.ants(:crew(cell)))
 }
