@@ -3,6 +3,7 @@ import ./grid { Cell, Direction, cell_count, neighbor }
 
 pub const full_scent = 100
 pub const nights_to_recover = 28
+const ants_per_scent = 20  // This many ants add one to the scent of a square that they cross.
 
 pub type Terrain =
   | litter  // Open ground, and the only kind that has prey.
@@ -77,7 +78,9 @@ pub fn Forest.prey_around(self, center: Cell) -> Int {
 }
 
 // Returns how strongly a square smells once this many more ants have crossed it.
-pub fn Tile.scent_after(self, ants: Size) -> Scent { min(@scent + ants / 20, full_scent) }
+pub fn Tile.scent_after(self, ants: Size) -> Scent {
+  min(@scent + ants / ants_per_scent, full_scent)
+}
 
 pub spec fn Forest.all_prey(self) -> Int { @tiles.sum(tile => Int(tile.prey)) }
 

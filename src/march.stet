@@ -14,6 +14,10 @@ pub const most_minutes = 150
 const minutes_to_pack = 120
 const hunting_range = 4  // In steps.
 
+// In this time a narrow place lets through as many marching ants as it has room for raiders in a
+// day.
+const minutes_per_roomful = 30
+
 pub type BadSite = not_open_ground | too_near | no_way_there | too_far
 
 // The column goes first, with the brood and every ant that isn't in a crew, while all that's built
@@ -244,5 +248,5 @@ spec fn wait_at(forest: Forest, colony: Colony, cell: Cell) -> Int {
 // The whole colony has to file through a narrow place.
 fn minutes_in_single_file(passage: Passage?, ants: Size) -> Int {
   width = passage?.width else return 0
-  ants * 30 / width
+  ants * minutes_per_roomful / width
 }

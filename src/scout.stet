@@ -12,6 +12,10 @@ const lead_count = 5
 const steps_apart = 4           // Patches this far apart hardly overlap.
 const builders_per_minute = 25  // A way is worth this many builders for each minute that it saves.
 
+// Targets are ranked by their prey for this many minutes of a trip, rounded down. So it sets how
+// close two targets have to be to tie, and changing it changes the leads.
+const minutes_per_score = 1000
+
 pub data Lead {
   target: Cell,
   prey: Size,
@@ -52,7 +56,8 @@ pub fn shortcuts(game: Game) -> List<Lead> {
   leads.filter(found => not found.works.is_empty())
 }
 
-// Much prey and a short trip rank first. Ground that's being raided today is left out.
+// Much prey and a short trip rank first, with ties in reading order. Ground that's being raided
+// today is left out.
 fn ranked_targets(game: Game, from_home: Ways) -> List<Cell> {
   claim every target in result { from_home.reaches(target) }
 
@@ -63,12 +68,15 @@ fn ranked_targets(game: Game, from_home: Ways) -> List<Cell> {
       and raided.all(other => steps_between(cell, other) >= steps_apart)
   })
 
-  scored = targets.map(target => {
-    (-1000 * game.forest.prey_around(target) / forage.round_trip(from_home.cost(target)), target)
+  // A rank is the score negated, so that the best sorts first.
+  ranked = targets.map(target => {
+    (-score(game.forest.prey_around(target), from_home.cost(target)), target)
   })
 
-  scored.filter(((score, _)) => score < 0).sorted().map(((_, target)) => target)
+  ranked.filter(((rank, _)) => rank < 0).sorted().map(((_, target)) => target)
 }
+
+fn score(prey: Int, minutes: Size) -> Int { prey * minutes_per_score / forage.round_trip(minutes) }
 
 // Its minutes are for the way in `from_home`, once the planned works are built. Scent may then lead
 // the first raiders another way, and it's that one whose works, room and nests are given.
