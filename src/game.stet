@@ -4,7 +4,6 @@ part proofs/game
 import random
 import ./brood { Brood, Night }
 import ./colony { Colony, Job }
-import ./feeding { Outcome }
 import ./forage { Haul }
 import ./forest { Forest, Structure, structure_for }
 import ./generate
@@ -13,6 +12,7 @@ import ./idle
 import ./march { BadSite, March }
 import ./rivals { Walls }
 import ./roads { is_open }
+import ./sizing { DraftRaid }
 import ./traffic { Column, Load, Traffic }
 import ./ways { Ways, has_way }
 import ./withdrawal { Walk, bring_home, stays_unless_cut_off, strands_nobody, walk_home }
@@ -133,12 +133,30 @@ pub fn Game.traffic(self) -> Traffic { traffic.flow(@forest, @colony, @home) }
 pub fn Game.walls(self) -> Walls { rivals.walls_of(@forest, @colony) }
 
 // Returns what the raids would bring if the day ended now.
-pub fn Game.expected_hauls(self) -> List<Haul> {
+pub fn Game.expected_hauls(self) -> List<Haul> { @hauls_from(@traffic()) }
+
+pub fn Game.hauls_from(self, flow: Traffic) -> List<Haul> {
   var ground = copy @forest
-  forage.gather(edit ground, @colony.raids(), @walls(), @traffic().columns, @daylight)
+  forage.gather(edit ground, @colony.raids(), @walls(), flow.columns, @daylight)
 }
 
 pub fn Game.expected_food(self) -> Size { forage.total_food(@expected_hauls()) }
+
+// Returns how many ants a job could have: its own, and the resting ones.
+pub fn Game.available(self, job: Job) -> Size { @colony.resting + @colony.ants(job) }
+
+// Returns a copy of the game in which this raid has so many ants, so that a size can be tried out.
+pub fn Game.with_raid(self, target: Cell, ants: Size) -> Game {
+  proved require has_way(@forest, @colony, target, @home)
+  claim identical(result, Game { ..self, colony: result.colony })
+  claim result.colony.size == @colony.size
+  claim is_obeyed(:raid(target), :exactly(ants), @colony, result.colony)
+
+  var trial = copy self
+  trial.colony.assign(:raid(target), ants) catch _ { panic("those ants are free") }
+  proof ways.ways_outlast(@forest, @colony, @forest, trial.colony)
+  trial
+}
 
 // Sets the size of one of today's raids. The usual size is enough to strip its patch of what the
 // raids before it will leave, or else as many ants as are free.
@@ -148,39 +166,18 @@ pub fn Game.raid(edit self, target: Cell, amount: Amount) {
   claim if succeeds { is_obeyed(:raid(target), amount, old @colony, @colony) }
   claim if (old @brood).forces_move() { fails }
 
-  minutes = @minutes_to_raid(target, amount)
+  minutes = @minutes_to_raid(target)
+  if amount != :exactly(0) { @check_trip(minutes) }
   free = @available(:raid(target))
   if amount is :all and free == 0 { fail Refusal.too_few_ants(0) }
   ants = match amount {
-    :usual => {
-      (for_prey, reinforced) = (copy self).raiders_to_strip(target, minutes)
-      @most_without_jamming(target, for_prey, reinforced)
-    }
+    :usual => DraftRaid(self, target).size_to_strip(minutes)
     :all => free
     :exactly(asked) => asked
   }
 
   assign(edit @colony, :raid(target), ants)
   proof ways.ways_outlast(@forest, old @colony, @forest, @colony)
-}
-
-// Returns the plain walking time to a raid's target, and fails if it may not go there today.
-fn Game.minutes_to_raid(self, target: Cell, amount: Amount) -> Size {
-  claim if succeeds {
-    has_way(@forest, @colony, target, @home) and not @brood.forces_move()
-  }
-
-  if @brood.forces_move() { fail Refusal.must_move }
-  if @daylight == 0 { fail Refusal.no_daylight }
-  if @forest.tiles[target].terrain is not :litter { fail Refusal.not_open_ground }
-  from_home = @ways()
-  if not from_home.reaches(target) { fail Refusal.no_way_there }
-  minutes = from_home.cost(target)
-  if amount != :exactly(0) and not forage.trip_fits(minutes, @daylight) {
-    fail Refusal.too_little_daylight
-  }
-
-  minutes
 }
 
 // Orders a raid that's sized for tonight's meal, in place of any that's there. Returns how much
@@ -191,96 +188,28 @@ pub fn Game.feed(edit self, target: Cell) -> Size {
   claim is_obeyed(:raid(target), :usual, old @colony, @colony)
   claim if (old @brood).forces_move() { fails }
 
-  _ = @minutes_to_raid(target, :usual)
-  @raid(target, :exactly(@raiders_to_feed(target)))
+  @check_trip(@minutes_to_raid(target))
+  @raid(target, :exactly(DraftRaid(self, target).size_to_feed()))
   @brood.shortfall(@expected_food())
 }
 
-fn Game.raiders_to_feed(self, target: Cell) -> Size {
-  needed = @brood.shortfall(0)
-  if @outcome_with(target, 0).food >= needed { fail Refusal.already_fed }
-  free = @available(:raid(target))
-  if free == 0 { fail Refusal.too_few_ants(0) }
-
-  ants = feeding.best_size(free, needed, size => @outcome_with(target, size))
-  if ants == 0 { fail Refusal.adds_no_food }
-  ants
-}
-
-// Returns what would come of the day's raids, if this one had so many ants.
-fn Game.outcome_with(self, target: Cell, ants: Size) -> Outcome {
-  var trial = copy self
-  trial.raid(target, :exactly(ants)) catch _ { panic("that raid is allowed") }
-  feeding.outcome_of(trial.expected_hauls())
-}
-
-// Returns a raid's size for its prey, and then its size with extra ants, by trying it out. The
-// first estimate can be too large, since the raid's own scent speeds up the raids before it. It can
-// be too small, since it leaves out rivals, detours and rounding.
-fn Game.raiders_to_strip(take self, target: Cell, minutes: Size) -> (Size, Size) {
-  proved require has_way(@forest, @colony, target, @home)
-
-  if @forest.prey_around(target) == 0 { fail Refusal.no_prey }
-  @resize_raid(target, 0)
-  free = @colony.resting
-  var sized_for = Int.max_value(), for_prey: Size = 0
-  loop {
-    prey = @prey_at_turn(target)
-    if prey == 0 { fail Refusal.prey_taken }
-    if free == 0 { fail Refusal.too_few_ants(0) }
-    if prey < sized_for {
-      for_prey = min(forage.ants_to_clear(prey, minutes, @daylight), free)
-      @resize_raid(target, for_prey)
-      sized_for = prey
-    } else if not @reinforce(target) {
-      return (for_prey, @colony.ants(:raid(target)))
-    }
-  }
-}
-
-// Returns the largest size for a raid with which no more ants jam than with `fewest`. It has to try
-// each in turn, since a larger raid can jam less.
-fn Game.most_without_jamming(self, target: Cell, fewest: Size, most: Size) -> Size {
-  require fewest <= most
-  proved require has_way(@forest, @colony, target, @home)
-  claim fewest <= result <= most
-  claim @jammed_with(target, result) <= @jammed_with(target, fewest)
-  claim every larger in result + 1..=most {
-    @jammed_with(target, larger) > @jammed_with(target, fewest)
+// Returns the plain walking time to a raid's target, and fails if no raid may be ordered there.
+fn Game.minutes_to_raid(self, target: Cell) -> Size {
+  claim if succeeds {
+    has_way(@forest, @colony, target, @home) and not @brood.forces_move()
   }
 
-  if most == fewest { return most }
-  allowed = @jammed_with(target, fewest)
-  var ants = most
-  while @jammed_with(target, ants) > allowed { ants -= 1 }
-  ants
+  if @brood.forces_move() { fail Refusal.must_move }
+  if @daylight == 0 { fail Refusal.no_daylight }
+  if @forest.tiles[target].terrain is not :litter { fail Refusal.not_open_ground }
+  from_home = @ways()
+  if not from_home.reaches(target) { fail Refusal.no_way_there }
+  from_home.cost(target)
 }
 
-// Returns how many ants would jam over all raids, if this one had so many.
-fn Game.jammed_with(self, target: Cell, ants: Size) -> Int {
-  proved require has_way(@forest, @colony, target, @home)
-
-  var trial = copy self
-  trial.resize_raid(target, ants)
-  trial.traffic().columns.sum(column => column.stuck)
-}
-
-// Returns the prey that the raids before this square's turn will leave around it.
-fn Game.prey_at_turn(self, target: Cell) -> Int {
-  var ground = copy @forest
-  for haul in @expected_hauls() {
-    if haul.target < target { _ = ground.hunt(haul.target, haul.food) }
-  }
-
-  ground.prey_around(target)
-}
-
-fn Game.resize_raid(edit self, target: Cell, ants: Size) {
-  proved require has_way(@forest, @colony, target, @home)
-  claim has_way(@forest, @colony, target, @home)
-
-  @colony.assign(:raid(target), ants) catch _ { panic("those ants are free") }
-  proof ways.ways_outlast(@forest, old @colony, @forest, @colony)
+// Fails unless there's the daylight for one trip to a target that's so many minutes away.
+fn Game.check_trip(self, minutes: Size) {
+  if not forage.trip_fits(minutes, @daylight) { fail Refusal.too_little_daylight }
 }
 
 // The job has any number of ants that the order named, and no other job has changed.
@@ -290,22 +219,6 @@ spec fn is_obeyed(job: Job, amount: Amount, before: Colony, after: Colony) -> Bo
     :all => after.ants(job) == before.ants(job) + before.resting
     :exactly(asked) => after.ants(job) == asked
   }
-}
-
-// Adds resting ants to a raid for the prey that it would leave. Returns false if it needs no more,
-// if none are free, or if it already jams.
-fn Game.reinforce(edit self, target: Cell) -> Bool {
-  require @colony.ants(:raid(target)) > 0
-  claim @colony.size == old @colony.size
-  claim is_obeyed(:raid(target), :usual, old @colony, @colony)
-
-  hauls = @expected_hauls()
-  haul = hauls.first_where(each => each.target == target) else panic("each raid has a haul")
-  if haul.prey_left == 0 or @colony.resting == 0 or not haul.stuck_at.is_empty() { return false }
-
-  more = min(forage.ants_to_clear(haul.prey_left, haul.last_minutes, @daylight), @colony.resting)
-  @resize_raid(target, @colony.ants(:raid(target)) + more)
-  true
 }
 
 // Sets the size of a crew. If that closes a bridge, the crews beyond it come home first, and it
@@ -637,8 +550,6 @@ fn Game.form_shelter(edit self) {
   @colony.assign(:shelter, ants) catch _ { panic("those ants are free") }
   proof ways.ways_outlast(@forest, old @colony, @forest, @colony)
 }
-
-fn Game.available(self, job: Job) -> Size { @colony.resting + @colony.ants(job) }
 
 fn Game.count(self, job: Job, amount: Amount, usual: Size) -> Size {
   match amount {

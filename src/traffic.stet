@@ -31,6 +31,9 @@ pub type Load = [Size; cell_count]
 
 pub data Traffic { columns: List<Column>, load: Load }
 
+// Returns how many ants jam, over all raids.
+pub fn Traffic.jammed(self) -> Int { @columns.sum(column => column.stuck) }
+
 pub fn flow(forest: Forest, colony: Colony, home: Cell) -> Traffic {
   proved require strands_nobody(forest, colony, home)
   claim keeps_the_rules(result.columns, forest, colony, home)

@@ -21,9 +21,10 @@ pub fn no_raid_beats_feed(game: Game, target: Cell, ants: Size) -> Bool {
   _ = fed.feed(target) catch _ { return true }
   sent = fed.colony.ants(:raid(target))
 
-  without = game.outcome_with(target, 0)
-  chosen = game.outcome_with(target, sent)
-  other = game.outcome_with(target, ants)
+  draft = DraftRaid(game, target)
+  without = draft.outcome_with(0)
+  chosen = draft.outcome_with(sent)
+  other = draft.outcome_with(ants)
   meal = game.brood.appetite() - game.brood.larder
   gain = min(other.food, meal) - min(chosen.food, meal)
   chosen.jammed <= without.jammed

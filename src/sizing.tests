@@ -29,8 +29,8 @@ data Trial { ants: Size, food: Size, jammed: Int, short: Int }
 
 fn trial(take game: Game, target: Cell, ants: Size) -> Trial {
   game.raid(target, :exactly(ants))
-  jammed = game.traffic().columns.sum(column => column.stuck)
   evening = game.end_day()
+  jammed = evening.hauls.sum(haul => haul.stuck_at.values().sum())
   Trial { ants, food: evening.food, jammed, short: evening.night.appetite - evening.night.eaten }
 }
 
