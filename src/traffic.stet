@@ -3,7 +3,9 @@
 // Raiders leave in waves. Each wave follows the scent of those before it, so trails merge. When it
 // fills a narrow place, the rest of it turns aside if there's another way close by, and otherwise
 // jams there.
-part proofs/jams, proofs/traffic
+//
+// This file has the running code. The terms in its claims are defined in specs/.
+part specs/traffic, specs/columns, proofs/jams, proofs/traffic
 
 import ./colony { Colony }
 import ./forest { Forest, full_scent }
@@ -46,56 +48,6 @@ pub fn flow(forest: Forest, colony: Colony, home: Cell) -> Traffic {
   traffic = flow_on(standing, forest, colony, home)
   proof no_jam_is_needless(traffic.columns, standing, forest, colony, home)
   traffic
-}
-
-pub spec fn keeps_the_rules(columns: [Column], forest: Forest, colony: Colony, home: Cell) -> Bool {
-  // Every trail is unbroken, and crosses a stream only where enough ants hold it.
-  columns.all(column => leads(forest, colony, column.target, column.trail, home))
-    // Even on the strongest scent, a square takes six minutes.
-    and columns.all(column => column.minutes >= 6 * column.trail.size)
-    // Each raider either gets through or is stuck, and nobody else goes out.
-    and (every target: Cell { sent_to(columns, target) == colony.ants(:raid(target)) })
-    // No more ants get through a narrow place than it has room for.
-    and every cell: Cell {
-      if roads.room_at(forest, colony, cell) is some(most) { crossing(columns, cell) <= most }
-    }
-}
-
-// When a column jams, every way that still had room was more than an hour longer.
-pub spec fn jam_only_if_they_must(
-  columns: [Column],
-  forest: Forest,
-  colony: Colony,
-  home: Cell,
-) -> Bool {
-  last = columns.last() else return true
-  earlier = columns[..columns.size - 1]
-  jam_only_if_they_must(earlier, forest, colony, home) and every other: Route {
-    if last.stuck > 0
-        and leads(forest, colony, last.target, other.trail, home)
-        and has_room(other.trail, earlier, forest, colony) {
-      minutes_along(other.trail, earlier, forest, colony) > last.minutes + 60
-    }
-  }
-}
-
-spec fn has_room(trail: [Cell], earlier: [Column], forest: Forest, colony: Colony) -> Bool {
-  every cell in trail {
-    if roads.room_at(forest, colony, cell) is some(most) { crossing(earlier, cell) < most }
-  }
-}
-
-// Scent saves up to 40% of a square's minutes, and each 20 ants add a hundredth of full scent.
-spec fn minutes_along(trail: [Cell], earlier: [Column], forest: Forest, colony: Colony) -> Int {
-  trail.sum(cell => {
-    plain = roads.minutes_at(forest, colony, cell)
-    scent = min(forest.tiles[cell].scent + crossing(earlier, cell) / 20, 100)
-    plain - plain * scent * 40 / 10_000
-  })
-}
-
-pub spec fn sent_to(columns: [Column], target: Cell) -> Int {
-  columns.sum(column => if column.target == target { column.through + column.stuck } else { 0 })
 }
 
 fn flow_on(roads: Roads, forest: Forest, colony: Colony, home: Cell) -> Traffic {
@@ -168,25 +120,6 @@ fn flow_on(roads: Roads, forest: Forest, colony: Colony, home: Cell) -> Traffic 
   traffic
 }
 
-spec fn follows_roads(column: Column, roads: Roads, home: Cell) -> Bool {
-  joins(column.target, column.trail, home)
-    and column.trail.all(cell => roads.passages[cell] is not none)
-    and if column.trail.all(cell => roads.passages[cell] is some(way) and way.minutes >= 10) {
-      column.minutes >= 6 * column.trail.size
-    }
-}
-
-spec fn fits(traffic: Traffic, roads: Roads) -> Bool {
-  every cell in 0..cell_count {
-    traffic.load[cell] == crossing(traffic.columns, cell)
-      and if roads.passages[cell]?.width is some(width) { traffic.load[cell] <= width }
-  }
-}
-
-spec fn crossing(columns: [Column], cell: Cell) -> Int {
-  columns.sum(column => if column.trail.has(cell) { column.through } else { 0 })
-}
-
 fn wave_size(ants: Size, wave: Int) -> Size { ants * (wave + 1) / waves - ants * wave / waves }
 
 // Returns the ways that the day's first raiders choose from.
@@ -255,25 +188,6 @@ fn next_column(
   }
 
   column
-}
-
-// The column keeps to the roads, has some of these ants, and overfills no narrow place.
-spec fn is_sound(
-  column: Column,
-  roads: Roads,
-  forest: Forest,
-  load: Load,
-  home: Cell,
-  ants: Int,
-) -> Bool {
-  follows_roads(column, roads, home)
-    and is_sized(column, roads, forest, load, ants)
-    and 0 < column.through + column.stuck <= ants
-    and every cell in column.trail {
-      if roads.passages[cell]?.width is some(width) and load[cell] <= width {
-        load[cell] + column.through <= width
-      }
-    }
 }
 
 // Sends as many of these ants as the way that was found has room for. If it has none, they all jam.

@@ -1,15 +1,6 @@
 // Lemmas that nobody jams while a way that's up to an hour longer has room.
 part of traffic
 
-spec fn is_surveyed(standing: Roads, forest: Forest, colony: Colony) -> Bool {
-  standing.follow(forest, colony) and every cell: Cell {
-    if standing.passages[cell] is some(way) {
-      way.width == roads.room_at(forest, colony, cell)
-        and way.minutes == roads.minutes_at(forest, colony, cell)
-    }
-  }
-}
-
 proof fn no_jam_is_needless(
   columns: [Column],
   roads: Roads,

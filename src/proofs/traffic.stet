@@ -1,134 +1,5 @@
-// Lemmas that the day's traffic depends only on the roads that it takes.
+// Lemmas that the columns stay in turn, and so depend only on the roads that they take.
 part of traffic
-
-// What a column goes by as it sets out. `waiting` is how many ants of its wave have yet to leave.
-pub spec data Turn { load: Load, from_home: Ways, wave: Int, waiting: Int }
-
-// Each column is the one that has to come next, after those before it.
-pub spec fn are_in_turn(
-  columns: [Column],
-  roads: Roads,
-  forest: Forest,
-  colony: Colony,
-  home: Cell,
-) -> Bool {
-  last = columns.last() else return true
-  earlier = columns[..columns.size - 1]
-  are_in_turn(earlier, roads, forest, colony, home)
-    and any turn: Turn { is_next(last, earlier, turn, roads, forest, colony, home) }
-}
-
-spec fn is_next(
-  column: Column,
-  earlier: [Column],
-  turn: Turn,
-  roads: Roads,
-  forest: Forest,
-  colony: Colony,
-  home: Cell,
-) -> Bool {
-  opaque
-  (every cell: Cell { turn.load[cell] == crossing(earlier, cell) })
-    and turn.from_home.origin == home
-    and is_current(turn.from_home, roads, forest, turn.load)
-    and is_due(column.target, turn.wave, turn.waiting, earlier, colony)
-    and takes_best_way(column, turn.from_home)
-    and is_sized(column, roads, forest, turn.load, turn.waiting)
-}
-
-spec fn is_current(from_home: Ways, roads: Roads, forest: Forest, load: Load) -> Bool {
-  every cell: Cell { from_home.tolls[cell] == toll_at(roads, forest, load, cell) }
-}
-
-// This is `toll` without its limit, so that it has a value on any roads.
-spec fn toll_at(roads: Roads, forest: Forest, load: Load, cell: Cell) -> Int? {
-  passage = try roads.passages[cell]
-  pace(passage, forest.tiles[cell].scent_after(load[cell]))
-    + if passage.width == load[cell] { longest_detour_minutes } else { 0 }
-}
-
-// A toll is only out of date on the last column's trail.
-spec fn lags_by_one(from_home: Ways, roads: Roads, forest: Forest, traffic: Traffic) -> Bool {
-  every cell: Cell {
-    from_home.tolls[cell] == toll_at(roads, forest, traffic.load, cell)
-      or (traffic.columns.last() is some(last) and last.trail.has(cell))
-  }
-}
-
-// The raids before this one have sent all of this wave, and those after it none.
-spec fn is_due(target: Cell, wave: Int, waiting: Int, earlier: [Column], colony: Colony) -> Bool {
-  0 <= wave < waves and waiting > 0 and every cell: Cell {
-    sent = sent_to(earlier, cell)
-    least = colony.ants(:raid(cell)) * wave / waves
-    most = colony.ants(:raid(cell)) * (wave + 1) / waves
-    least <= sent <= most
-      and sent == if cell < target { most } else if cell == target { most - waiting } else { least }
-  }
-}
-
-// No square takes over an hour to cross.
-spec fn are_brisk(roads: Roads) -> Bool {
-  every cell: Cell {
-    if roads.passages[cell] is some(way) { way.minutes <= longest_detour_minutes }
-  }
-}
-
-spec fn is_full(from_home: Ways, cell: Cell) -> Bool {
-  from_home.tolls[cell] is some(minutes) and minutes > longest_detour_minutes
-}
-
-spec fn shuns_full_places(around: Ways, from_home: Ways) -> Bool {
-  around.origin == from_home.origin and every cell: Cell {
-    around.tolls[cell] == if is_full(from_home, cell) { none } else { from_home.tolls[cell] }
-  }
-}
-
-spec fn takes_best_way(column: Column, from_home: Ways) -> Bool {
-  takes_clear_way(column, from_home) or any around: Ways { prefers_room(column, from_home, around) }
-}
-
-spec fn takes_clear_way(column: Column, from_home: Ways) -> Bool {
-  takes_way(column, from_home) and every cell in column.trail { not is_full(from_home, cell) }
-}
-
-// The column goes around the full places if that costs no more.
-spec fn prefers_room(column: Column, from_home: Ways, around: Ways) -> Bool {
-  is_tied = around.costs[column.target] == from_home.costs[column.target]
-  shuns_full_places(around, from_home)
-    and if is_tied { takes_way(column, around) } else { takes_way(column, from_home) }
-}
-
-spec fn takes_way(column: Column, from_home: Ways) -> Bool {
-  from_home.reaches(column.target) and column.trail == ways.way_back(from_home, column.target)
-}
-
-// The column has the minutes of its trail, and as many of these ants as that has room for.
-spec fn is_sized(column: Column, roads: Roads, forest: Forest, load: Load, ants: Int) -> Bool {
-  trip = trip_along(column.trail, roads, forest, load, ants)
-  column.minutes == trip.minutes
-    and column.through == trip.through
-    and column.jam == trip.jam
-    and column.stuck == if trip.through == 0 { ants } else { 0 }
-}
-
-spec data Trip { minutes: Int, through: Int, jam: Cell? }
-
-spec fn trip_along(trail: [Cell], roads: Roads, forest: Forest, load: Load, ants: Int) -> Trip {
-  cell = trail.last() else return Trip { minutes: 0, through: ants, jam: none }
-  rest = trip_along(trail[..trail.size - 1], roads, forest, load, ants)
-  passage = roads.passages[cell] else return rest
-  through = if passage.width is some(width) {
-    min(rest.through, width - load[cell])
-  } else {
-    rest.through
-  }
-
-  Trip {
-    minutes: rest.minutes + pace(passage, forest.tiles[cell].scent_after(load[cell])),
-    through,
-    jam: if through == 0 and rest.through > 0 { cell } else { rest.jam },
-  }
-}
 
 proof fn stay_in_turn(
   column: Column,
@@ -142,17 +13,6 @@ proof fn stay_in_turn(
   require are_in_turn(earlier, roads, forest, colony, home)
   require is_next(column, earlier, turn, roads, forest, colony, home)
   claim are_in_turn(earlier + [column], roads, forest, colony, home)
-}
-
-// The only squares that differ are on none of these trails, and have closed or are no quicker.
-pub spec fn spare_the_trails(poorer: Roads, roads: Roads, columns: [Column]) -> Bool {
-  every cell: Cell {
-    poorer.passages[cell] == roads.passages[cell]
-      or ((every column in columns { not column.trail.has(cell) })
-        and if poorer.passages[cell] is some(slower) {
-          roads.passages[cell] is some(quicker) and quicker.minutes <= slower.minutes
-        })
-  }
 }
 
 // The same raids send the same columns over poorer roads, if those spare their trails. One list
@@ -207,11 +67,6 @@ pub proof fn flows_alike(
       )
     }
   }
-}
-
-pub spec fn has_sent_more(longer: [Column], shorter: [Column]) -> Bool {
-  (every cell: Cell { sent_to(longer, cell) >= sent_to(shorter, cell) })
-    and any cell: Cell { sent_to(longer, cell) > sent_to(shorter, cell) }
 }
 
 proof fn last_sends_more(
