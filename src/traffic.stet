@@ -50,23 +50,23 @@ pub fn flow(forest: Forest, colony: Colony, home: Cell) -> Traffic {
   traffic
 }
 
-fn flow_on(roads: Roads, forest: Forest, colony: Colony, home: Cell) -> Traffic {
-  proved require roads.follow(forest, colony) and strands_nobody(forest, colony, home)
-  proved require are_brisk(roads)
-  claim every column in result.columns { follows_roads(column, roads, home) }
-  claim fits(result, roads)
-  claim are_in_turn(result.columns, roads, forest, colony, home)
+fn flow_on(standing: Roads, forest: Forest, colony: Colony, home: Cell) -> Traffic {
+  proved require standing.follow(forest, colony) and strands_nobody(forest, colony, home)
+  proved require are_brisk(standing)
+  claim every column in result.columns { follows_roads(column, standing, home) }
+  claim fits(result, standing)
+  claim are_in_turn(result.columns, standing, forest, colony, home)
   claim every target: Cell {
     sent_to(result.columns, target) == colony.ants(:raid(target))
   }
 
   var traffic = Traffic { columns: [], load: [0; cell_count] }
-  var from_home = first_ways(roads, forest, home), with_room: Ways? = none
+  var from_home = first_ways(standing, forest, home), with_room: Ways? = none
   targets = colony.raids()
   for wave in 0..waves {
     invariant from_home.origin == home and from_home.follows(forest, colony)
     invariant if with_room is some(around) { shuns_full_places(around, from_home) }
-    invariant are_in_turn(traffic.columns, roads, forest, colony, home)
+    invariant are_in_turn(traffic.columns, standing, forest, colony, home)
 
     for done, target in targets {
       invariant from_home.origin == home and from_home.follows(forest, colony)
@@ -84,8 +84,8 @@ fn flow_on(roads: Roads, forest: Forest, colony: Colony, home: Cell) -> Traffic 
       spec whole_wave = waiting
       while waiting > 0 {
         invariant from_home.origin == home and from_home.follows(forest, colony)
-        invariant lags_by_one(from_home, roads, forest, traffic)
-        invariant fits(traffic, roads)
+        invariant lags_by_one(from_home, standing, forest, traffic)
+        invariant fits(traffic, standing)
         invariant every cell: Cell {
           sent_to(traffic.columns, cell)
             == sent_to(earlier, cell) + if cell == target { whole_wave - waiting } else { 0 }
@@ -96,21 +96,21 @@ fn flow_on(roads: Roads, forest: Forest, colony: Colony, home: Cell) -> Traffic 
         // A column changes the tolls only on its own trail, and a small one seldom changes any.
         if traffic.columns.last() is some(last)
             and last.trail.any(
-              cell => toll(roads, forest, traffic.load, cell) != from_home.tolls[cell]
+              cell => toll(standing, forest, traffic.load, cell) != from_home.tolls[cell]
             ) {
-          from_home = best_ways(roads, forest, traffic.load, home)
+          from_home = best_ways(standing, forest, traffic.load, home)
           with_room = none
         }
 
-        prove is_current(from_home, roads, forest, traffic.load)
+        prove is_current(from_home, standing, forest, traffic.load)
         prove is_due(target, wave, waiting, traffic.columns, colony)
 
         // A full place only costs more, so the search still reaches every square that has a way.
         proof ways.reaches_both_ends(from_home, forest, colony, target, home)
         column =
-          next_column(roads, forest, traffic.load, from_home, edit with_room, target, waiting)
+          next_column(standing, forest, traffic.load, from_home, edit with_room, target, waiting)
         spec turn = Turn { load: traffic.load, from_home, wave, waiting }
-        proof stay_in_turn(column, traffic.columns, turn, roads, forest, colony, home)
+        proof stay_in_turn(column, traffic.columns, turn, standing, forest, colony, home)
         waiting -= column.through + column.stuck
         traffic.add(column)
       }
@@ -123,26 +123,26 @@ fn flow_on(roads: Roads, forest: Forest, colony: Colony, home: Cell) -> Traffic 
 fn wave_size(ants: Size, wave: Int) -> Size { ants * (wave + 1) / waves - ants * wave / waves }
 
 // Returns the ways that the day's first raiders choose from.
-pub fn first_ways(roads: Roads, forest: Forest, home: Cell) -> Ways {
-  best_ways(roads, forest, [0; cell_count], home)
+pub fn first_ways(standing: Roads, forest: Forest, home: Cell) -> Ways {
+  best_ways(standing, forest, [0; cell_count], home)
 }
 
-fn best_ways(roads: Roads, forest: Forest, load: Load, home: Cell) -> Ways {
+fn best_ways(standing: Roads, forest: Forest, load: Load, home: Cell) -> Ways {
   claim result.origin == home
-  claim is_current(result, roads, forest, load)
+  claim is_current(result, standing, forest, load)
   claim every cell: Cell {
-    (result.tolls[cell] is not none) == (roads.passages[cell] is not none)
+    (result.tolls[cell] is not none) == (standing.passages[cell] is not none)
   }
 
   var tolls: [Minutes?; cell_count] = [none; cell_count]
-  for cell in 0..cell_count { tolls[cell] = toll(roads, forest, load, cell) }
+  for cell in 0..cell_count { tolls[cell] = toll(standing, forest, load, cell) }
 
   ways.cheapest(home, tolls)
 }
 
 // Returns what a square counts for when a column chooses its way.
-fn toll(roads: Roads, forest: Forest, load: Load, cell: Cell) -> Minutes? {
-  passage = try roads.passages[cell]
+fn toll(standing: Roads, forest: Forest, load: Load, cell: Cell) -> Minutes? {
+  passage = try standing.passages[cell]
   is_full = passage.width is some(width) and load[cell] == width
   pace(passage, forest.tiles[cell].scent_after(load[cell]))
     + if is_full { longest_detour_minutes } else { 0 }
@@ -164,7 +164,7 @@ fn ways_with_room(from_home: Ways) -> Ways {
 // Sends these ants by the best way, and a way with room wins a tie with one that jams. `with_room`
 // is only worked out once a column would jam, and is kept for as long as `from_home` is.
 fn next_column(
-  roads: Roads,
+  standing: Roads,
   forest: Forest,
   load: Load,
   from_home: Ways,
@@ -172,19 +172,19 @@ fn next_column(
   target: Cell,
   ants: Size,
 ) -> Column {
-  proved require are_brisk(roads) and is_current(from_home, roads, forest, load)
+  proved require are_brisk(standing) and is_current(from_home, standing, forest, load)
   proved require if with_room is some(around) { shuns_full_places(around, from_home) }
   proved require from_home.reaches(target) and ants > 0
   claim if with_room is some(around) { shuns_full_places(around, from_home) }
   claim result.target == target and takes_best_way(result, from_home)
-  claim is_sound(result, roads, forest, load, from_home.origin, ants)
+  claim is_sound(result, standing, forest, load, from_home.origin, ants)
 
-  column = column_by(roads, forest, load, from_home, target, ants)
+  column = column_by(standing, forest, load, from_home, target, ants)
   if column.stuck == 0 { return column }
 
   if with_room is none { with_room = ways_with_room(from_home) }
   if with_room is some(around) and around.costs[target] == from_home.costs[target] {
-    return column_by(roads, forest, load, around, target, ants)
+    return column_by(standing, forest, load, around, target, ants)
   }
 
   column
@@ -192,7 +192,7 @@ fn next_column(
 
 // Sends as many of these ants as the way that was found has room for. If it has none, they all jam.
 fn column_by(
-  roads: Roads,
+  standing: Roads,
   forest: Forest,
   load: Load,
   from_home: Ways,
@@ -201,14 +201,15 @@ fn column_by(
 ) -> Column {
   proved require from_home.reaches(target) and ants > 0
   claim result.target == target and takes_way(result, from_home)
-  claim is_sound(result, roads, forest, load, from_home.origin, ants)
+  claim is_sound(result, standing, forest, load, from_home.origin, ants)
 
   trail = from_home.trail(target)
   var minutes: Size = 0, through = ants, jam: Cell? = none
   for done, cell in trail {
-    invariant Trip { minutes, through, jam } == trip_along(trail[..done], roads, forest, load, ants)
+    invariant Trip { minutes, through, jam }
+      == trip_along(trail[..done], standing, forest, load, ants)
 
-    passage = roads.passages[cell] else panic("a trail keeps to the roads")
+    passage = standing.passages[cell] else panic("a trail keeps to the roads")
     minutes += pace(passage, forest.tiles[cell].scent_after(load[cell]))
     fitting = room(passage, load[cell], through)
     if fitting == 0 and through > 0 { jam = cell }

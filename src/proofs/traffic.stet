@@ -5,14 +5,14 @@ proof fn stay_in_turn(
   column: Column,
   earlier: [Column],
   turn: Turn,
-  roads: Roads,
+  standing: Roads,
   forest: Forest,
   colony: Colony,
   home: Cell,
 ) {
-  require are_in_turn(earlier, roads, forest, colony, home)
-  require is_next(column, earlier, turn, roads, forest, colony, home)
-  claim are_in_turn(earlier + [column], roads, forest, colony, home)
+  require are_in_turn(earlier, standing, forest, colony, home)
+  require is_next(column, earlier, turn, standing, forest, colony, home)
+  claim are_in_turn(earlier + [column], standing, forest, colony, home)
 }
 
 // The same raids send the same columns over poorer roads, if those spare their trails. One list
@@ -20,33 +20,33 @@ proof fn stay_in_turn(
 pub proof fn flows_alike(
   columns: [Column],
   others: [Column],
-  roads: Roads,
+  standing: Roads,
   poorer: Roads,
   forest: Forest,
   colony: Colony,
   fewer: Colony,
   home: Cell,
 ) {
-  require are_in_turn(columns, roads, forest, colony, home)
+  require are_in_turn(columns, standing, forest, colony, home)
   require are_in_turn(others, poorer, forest, fewer, home)
   require every cell: Cell { colony.ants(:raid(cell)) == fewer.ants(:raid(cell)) }
-  require spare_the_trails(poorer, roads, columns)
+  require spare_the_trails(poorer, standing, columns)
   decreases columns.size + others.size
   claim if columns.size == others.size { columns == others }
   claim if columns.size < others.size { has_sent_more(others, columns) }
   claim if columns.size > others.size { has_sent_more(columns, others) }
 
   if columns.size > others.size {
-    flows_alike(columns[..columns.size - 1], others, roads, poorer, forest, colony, fewer, home)
-    last_sends_more(columns, roads, forest, colony, home)
+    flows_alike(columns[..columns.size - 1], others, standing, poorer, forest, colony, fewer, home)
+    last_sends_more(columns, standing, forest, colony, home)
   } else if columns.size < others.size {
-    flows_alike(columns, others[..others.size - 1], roads, poorer, forest, colony, fewer, home)
+    flows_alike(columns, others[..others.size - 1], standing, poorer, forest, colony, fewer, home)
   } else if columns.size > 0 {
     last = columns.size - 1
-    flows_alike(columns[..last], others[..last], roads, poorer, forest, colony, fewer, home)
+    flows_alike(columns[..last], others[..last], standing, poorer, forest, colony, fewer, home)
     prove every turn: Turn {
       every other_turn: Turn {
-        if is_next(columns[last], columns[..last], turn, roads, forest, colony, home)
+        if is_next(columns[last], columns[..last], turn, standing, forest, colony, home)
             and is_next(others[last], columns[..last], other_turn, poorer, forest, fewer, home) {
           columns[last] == others[last]
         }
@@ -58,7 +58,7 @@ pub proof fn flows_alike(
         columns[..last],
         turn,
         other_turn,
-        roads,
+        standing,
         poorer,
         forest,
         colony,
@@ -71,12 +71,12 @@ pub proof fn flows_alike(
 
 proof fn last_sends_more(
   columns: [Column],
-  roads: Roads,
+  standing: Roads,
   forest: Forest,
   colony: Colony,
   home: Cell,
 ) {
-  require are_in_turn(columns, roads, forest, colony, home) and columns.size > 0
+  require are_in_turn(columns, standing, forest, colony, home) and columns.size > 0
   claim has_sent_more(columns, columns[..columns.size - 1])
 
   last = columns[columns.size - 1]
@@ -89,17 +89,17 @@ proof fn next_is_alike(
   earlier: [Column],
   turn: Turn,
   other_turn: Turn,
-  roads: Roads,
+  standing: Roads,
   poorer: Roads,
   forest: Forest,
   colony: Colony,
   fewer: Colony,
   home: Cell,
 ) {
-  require is_next(column, earlier, turn, roads, forest, colony, home)
+  require is_next(column, earlier, turn, standing, forest, colony, home)
   require is_next(other, earlier, other_turn, poorer, forest, fewer, home)
   require every cell: Cell { colony.ants(:raid(cell)) == fewer.ants(:raid(cell)) }
-  require spare_the_trails(poorer, roads, earlier + [column])
+  require spare_the_trails(poorer, standing, earlier + [column])
   claim column == other
 
   prove turn.load == other_turn.load
@@ -111,12 +111,12 @@ proof fn next_is_alike(
       turn.from_home.tolls[cell] is some(less) and less <= more
     }
   } by {
-    toll_never_falls(roads, poorer, forest, turn.load, cell)
+    toll_never_falls(standing, poorer, forest, turn.load, cell)
   }
 
-  prove every cell in column.trail { poorer.passages[cell] == roads.passages[cell] }
+  prove every cell in column.trail { poorer.passages[cell] == standing.passages[cell] }
   way_is_alike(column, other, turn.from_home, other_turn.from_home)
-  trip_is_alike(column.trail, roads, poorer, forest, turn.load, turn.waiting)
+  trip_is_alike(column.trail, standing, poorer, forest, turn.load, turn.waiting)
 }
 
 // A column chooses the same way when squares that aren't on it cost more, or close.
@@ -217,28 +217,28 @@ proof fn waves_add_up(ants: Size, fewer: Int, more: Int) {
   claim if 0 <= fewer <= more { ants * fewer / waves <= ants * more / waves }
 }
 
-proof fn toll_never_falls(roads: Roads, poorer: Roads, forest: Forest, load: Load, cell: Cell) {
-  require spare_the_trails(poorer, roads, [])
-  require poorer.passages[cell] == roads.passages[cell] or load[cell] == 0
+proof fn toll_never_falls(standing: Roads, poorer: Roads, forest: Forest, load: Load, cell: Cell) {
+  require spare_the_trails(poorer, standing, [])
+  require poorer.passages[cell] == standing.passages[cell] or load[cell] == 0
   claim if toll_at(poorer, forest, load, cell) is some(more) {
-    toll_at(roads, forest, load, cell) is some(less) and less <= more
+    toll_at(standing, forest, load, cell) is some(less) and less <= more
   }
 }
 
 proof fn trip_is_alike(
   trail: [Cell],
-  roads: Roads,
+  standing: Roads,
   poorer: Roads,
   forest: Forest,
   load: Load,
   ants: Int,
 ) {
-  require every cell in trail { poorer.passages[cell] == roads.passages[cell] }
+  require every cell in trail { poorer.passages[cell] == standing.passages[cell] }
   decreases trail.size
   claim trip_along(trail, poorer, forest, load, ants)
-    == trip_along(trail, roads, forest, load, ants)
+    == trip_along(trail, standing, forest, load, ants)
 
   if trail.size > 0 {
-    trip_is_alike(trail[..trail.size - 1], roads, poorer, forest, load, ants)
+    trip_is_alike(trail[..trail.size - 1], standing, poorer, forest, load, ants)
   }
 }

@@ -8,22 +8,22 @@ pub spec data Turn { load: Load, from_home: Ways, wave: Int, waiting: Int }
 // Each column is the one that has to come next, after those before it.
 pub spec fn are_in_turn(
   columns: [Column],
-  roads: Roads,
+  standing: Roads,
   forest: Forest,
   colony: Colony,
   home: Cell,
 ) -> Bool {
   last = columns.last() else return true
   earlier = columns[..columns.size - 1]
-  are_in_turn(earlier, roads, forest, colony, home)
-    and any turn: Turn { is_next(last, earlier, turn, roads, forest, colony, home) }
+  are_in_turn(earlier, standing, forest, colony, home)
+    and any turn: Turn { is_next(last, earlier, turn, standing, forest, colony, home) }
 }
 
 spec fn is_next(
   column: Column,
   earlier: [Column],
   turn: Turn,
-  roads: Roads,
+  standing: Roads,
   forest: Forest,
   colony: Colony,
   home: Cell,
@@ -31,27 +31,29 @@ spec fn is_next(
   opaque
   (every cell: Cell { turn.load[cell] == crossing(earlier, cell) })
     and turn.from_home.origin == home
-    and is_current(turn.from_home, roads, forest, turn.load)
+    and is_current(turn.from_home, standing, forest, turn.load)
     and is_due(column.target, turn.wave, turn.waiting, earlier, colony)
     and takes_best_way(column, turn.from_home)
-    and is_sized(column, roads, forest, turn.load, turn.waiting)
+    and is_sized(column, standing, forest, turn.load, turn.waiting)
 }
 
-spec fn is_current(from_home: Ways, roads: Roads, forest: Forest, load: Load) -> Bool {
-  every cell: Cell { from_home.tolls[cell] == toll_at(roads, forest, load, cell) }
+spec fn is_current(from_home: Ways, standing: Roads, forest: Forest, load: Load) -> Bool {
+  every cell: Cell {
+    from_home.tolls[cell] == toll_at(standing, forest, load, cell)
+  }
 }
 
 // This is `toll` without its limit, so that it has a value on any roads.
-spec fn toll_at(roads: Roads, forest: Forest, load: Load, cell: Cell) -> Int? {
-  passage = try roads.passages[cell]
+spec fn toll_at(standing: Roads, forest: Forest, load: Load, cell: Cell) -> Int? {
+  passage = try standing.passages[cell]
   pace(passage, forest.tiles[cell].scent_after(load[cell]))
     + if passage.width == load[cell] { longest_detour_minutes } else { 0 }
 }
 
 // A toll is only out of date on the last column's trail.
-spec fn lags_by_one(from_home: Ways, roads: Roads, forest: Forest, traffic: Traffic) -> Bool {
+spec fn lags_by_one(from_home: Ways, standing: Roads, forest: Forest, traffic: Traffic) -> Bool {
   every cell: Cell {
-    from_home.tolls[cell] == toll_at(roads, forest, traffic.load, cell)
+    from_home.tolls[cell] == toll_at(standing, forest, traffic.load, cell)
       or (traffic.columns.last() is some(last) and last.trail.has(cell))
   }
 }
@@ -68,9 +70,9 @@ spec fn is_due(target: Cell, wave: Int, waiting: Int, earlier: [Column], colony:
 }
 
 // No square takes over an hour to cross.
-spec fn are_brisk(roads: Roads) -> Bool {
+spec fn are_brisk(standing: Roads) -> Bool {
   every cell: Cell {
-    if roads.passages[cell] is some(way) { way.minutes <= longest_detour_minutes }
+    if standing.passages[cell] is some(way) { way.minutes <= longest_detour_minutes }
   }
 }
 
@@ -104,8 +106,8 @@ spec fn takes_way(column: Column, from_home: Ways) -> Bool {
 }
 
 // The column has the minutes of its trail, and as many of these ants as that has room for.
-spec fn is_sized(column: Column, roads: Roads, forest: Forest, load: Load, ants: Int) -> Bool {
-  trip = trip_along(column.trail, roads, forest, load, ants)
+spec fn is_sized(column: Column, standing: Roads, forest: Forest, load: Load, ants: Int) -> Bool {
+  trip = trip_along(column.trail, standing, forest, load, ants)
   column.minutes == trip.minutes
     and column.through == trip.through
     and column.jam == trip.jam
@@ -114,10 +116,10 @@ spec fn is_sized(column: Column, roads: Roads, forest: Forest, load: Load, ants:
 
 spec data Trip { minutes: Int, through: Int, jam: Cell? }
 
-spec fn trip_along(trail: [Cell], roads: Roads, forest: Forest, load: Load, ants: Int) -> Trip {
+spec fn trip_along(trail: [Cell], standing: Roads, forest: Forest, load: Load, ants: Int) -> Trip {
   cell = trail.last() else return Trip { minutes: 0, through: ants, jam: none }
-  rest = trip_along(trail[..trail.size - 1], roads, forest, load, ants)
-  passage = roads.passages[cell] else return rest
+  rest = trip_along(trail[..trail.size - 1], standing, forest, load, ants)
+  passage = standing.passages[cell] else return rest
   through = if passage.width is some(width) {
     min(rest.through, width - load[cell])
   } else {
@@ -134,34 +136,34 @@ spec fn trip_along(trail: [Cell], roads: Roads, forest: Forest, load: Load, ants
 // The column keeps to the roads, has some of these ants, and overfills no narrow place.
 spec fn is_sound(
   column: Column,
-  roads: Roads,
+  standing: Roads,
   forest: Forest,
   load: Load,
   home: Cell,
   ants: Int,
 ) -> Bool {
-  follows_roads(column, roads, home)
-    and is_sized(column, roads, forest, load, ants)
+  follows_roads(column, standing, home)
+    and is_sized(column, standing, forest, load, ants)
     and 0 < column.through + column.stuck <= ants
     and every cell in column.trail {
-      if roads.passages[cell]?.width is some(width) and load[cell] <= width {
+      if standing.passages[cell]?.width is some(width) and load[cell] <= width {
         load[cell] + column.through <= width
       }
     }
 }
 
-spec fn follows_roads(column: Column, roads: Roads, home: Cell) -> Bool {
+spec fn follows_roads(column: Column, standing: Roads, home: Cell) -> Bool {
   joins(column.target, column.trail, home)
-    and column.trail.all(cell => roads.passages[cell] is not none)
-    and if column.trail.all(cell => roads.passages[cell] is some(way) and way.minutes >= 10) {
+    and column.trail.all(cell => standing.passages[cell] is not none)
+    and if column.trail.all(cell => standing.passages[cell] is some(way) and way.minutes >= 10) {
       column.minutes >= 6 * column.trail.size
     }
 }
 
-spec fn fits(traffic: Traffic, roads: Roads) -> Bool {
+spec fn fits(traffic: Traffic, standing: Roads) -> Bool {
   every cell in 0..cell_count {
     traffic.load[cell] == crossing(traffic.columns, cell)
-      and if roads.passages[cell]?.width is some(width) { traffic.load[cell] <= width }
+      and if standing.passages[cell]?.width is some(width) { traffic.load[cell] <= width }
   }
 }
 
@@ -175,12 +177,12 @@ spec fn is_surveyed(standing: Roads, forest: Forest, colony: Colony) -> Bool {
 }
 
 // The only squares that differ are on none of these trails, and have closed or are no quicker.
-pub spec fn spare_the_trails(poorer: Roads, roads: Roads, columns: [Column]) -> Bool {
+pub spec fn spare_the_trails(poorer: Roads, standing: Roads, columns: [Column]) -> Bool {
   every cell: Cell {
-    poorer.passages[cell] == roads.passages[cell]
+    poorer.passages[cell] == standing.passages[cell]
       or ((every column in columns { not column.trail.has(cell) })
         and if poorer.passages[cell] is some(slower) {
-          roads.passages[cell] is some(quicker) and quicker.minutes <= slower.minutes
+          standing.passages[cell] is some(quicker) and quicker.minutes <= slower.minutes
         })
   }
 }
