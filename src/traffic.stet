@@ -61,15 +61,14 @@ fn flow_on(standing: Roads, forest: Forest, colony: Colony, home: Cell) -> Traff
   }
 
   var traffic = Traffic { columns: [], load: [0; cell_count] }
-  var from_home = first_ways(standing, forest, home), with_room: Ways? = none
+  var finder = Wayfinder(standing, forest, traffic.load, home)
   targets = colony.raids()
   for wave in 0..waves {
-    invariant from_home.origin == home and from_home.follows(forest, colony)
-    invariant if with_room is some(around) { shuns_full_places(around, from_home) }
+    invariant finder.is_for(standing, forest, home)
     invariant are_in_turn(traffic.columns, standing, forest, colony, home)
 
     for done, target in targets {
-      invariant from_home.origin == home and from_home.follows(forest, colony)
+      invariant finder.is_for(standing, forest, home)
       invariant every cell: Cell {
         sent_to(traffic.columns, cell)
           == if targets[..done].has(cell) {
@@ -83,8 +82,8 @@ fn flow_on(standing: Roads, forest: Forest, colony: Colony, home: Cell) -> Traff
       spec earlier = traffic.columns
       spec whole_wave = waiting
       while waiting > 0 {
-        invariant from_home.origin == home and from_home.follows(forest, colony)
-        invariant lags_by_one(from_home, standing, forest, traffic)
+        invariant finder.is_for(standing, forest, home)
+        invariant lags_by_one(finder.from_home, standing, forest, traffic)
         invariant fits(traffic, standing)
         invariant every cell: Cell {
           sent_to(traffic.columns, cell)
@@ -93,23 +92,17 @@ fn flow_on(standing: Roads, forest: Forest, colony: Colony, home: Cell) -> Traff
 
         decreases waiting
 
-        // A column changes the tolls only on its own trail, and a small one seldom changes any.
-        if traffic.columns.last() is some(last)
-            and last.trail.any(
-              cell => toll(standing, forest, traffic.load, cell) != from_home.tolls[cell]
-            ) {
-          from_home = best_ways(standing, forest, traffic.load, home)
-          with_room = none
+        if finder.is_out_of_date(traffic) {
+          finder = Wayfinder(standing, forest, traffic.load, home)
         }
 
-        prove is_current(from_home, standing, forest, traffic.load)
+        prove is_current(finder.from_home, standing, forest, traffic.load)
         prove is_due(target, wave, waiting, traffic.columns, colony)
 
         // A full place only costs more, so the search still reaches every square that has a way.
-        proof ways.reaches_both_ends(from_home, forest, colony, target, home)
-        column =
-          next_column(standing, forest, traffic.load, from_home, edit with_room, target, waiting)
-        spec turn = Turn { load: traffic.load, from_home, wave, waiting }
+        proof ways.reaches_both_ends(finder.from_home, forest, colony, target, home)
+        spec turn = Turn { load: traffic.load, from_home: finder.from_home, wave, waiting }
+        column = finder.next_column(traffic.load, target, waiting)
         proof stay_in_turn(column, traffic.columns, turn, standing, forest, colony, home)
         waiting -= column.through + column.stuck
         traffic.add(column)
@@ -143,74 +136,81 @@ fn best_ways(standing: Roads, forest: Forest, load: Load, home: Cell) -> Ways {
 // Returns what a square counts for when a column chooses its way.
 fn toll(standing: Roads, forest: Forest, load: Load, cell: Cell) -> Minutes? {
   passage = try standing.passages[cell]
-  is_full = passage.width is some(width) and load[cell] == width
   pace(passage, forest.tiles[cell].scent_after(load[cell]))
-    + if is_full { longest_detour_minutes } else { 0 }
+    + if is_full(standing, load, cell) { longest_detour_minutes } else { 0 }
 }
 
-// Searches again with the full places closed. No square takes over an hour to cross, so those are
-// the ones whose toll is over an hour.
-fn ways_with_room(from_home: Ways) -> Ways {
-  claim shuns_full_places(result, from_home)
-
-  var tolls = copy from_home.tolls
-  for cell in 0..cell_count {
-    if tolls[cell] is some(minutes) and minutes > longest_detour_minutes { tolls[cell] = none }
-  }
-
-  ways.cheapest(from_home.origin, tolls)
+fn is_full(standing: Roads, load: Load, cell: Cell) -> Bool {
+  standing.passages[cell]?.width is some(width) and load[cell] == width
 }
 
-// Sends these ants by the best way, and a way with room wins a tie with one that jams. `with_room`
-// is only worked out once a column would jam, and is kept for as long as `from_home` is.
-fn next_column(
-  standing: Roads,
-  forest: Forest,
-  load: Load,
-  from_home: Ways,
-  edit with_room: Ways?,
-  target: Cell,
-  ants: Size,
-) -> Column {
-  proved require are_brisk(standing) and is_current(from_home, standing, forest, load)
-  proved require if with_room is some(around) { shuns_full_places(around, from_home) }
-  proved require from_home.reaches(target) and ants > 0
-  claim if with_room is some(around) { shuns_full_places(around, from_home) }
-  claim result.target == target and takes_best_way(result, from_home)
-  claim is_sound(result, standing, forest, load, from_home.origin, ants)
+// The ways that columns choose from. It's kept until a toll changes, and is then replaced whole.
+type Wayfinder {
+  standing: read Roads,
+  forest: read Forest,
+  from_home: Ways,          // With an hour added for each full place.
+  with_room: Ways? = none,  // With the full places closed. It's none until a column would jam.
+}
+  claim are_brisk(@standing)
+  claim if @with_room is some(around) { shuns_full_places(around, @from_home) }
 
-  column = column_by(standing, forest, load, from_home, target, ants)
+fn Wayfinder.new(standing: Roads, forest: Forest, load: Load, home: Cell) -> Wayfinder {
+  proved require are_brisk(standing)
+
+  Wayfinder { standing, forest, from_home: best_ways(standing, forest, load, home) }
+}
+
+// A column changes the tolls only on its own trail, and a small one seldom changes any.
+fn Wayfinder.is_out_of_date(self, traffic: Traffic) -> Bool {
+  last = traffic.columns.last() else return false
+  last.trail.any(cell => toll(@standing, @forest, traffic.load, cell) != @from_home.tolls[cell])
+}
+
+// Sends these ants by the best way. A way with room wins a tie with one that jams.
+fn Wayfinder.next_column(edit self, load: Load, target: Cell, ants: Size) -> Column {
+  proved require is_current(@from_home, @standing, @forest, load)
+  proved require @from_home.reaches(target) and ants > 0
+  claim result.target == target and takes_best_way(result, @from_home)
+  claim is_sound(result, @standing, @forest, load, @from_home.origin, ants)
+
+  column = @column_by(@from_home, load, target, ants)
   if column.stuck == 0 { return column }
 
-  if with_room is none { with_room = ways_with_room(from_home) }
-  if with_room is some(around) and around.costs[target] == from_home.costs[target] {
-    return column_by(standing, forest, load, around, target, ants)
+  if @with_room is none { @with_room = @ways_with_room(load) }
+  if @with_room is some(around) and around.costs[target] == @from_home.costs[target] {
+    return @column_by(around, load, target, ants)
   }
 
   column
 }
 
-// Sends as many of these ants as the way that was found has room for. If it has none, they all jam.
-fn column_by(
-  standing: Roads,
-  forest: Forest,
-  load: Load,
-  from_home: Ways,
-  target: Cell,
-  ants: Size,
-) -> Column {
-  proved require from_home.reaches(target) and ants > 0
-  claim result.target == target and takes_way(result, from_home)
-  claim is_sound(result, standing, forest, load, from_home.origin, ants)
+fn Wayfinder.ways_with_room(self, load: Load) -> Ways {
+  proved require is_current(@from_home, @standing, @forest, load)
+  claim shuns_full_places(result, @from_home)
 
-  trail = from_home.trail(target)
+  var tolls = copy @from_home.tolls
+  for cell in 0..cell_count {
+    if is_full(@standing, load, cell) { tolls[cell] = none }
+  }
+
+  ways.cheapest(@from_home.origin, tolls)
+}
+
+// Sends as many of these ants as the way that was found has room for. If it has none, they all jam,
+// at the full place that's farthest from home.
+fn Wayfinder.column_by(self, found: Ways, load: Load, target: Cell, ants: Size) -> Column {
+  proved require found.reaches(target) and ants > 0
+  claim result.target == target and takes_way(result, found)
+  claim is_sound(result, @standing, @forest, load, found.origin, ants)
+
+  trail = found.trail(target)
   var minutes: Size = 0, through = ants, jam: Cell? = none
   for done, cell in trail {
     invariant Trip { minutes, through, jam }
-      == trip_along(trail[..done], standing, forest, load, ants)
+      == trip_along(trail[..done], @standing, @forest, load, ants)
 
-    passage = standing.passages[cell] else panic("a trail keeps to the roads")
-    minutes += pace(passage, forest.tiles[cell].scent_after(load[cell]))
+    passage = @standing.passages[cell] else panic("a trail keeps to the roads")
+    minutes += pace(passage, @forest.tiles[cell].scent_after(load[cell]))
     fitting = room(passage, load[cell], through)
     if fitting == 0 and through > 0 { jam = cell }
     through = fitting

@@ -17,9 +17,14 @@ test "every raider goes out, and either gets through or is stuck" (ants: u16) {
   expect traffic.columns.sum(column => column.through + column.stuck) == sent
 }
 
-test "a jam is blamed on the narrowest place" {
+test "a jam is named at a full place, and not at those that still have room" {
   traffic = raid_on(sketch([".+=+*"]), "E1", 1100)
   expect traffic.columns.filter_map(column => column.jam) == [at("C1")]
+}
+
+test "of two full places, a jam is named at the one that's farther from home" {
+  traffic = raid_on(sketch([".+.+*"]), "E1", 1300)
+  expect traffic.columns.filter_map(column => column.jam) == [at("D1")]
 }
 
 test "traffic follows an old scent where the ways are equal" {

@@ -69,7 +69,7 @@ proof fn jam_costs_an_hour(trail: [Cell], turn: Turn, standing: Roads, forest: F
   claim ways.toll_for(turn.from_home.tolls, trail)
     >= trip.minutes + if trip.through == 0 { 60 } else { 0 }
   claim if trip.through == 0 {
-    any cell in trail { is_full(turn.from_home, cell) }
+    any cell in trail { is_tolled_as_full(turn.from_home, cell) }
   }
 
   if trail.size > 0 {

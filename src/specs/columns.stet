@@ -37,6 +37,10 @@ spec fn is_next(
     and is_sized(column, standing, forest, turn.load, turn.waiting)
 }
 
+spec fn Wayfinder.is_for(self, standing: Roads, forest: Forest, home: Cell) -> Bool {
+  identical(@standing, standing) and identical(@forest, forest) and @from_home.origin == home
+}
+
 spec fn is_current(from_home: Ways, standing: Roads, forest: Forest, load: Load) -> Bool {
   every cell: Cell {
     from_home.tolls[cell] == toll_at(standing, forest, load, cell)
@@ -76,13 +80,16 @@ spec fn are_brisk(standing: Roads) -> Bool {
   }
 }
 
-spec fn is_full(from_home: Ways, cell: Cell) -> Bool {
+// On brisk roads these are just the full places, as `ways_with_room` proves. That's why its answer
+// holds for as long as the tolls do.
+spec fn is_tolled_as_full(from_home: Ways, cell: Cell) -> Bool {
   from_home.tolls[cell] is some(minutes) and minutes > longest_detour_minutes
 }
 
 spec fn shuns_full_places(around: Ways, from_home: Ways) -> Bool {
   around.origin == from_home.origin and every cell: Cell {
-    around.tolls[cell] == if is_full(from_home, cell) { none } else { from_home.tolls[cell] }
+    around.tolls[cell]
+      == if is_tolled_as_full(from_home, cell) { none } else { from_home.tolls[cell] }
   }
 }
 
@@ -91,7 +98,8 @@ spec fn takes_best_way(column: Column, from_home: Ways) -> Bool {
 }
 
 spec fn takes_clear_way(column: Column, from_home: Ways) -> Bool {
-  takes_way(column, from_home) and every cell in column.trail { not is_full(from_home, cell) }
+  takes_way(column, from_home)
+    and every cell in column.trail { not is_tolled_as_full(from_home, cell) }
 }
 
 // The column goes around the full places if that costs no more.
