@@ -1,6 +1,9 @@
-// Puts the state of the game into words.
+// Puts the game into words. Every reply that tells of the game is put together here.
+//
+// `before` and `after` are the game on either side of an order, and `game` is the game as it is.
 import unicode
 import ./brood { Night, hungry_nights_to_move, nights_to_grow }
+import ./chart
 import ./colony
 import ./forage { Haul }
 import ./forest { Structure, structure_for }
@@ -13,14 +16,18 @@ import ./withdrawal { Walk }
 
 const penned_in = "There's no site within reach. Build a way out first."
 
-pub fn goal() -> Text {
+pub fn opening(game: Game) -> List<Text> { map(game) + ["", goal(), ""] + morning(game) }
+pub fn map(game: Game) -> List<Text> { [chart.map(game), chart.legend] }
+pub fn scent(game: Game) -> List<Text> { [chart.scent(game), chart.scent_legend] }
+
+fn goal() -> Text {
   "You lead an army ant colony, whose home and roads are made of its own workers. Keep the brood"
     + " fed, and end day {last_day} with {ants(size_to_divide)}, so that the colony can divide."
     + "\nTry scout, then feed M9, then tonight, then go. Type help or rules for more."
 }
 
 // Shows how the jobs add up to the colony.
-pub fn census(game: Game) -> Text {
+fn census(game: Game) -> Text {
   parts = shares(game).map(share => "{share.ants.with_commas()} {share.doing}")
   "{ants(game.colony.size)} = {parts.join(" + ")}"
 }
@@ -47,13 +54,14 @@ fn shares(game: Game) -> List<Share> {
     + [Share { ants: game.colony.resting, doing: "resting" }]
 }
 
-pub fn morning(game: Game) -> List<Text> {
+fn morning(game: Game) -> List<Text> {
   young = game.brood
   due = game.day + nights_to_grow - young.age - 1
   var lines: List<Text> = [
     "--- Day {game.day} of {last_day}, at {cell_name(game.home)} ---",
-    "{young.larvae.with_commas()} larvae hatch on day {due}. They need {young.appetite().with_commas()}"
-      + " food tonight, and {young.larder.with_commas()} is stored.",
+    "{young.larvae.with_commas()} larvae hatch on day {due}."
+      + " They need {young.appetite().with_commas()} food tonight,"
+      + " and {young.larder.with_commas()} is stored.",
     census(game),
   ]
   if game.colony.ants(:shelter) < young.shelter_needed() { lines.push(shelter(game)) }
@@ -72,7 +80,7 @@ pub fn morning(game: Game) -> List<Text> {
   lines
 }
 
-pub fn shelter(game: Game) -> Text {
+fn shelter(game: Game) -> Text {
   size = game.colony.ants(:shelter)
   needed = game.brood.shelter_needed()
   if size >= needed {
@@ -89,20 +97,46 @@ pub fn jobs(game: Game) -> List<Text> {
     + [census(game)]
 }
 
-// Tells what an order has done to the day's raids, and warns if it has cost the brood its fill.
-pub fn changes(before: Game, after: Game, ordered_raid: Cell? = none) -> List<Text> {
+// An order that changed the jobs, with what came of it that the game doesn't keep.
+pub type Deed =
+  | raid(Cell)
+  | feed(Cell, shortfall: Size)
+  | build(Cell, List<Walk>)
+  | release(List<Walk>)
+  | release_idle(List<Walk>)
+  | shelter
+  | move(March)
+
+// Tells what an order has done, and ends with the line of jobs.
+pub fn deed(done: Deed, before: Game, after: Game) -> List<Text> {
+  lines: List<Text> = match done {
+    :raid(_) | :feed(_, _) => news(done, before, after)
+    :build(cell, walks) =>
+      ended_jobs(walks, before, after) + [crew(after, cell)] + news(done, before, after)
+    :release(walks) => ended_jobs(walks, before, after) + news(done, before, after)
+    :release_idle(walks) => walks_home(walks, before)
+    :shelter => [shelter(after)]
+    :move(moved) => called_off(before, after) + journey(moved, before) + [arrival(after)]
+  }
+
+  lines + [census(after)]
+}
+
+// Tells what an order has done to the day's raids, and to the night's meal. `feed` always speaks of
+// the meal, and any other order only if it has cost the brood its fill.
+fn news(done: Deed, before: Game, after: Game) -> List<Text> {
+  ordered_raid: Cell? = if done is :raid(target) | :feed(target, _) { target } else { none }
   (was, now) = (before.expected_hauls(), after.expected_hauls())
   var lines = changed_raids(was, now, ordered_raid)
-  shortfall = after.brood.shortfall(forage.total_food(now))
-  if shortfall > 0 and before.brood.shortfall(forage.total_food(was)) == 0 {
-    lines.push("The brood will now be {shortfall.with_commas()} food short.")
+  lacked = before.brood.shortfall(forage.total_food(was))
+  lacking = after.brood.shortfall(forage.total_food(now))
+  if done is :feed(_, shortfall) {
+    lines.push(prospect(shortfall))
+  } else if lacked == 0 and lacking > 0 {
+    lines.push("The brood will now be {lacking.with_commas()} food short.")
   }
 
   lines
-}
-
-pub fn feed(before: Game, after: Game, target: Cell, shortfall: Size) -> List<Text> {
-  changed_raids(before.expected_hauls(), after.expected_hauls(), target) + [prospect(shortfall)]
 }
 
 // Gives the raid that was ordered, if any, and then each other raid whose lines have changed.
@@ -176,60 +210,65 @@ pub fn sites(game: Game) -> Text {
   unicode.format_table(rows, [:left, :right, :right]).trim_end()
 }
 
-// `before` is the game before the colony set out.
-pub fn journey(before: Game, moved: March) -> List<Text> {
+fn journey(moved: March, before: Game) -> List<Text> {
   route = moved.column.trail.map(cell => cell_name(cell)).join(" ")
-  ["The shelter unlinks, and the column carries the brood by {route}."] + walks(before, moved.crews)
+  ["The shelter unlinks, and the column carries the brood by {route}."]
+    + walks_home(moved.crews, before)
 }
 
-pub fn arrival(game: Game) -> Text {
-  "Every ant has reached {cell_name(game.home)}, with {game.daylight} minutes of daylight left."
+fn arrival(after: Game) -> Text {
+  "Every ant has reached {cell_name(after.home)}, with {after.daylight} minutes of daylight left."
 }
 
-// `before` is the game as the day began, and `game` is the game on the morning after.
-pub fn evening(report: Evening, before: Game, game: Game) -> List<Text> {
-  forced_move(report, before)
-    + ["--- Evening of day {report.day} ---"]
-    + nightfall(report, before, game)
+// Tells of the evening, and then of the next morning or the season's end.
+pub fn end_of_day(evening: Evening, before: Game, after: Game) -> List<Text> {
+  next = if after.ending() is some(outcome) { ending(outcome, after) } else { morning(after) }
+  forced_move(evening, before)
+    + ["--- Evening of day {evening.day} ---"]
+    + nightfall(evening, before, after)
+    + [""]
+    + next
 }
 
 // Ends the day in a copy of the game, and tells how it went.
 pub fn tonight(game: Game) -> List<Text> {
   var tomorrow = copy game
-  report = tomorrow.end_day()
-  ["--- If day {report.day} ended now ---"]
-    + forced_move(report, game)
-    + nightfall(report, game, tomorrow)
+  evening = tomorrow.end_day()
+  ["--- If day {evening.day} ended now ---"]
+    + forced_move(evening, game)
+    + nightfall(evening, game, tomorrow)
 }
 
-pub fn comparison(tried: Game, game: Game) -> Text {
-  "That would bring {tried.expected_food().with_commas()} food,"
+// Tells what came of trying some orders. `tried` is the copy of the game that gave these replies.
+pub fn trial(take replies: List<Text>, tried: Game, game: Game) -> List<Text> {
+  comparison = "That would bring {tried.expected_food().with_commas()} food,"
     + " against {game.expected_food().with_commas()} now. Nothing has changed."
+  ["--- Just trying ---"] + replies + tonight(tried) + [comparison]
 }
 
-fn forced_move(report: Evening, before: Game) -> List<Text> {
-  if report.forced_march is some(moved) { return journey(before, moved) }
+fn forced_move(evening: Evening, before: Game) -> List<Text> {
+  if evening.forced_march is some(moved) { return journey(moved, before) }
   if before.brood.forces_move() { [penned_in] } else { [] }
 }
 
-fn nightfall(report: Evening, before: Game, game: Game) -> List<Text> {
+fn nightfall(evening: Evening, before: Game, after: Game) -> List<Text> {
   var lines = List<Text>()
-  if not report.hauls.is_empty() { lines.push(haul_table(report.hauls)) }
-  lines.push("Food brought home: {report.food.with_commas()}. {meal(report.night)}")
-  if report.night.chilled > 0 {
-    lines.push("Larvae lost to cold: {report.night.chilled.with_commas()}.")
+  if not evening.hauls.is_empty() { lines.push(haul_table(evening.hauls)) }
+  lines.push("Food brought home: {evening.food.with_commas()}. {meal(evening.night)}")
+  if evening.night.chilled > 0 {
+    lines.push("Larvae lost to cold: {evening.night.chilled.with_commas()}.")
   }
 
-  if report.night.hatched is some(workers) {
+  if evening.night.hatched is some(workers) {
     lines.push("The brood hatches, and the colony gains {ants(workers)}.")
   }
 
-  if not report.evacuated.is_empty() {
+  if not evening.evacuated.is_empty() {
     lines.push("The streams are rising, and the outlying crews leave while they can.")
-    lines.append(walks(before, report.evacuated))
+    lines.append(walks_home(evening.evacuated, before))
   }
 
-  if game.ending() is none { lines.push(forecast(game, report.food)) }
+  if after.ending() is none { lines.push(forecast(after, evening.food)) }
   lines
 }
 
@@ -243,12 +282,12 @@ fn meal(night: Night) -> Text {
   "The brood ate its fill of {eaten}, and {night.spoiled.with_commas()} spoiled."
 }
 
-fn forecast(game: Game, food: Size) -> Text {
-  count = "Hungry nights here: {game.brood.hungry_nights}"
-  if game.brood.forces_move() { return "{count}. The brood forces a move tomorrow." }
+fn forecast(after: Game, food: Size) -> Text {
+  count = "Hungry nights here: {after.brood.hungry_nights}"
+  if after.brood.forces_move() { return "{count}. The brood forces a move tomorrow." }
 
-  likely = move_day(game.forced_move_day(food))
-  soonest = move_day(game.forced_move_day(0))
+  likely = move_day(after.forced_move_day(food))
+  soonest = move_day(after.forced_move_day(0))
   "{count} of {hungry_nights_to_move}. The brood will force a move:"
     + "\n  {likely} at today's haul, or {soonest} if no more food comes."
 }
@@ -287,7 +326,7 @@ fn haul_table(hauls: [Haul]) -> Text {
   unicode.format_table(rows, [:left, :right, :right, :right, :right]).trim_end()
 }
 
-pub fn crew(game: Game, cell: Cell) -> Text {
+fn crew(game: Game, cell: Cell) -> Text {
   size = game.colony.ants(:crew(cell))
   state = if game.forest.crew_is_short(cell, size) {
     harm = if structure_at(game, cell) is :wall { "some rivals get out" } else { "it doesn't hold" }
@@ -298,20 +337,23 @@ pub fn crew(game: Game, cell: Cell) -> Text {
     "It holds."
   }
 
-  "The {site(game, cell)} has {ants(size)}. {state}"
+  "The {crew_name(game, cell)} has {ants(size)}. {state}"
 }
 
-// `game` is the game before the crews let go.
-pub fn walks(game: Game, order: [Walk]) -> List<Text> {
-  order.map(walk => {
-    size = game.colony.ants(:crew(walk.from))
+fn ended_jobs(walks: [Walk], before: Game, after: Game) -> List<Text> {
+  walks_home(walks, before) + called_off(before, after)
+}
+
+fn walks_home(walks: [Walk], before: Game) -> List<Text> {
+  walks.map(walk => {
+    size = before.colony.ants(:crew(walk.from))
     verb = if size == 1 { "walks" } else { "walk" }
-    "The {site(game, walk.from)} comes apart, and {ants(size)} {verb} home."
+    "The {crew_name(before, walk.from)} comes apart, and {ants(size)} {verb} home."
   })
 }
 
 // Names the raids that an order has cut off.
-pub fn called_off(before: Game, after: Game) -> List<Text> {
+fn called_off(before: Game, after: Game) -> List<Text> {
   dropped = before.colony.raids().filter(cell => after.colony.ants(:raid(cell)) == 0)
   dropped.map(cell => "The raid on {cell_name(cell)} is called off.")
 }
@@ -345,7 +387,9 @@ fn structure_at(game: Game, cell: Cell) -> Structure {
   structure_for(game.forest.tiles[cell].terrain) else panic("crews are only where they can build")
 }
 
-fn site(game: Game, cell: Cell) -> Text { "{structure_at(game, cell).name} at {cell_name(cell)}" }
+fn crew_name(game: Game, cell: Cell) -> Text {
+  "{structure_at(game, cell).name} at {cell_name(cell)}"
+}
 
 fn ants(count: Int) -> Text {
   if count == 1 { "1 ant" } else { "{count.with_commas()} ants" }

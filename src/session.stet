@@ -1,6 +1,5 @@
 // A conversation with the player: each line that's typed gets some lines in reply.
 import unicode/wrapping
-import ./chart
 import ./command { Command, Misread }
 import ./game { Game, Refusal }
 import ./report
@@ -15,9 +14,7 @@ pub fn Session.new(take game: Game) -> Session { Session { game } }
 
 pub fn Session.is_over(self) -> Bool { @has_quit or @game.ending() is not none }
 
-pub fn Session.opening(self) -> List<Text> {
-  fitted([chart.map(@game), chart.legend, "", report.goal(), ""] + report.morning(@game))
-}
+pub fn Session.opening(self) -> List<Text> { fitted(report.opening(@game)) }
 
 pub fn Session.reply(edit self, line: Str) -> List<Text> {
   // A line that isn't understood, or an order that's refused, changes nothing.
@@ -44,58 +41,43 @@ fn Session.obey(edit self, order: Command) -> List<Text> {
   match order {
     :raid(target, amount) => {
       @game.raid(target, amount)
-      report.changes(before, @game, target) + [report.census(@game)]
+      report.deed(:raid(target), before, @game)
     }
     :feed(target) => {
       shortfall = @game.feed(target)
-      report.feed(before, @game, target, shortfall) + [report.census(@game)]
+      report.deed(:feed(target, shortfall), before, @game)
     }
     :build(structure, cell, amount) => {
       walks = @game.build(structure, cell, amount)
-      report.walks(before, walks)
-        + report.called_off(before, @game)
-        + [report.crew(@game, cell)]
-        + report.changes(before, @game)
-        + [report.census(@game)]
+      report.deed(:build(cell, walks), before, @game)
     }
     :shelter(amount) => {
       @game.shelter(amount)
-      [report.shelter(@game), report.census(@game)]
+      report.deed(:shelter, before, @game)
     }
     :release(cell) => {
       walks = @game.release(cell)
-      report.walks(before, walks)
-        + report.called_off(before, @game)
-        + report.changes(before, @game)
-        + [report.census(@game)]
+      report.deed(:release(walks), before, @game)
     }
     :release_idle => {
       walks = @game.release_idle()
-      report.walks(before, walks) + [report.census(@game)]
+      report.deed(:release_idle(walks), before, @game)
     }
     :move(site) => {
       journey = @game.move(site)
-      report.called_off(before, @game)
-        + report.journey(before, journey)
-        + [report.arrival(@game), report.census(@game)]
+      report.deed(:move(journey), before, @game)
+    }
+    :go => {
+      evening = @game.end_day()
+      report.end_of_day(evening, before, @game)
     }
     :sites => [report.sites(@game)]
     :tonight => report.tonight(@game)
     :trial(lines) => @trial(lines)
-    :go => {
-      evening = @game.end_day()
-      next = if @game.ending() is some(ending) {
-        report.ending(ending, @game)
-      } else {
-        report.morning(@game)
-      }
-
-      report.evening(evening, before, @game) + [""] + next
-    }
     :scout => report.scouting(@game)
     :jobs => report.jobs(@game)
-    :scent => [chart.scent(@game), chart.scent_legend]
-    :map => [chart.map(@game), chart.legend]
+    :scent => report.scent(@game)
+    :map => report.map(@game)
     :rules => [rules.utf8_lossy().trim_end()]
     :help => [help.utf8_lossy().trim_end()]
     :quit => {
@@ -107,10 +89,10 @@ fn Session.obey(edit self, order: Command) -> List<Text> {
 
 // Gives these orders to a copy of the session, which is then thrown away.
 fn Session.trial(self, lines: [Text]) -> List<Text> {
-  var tried = copy self, replies: List<Text> = ["--- Just trying ---"]
+  var tried = copy self, replies = List<Text>()
   for line in lines { replies.append(tried.reply(line)) }
 
-  replies + report.tonight(tried.game) + [report.comparison(tried.game, @game)]
+  report.trial(replies, tried.game, @game)
 }
 
 // Splits paragraphs into lines, and wraps those that are too long for a terminal.
