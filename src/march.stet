@@ -4,7 +4,7 @@ part proofs/march
 import ./colony { Colony }
 import ./forage
 import ./forest { Forest }
-import ./grid { Cell, cell_count, cells_where, cells_within, steps_between }
+import ./grid { Cell, cell_count, cells_where, cells_within, spread_out, steps_between }
 import ./roads { Minutes, Passage }
 import ./ways { Route, Ways, has_way, leads }
 import ./withdrawal { Walk }
@@ -13,6 +13,8 @@ pub const fewest_steps = 4
 pub const most_minutes = 150
 const minutes_to_pack = 120
 const hunting_range = 4  // In steps.
+const suggestion_count = 5
+const steps_between_suggestions = 4
 
 // In this time a narrow place lets through as many marching ants as it has room for raiders in a
 // day.
@@ -46,6 +48,14 @@ pub fn sites(forest: Forest, from_home: Ways) -> List<Cell> {
   ranked.map(((_, site)) => site)
 }
 
+// Returns the few sites that the player is shown, which are the best that aren't close together.
+pub fn suggested_sites(forest: Forest, from_home: Ways) -> List<Cell> {
+  claim every site in result { objection(forest, from_home, site) is none }
+
+  spread_out(sites(forest, from_home), steps_between_suggestions, suggestion_count)
+}
+
+// This counts across streams, and takes no account of rivals.
 pub fn prey_in_range(forest: Forest, site: Cell) -> Int {
   cells_within(hunting_range, site).sum(cell => Int(forest.tiles[cell].prey))
 }

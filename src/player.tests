@@ -2,7 +2,6 @@
 import ./forage
 import ./forest { structure_for }
 import ./game { Game, size_to_divide }
-import ./grid { spread_out }
 import ./march
 import ./report
 import ./roads { raiders_per_builder }
@@ -41,7 +40,7 @@ fn planned_day(game: Game, style: Style) -> Game {
   if shortfall(staying) <= 0 { return staying }
 
   var plans = List<Game>()
-  for site in spread_out(march.sites(game.forest, game.ways()), 4, 5) {
+  for site in march.suggested_sites(game.forest, game.ways()) {
     var moved = copy game
     _ = moved.move(site)
     plans.push(with_raids(moved, style))

@@ -8,7 +8,7 @@ import ./colony
 import ./forage { Haul }
 import ./forest { Structure, structure_for }
 import ./game { Ending, Evening, Game, Refusal, last_day, size_to_divide }
-import ./grid { Cell, cell_count, cell_name, spread_out }
+import ./grid { Cell, cell_count, cell_name }
 import ./march { March }
 import ./roads
 import ./scout { Lead }
@@ -197,7 +197,7 @@ fn lead_table(game: Game, leads: [Lead]) -> Text {
 
 pub fn sites(game: Game) -> Text {
   from_home = game.ways()
-  best = spread_out(march.sites(game.forest, from_home), 4, 5)
+  best = march.suggested_sites(game.forest, from_home)
   if best.is_empty() { return penned_in }
 
   var rows: List<List<Text>> = [["Site", "Prey nearby", "Minutes to move"]]
