@@ -1,6 +1,4 @@
-import ./sketch { at, sketch }
-
-fn game_in(lines: [Str]) -> Game { Game.starting_in(sketch(lines), at("A1")) }
+import ./sketch { at, game_in, sketch }
 
 fn Game.bridge(edit self, name: Str, amount: Amount = :usual) -> ignorable List<Cell> {
   @build(:bridge, at(name), amount).map(walk => walk.from)
@@ -155,7 +153,7 @@ test "a march that takes all day leaves no time to raid" {
 }
 
 test "rain closes a thin bridge, and the crews beyond it come home first" {
-  var game = Game.starting_in(sketch([".~.~.~*"]), at("A1"), rainy_days: [2])
+  var game = game_in([".~.~.~*"], rainy_days: [2])
   game.bridge("B1", :exactly(600))
   for name in ["D1", "F1"] { game.bridge(name) }
   game.raid(at("G1"), :usual)

@@ -1,27 +1,13 @@
-import ./forest { structure_for }
-import ./game { Amount, Game }
+import ./game { Game }
 import ./grid { cell_name }
-import ./sketch { at, sketch }
-
-fn Game.build_on(edit self, cell: Cell, amount: Amount = :usual) {
-  structure = structure_for(@forest.tiles[cell].terrain) else panic("nothing can be built there")
-  _ = @build(structure, cell, amount)
-}
-
-// Home is at A1, and each of the squares in `built` has a crew of the usual size.
-fn game_in(lines: [Str], built: Str) -> Game {
-  var game = Game.starting_in(sketch(lines), at("A1"), rainy_days: [2])
-  for name in built.words() { game.build_on(at(name)) }
-
-  game
-}
+import ./sketch { at, build_on, game_in }
 
 // Releases the idle crews, and names them in the order that they leave.
 fn Game.released(edit self) -> Text { @release_idle().map(walk => cell_name(walk.from)).join(" ") }
 
 test "a wall of any size keeps each bridge on its only way home, but no ramp" {
   var game = game_in([".~=~.X", "~###~"], built: "B1 C1 D1 A2 E2")
-  game.build_on(at("F1"), :exactly(each(1, 300)))
+  build_on(edit game, at("F1"), :exactly(each(1, 300)))
   expect game.released() == "E2 C1 A2"
   expect game.colony.crews() == [at("B1"), at("D1"), at("F1")]
   expect game.release_idle() fails :nothing_idle
@@ -55,7 +41,7 @@ test "a wall makes do with a bridge that raiders use" {
 }
 
 test "a bridge is judged by today's weather" {
-  var game = game_in([".~*", ".+."], built: "B1")
+  var game = game_in([".~*", ".+."], built: "B1", rainy_days: [2])
   game.raid(at("C1"), :exactly(60))
   expect game.release_idle() fails :nothing_idle
 

@@ -3,10 +3,8 @@ import random { Rng }
 import ./game { Game }
 import ./grid { cell_count, cell_name }
 import ./session { Session }
-import ./sketch { at, sketch }
-import ./transcript { check_transcript }
-
-fn Session.say(edit self, line: Str) -> ignorable Text { @reply(line).join("\n") }
+import ./sketch { game_in }
+import ./transcript { check_transcript, say }
 
 // Ends the day, and returns its evening in the form that `tonight` should have given it.
 fn Session.evening_of(edit self, day: Int) -> List<Text> {
@@ -23,9 +21,9 @@ test "tonight shows the evening that go then gives, whatever happens in it" {
     (".~.~*", "The streams are rising"),
     (".", "The brood hatches"),
   )
-  var session = Session.new(Game.starting_in(sketch([ground]), at("A1"), rainy_days: [2]))
+  var session = Session.new(game_in([ground], rainy_days: [2]))
   var season = List<Text>()
-  for line in ["bridge b1", "bridge d1"] { session.say(line) }
+  for line in ["bridge b1", "bridge d1"] { say(edit session, line) }
   for day in 1..=36 {
     before = session
     shown = session.reply("tonight")
@@ -463,10 +461,10 @@ test "a forced march is foreseen, and a better move is tried" {
 
 test "try compares the food that's brought home, however much is eaten or stored" {
   var session = Session.new(Game.new(1))
-  session.say("raid m9")
+  say(edit session, "raid m9")
   expect session.reply("try raid m8").last()
     == "That would bring 1,620 food, against 1,337 now. Nothing has changed."
-  session.say("go")
+  say(edit session, "go")
   expect session.reply("try jobs").last()
     == "That would bring 0 food, against 0 now. Nothing has changed."
 }

@@ -1,11 +1,11 @@
 // A simple player, to check that the game can be won and that building is worth its ants.
 import ./forage
-import ./forest { structure_for }
 import ./game { Game, size_to_divide }
 import ./march
 import ./report
 import ./roads { raiders_per_builder }
 import ./scout { Lead }
+import ./sketch { build_on }
 
 type Style = builder | walker
 
@@ -68,8 +68,7 @@ fn following(take game: Game, lead: Lead, food: Size, style: Style) -> Game? {
     affordable = game.colony.resting / (raiders_per_builder + lead.works.size)
     wide_enough = min(lead.raiders / raiders_per_builder, affordable)
     for cell in lead.works {
-      structure = structure_for(game.forest.tiles[cell].terrain) else panic("the scouts chose it")
-      _ = game.build(structure, cell, :exactly(max(wide_enough, game.forest.crew_needed(cell))))
+      build_on(edit game, cell, :exactly(max(wide_enough, game.forest.crew_needed(cell))))
     }
 
     for nest in lead.nests { _ = game.build(:wall, nest, :usual) }

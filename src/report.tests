@@ -1,14 +1,11 @@
 // These tests read the reports as a player does, and hold the game to what they say.
 import random { Rng }
-import ./forage
 import ./forest { Forest, Tile }
-import ./game { Game }
-import ./grid { Cell, cell_count, cell_name, cells_within, parse_cell }
+import ./grid { cells_within, parse_cell }
 import ./rivals
 import ./session { Session }
-import ./sketch { at, sketch }
-
-fn Session.say(edit self, line: Str) -> ignorable Text { @reply(line).join("\n") }
+import ./sketch { at, game_in }
+import ./transcript { say }
 
 fn number_in(text: Str) -> Int {
   text.replace(",", "").to_int() else panic("it's not a number")
@@ -31,13 +28,13 @@ fn read_census(reply: Str) -> (Int, List<(Int, Text)>) {
 type Squad = Int where 0 <= it <= 1000
 
 fn check_census(bridges: [Squad; 2], ramps: [Squad; 2], walls: [Squad; 2], raids: [Squad; 2]) {
-  var session = Session.new(Game.starting_in(sketch(["*.....*", "~~==XX"]), at("A1")))
-  session.say("shelter 1500")
+  var session = Session.new(game_in(["*.....*", "~~==XX"]))
+  say(edit session, "shelter 1500")
   for i in 0..2 {
-    session.say("bridge {["A2", "B2"][i]} {bridges[i]}")
-    session.say("ramp {["C2", "D2"][i]} {ramps[i]}")
-    session.say("wall {["E2", "F2"][i]} {walls[i]}")
-    session.say("raid {["A1", "G1"][i]} {raids[i]}")
+    say(edit session, "bridge {["A2", "B2"][i]} {bridges[i]}")
+    say(edit session, "ramp {["C2", "D2"][i]} {ramps[i]}")
+    say(edit session, "wall {["E2", "F2"][i]} {walls[i]}")
+    say(edit session, "raid {["A1", "G1"][i]} {raids[i]}")
   }
 
   ordered: List<(Int, Text)> = [
@@ -47,7 +44,7 @@ fn check_census(bridges: [Squad; 2], ramps: [Squad; 2], walls: [Squad; 2], raids
     (walls.sum(), "in walls"),
     (raids.sum(), "raiding"),
   ]
-  (total, shares) = read_census(session.say("jobs"))
+  (total, shares) = read_census(say(edit session, "jobs"))
   expect total == 10_000 and shares.sum(share => share.0) == total
   expect shares[..shares.size - 1] == ordered.filter(share => share.0 > 0)
   expect shares[shares.size - 1].1 == "resting"
@@ -67,9 +64,9 @@ test "a job is printed from its first ant" {
 }
 
 test "a raid can take the whole colony" {
-  var session = Session.new(Game.starting_in(sketch(["*"]), at("A1")))
-  session.say("shelter 0")
-  expect session.say("raid a1 all")
+  var session = Session.new(game_in(["*"]))
+  say(edit session, "shelter 0")
+  expect say(edit session, "raid a1 all")
     .ends_with("\n10,000 ants = 0 sheltering + 10,000 raiding + 0 resting")
 }
 
@@ -95,18 +92,18 @@ fn session_of_plenty() -> Session {
 }
 
 fn Session.spend_day(edit self, raiders: Int, target: Str = "c3") -> ignorable Text {
-  @say("raid {target} {raiders}")
-  @say("go")
+  say(edit self, "raid {target} {raiders}")
+  say(edit self, "go")
 }
 
 // Plays on with this raid each day, and returns the first day on which the brood refuses it.
 fn day_of_move(take session: Session, today: Int, raiders: Int) -> Int? {
   for day in today..=36 {
-    if session.say("raid c3 {raiders}").starts_with("The hungry brood allows no raids") {
+    if say(edit session, "raid c3 {raiders}").starts_with("The hungry brood allows no raids") {
       return day
     }
 
-    session.say("go")
+    say(edit session, "go")
   }
 
   none
@@ -181,18 +178,18 @@ fn ants_walking_home(reply: Str) -> Int {
 
 // Follows a few of the scouts' leads, and now and then moves or thins the shelter.
 fn give_orders(edit session: Session, edit rng: Rng) {
-  if rng.below(5) == 0 and rng.choice(rows_in(session.say("move"))) is some(site) {
-    builders = count_of("in ", session.say("jobs"))
-    reply = session.say("move {site[0]}")
+  if rng.below(5) == 0 and rng.choice(rows_in(say(edit session, "move"))) is some(site) {
+    builders = count_of("in ", say(edit session, "jobs"))
+    reply = say(edit session, "move {site[0]}")
     expect ants_walking_home(reply) == builders and count_of("in ", reply) == 0
   }
 
-  if rng.below(4) == 0 { session.say("shelter {rng.below(3000)}") }
+  if rng.below(4) == 0 { say(edit session, "shelter {rng.below(3000)}") }
   for _ in 0..rng.below(5) {
-    lead = rng.choice(rows_in(session.say("scout"))) else return
-    for at in 5..lead.size - 1 by 2 { session.say("{lead[at]} {lead[at + 1]}") }
+    lead = rng.choice(rows_in(say(edit session, "scout"))) else return
+    for at in 5..lead.size - 1 by 2 { say(edit session, "{lead[at]} {lead[at + 1]}") }
 
-    session.say("raid {lead[0]}")
+    say(edit session, "raid {lead[0]}")
   }
 }
 
@@ -203,8 +200,8 @@ test "a player can balance the books from one morning's report to the next" {
   var morning = session.opening().join("\n")
   for day in 1..36 {
     give_orders(edit session, edit rng)
-    jobs = session.say("jobs")
-    reply = session.say("go")
+    jobs = say(edit session, "jobs")
+    reply = say(edit session, "go")
     check_food(morning, reply)
     check_ants(jobs, reply)
     check_larvae(day, morning, reply)
@@ -290,11 +287,11 @@ fn check_losses(game: Game, target: Cell) {
   }
 
   var session = Session.new(game)
-  reply = session.say("raid {cell_name(target)} {game.colony.ants(:raid(target))}")
+  reply = say(edit session, "raid {cell_name(target)} {game.colony.ants(:raid(target))}")
   expect read_losses("will jam at", reply) == stuck
   expect read_losses("Rivals from", reply) == killed
 
-  evening = session.say("go").words().list().join(" ")
+  evening = say(edit session, "go").words().list().join(" ")
   for jam, count in stuck {
     expect evening.contains("{count.with_commas()} jammed at {cell_name(jam)}")
   }
@@ -305,7 +302,7 @@ fn check_losses(game: Game, target: Cell) {
 
 test "every number in a table is under its heading, however long the row's notes are" {
   var session = Session.new(Game.new(u64(each(0..60))))
-  leads = session.say("scout")
+  leads = say(edit session, "scout")
   check_columns(leads, ["Prey", "Minutes", "Ants to strip", "Room for"])
 
   farthest = rows_in(leads).max_by(row => number_in(row[2])) else panic("there's a lead")
@@ -325,7 +322,7 @@ fn check_columns(reply: Str, headings: [Str]) {
 }
 
 test "the evening says stripped exactly when a raid brought all of the prey" {
-  var session = Session.new(Game.starting_in(sketch(["*.."]), at("A1")))
+  var session = Session.new(game_in(["*.."]))
   evening = session.spend_day(each(1..=1300), each("a1", "c1"))
   expect evening.contains("stripped") == (number_after("Food brought home: ", evening) == 280)
 }
@@ -370,10 +367,10 @@ test "each raid is shown the prey at its turn, and brings it all only if it stri
   seed = u64(each(0..200))
   game = Game.new(seed)
   var session = Session.new(game), rng = random.new(seed), ground = copy game.forest
-  for order in crowded_orders(game, edit rng) { session.say(order) }
+  for order in crowded_orders(game, edit rng) { say(edit session, order) }
 
-  promises = read_promises(session.say("jobs"))
-  rows = rows_in(session.say("go").replace("\n ", " "))  // A long row is wrapped.
+  promises = read_promises(say(edit session, "jobs"))
+  rows = rows_in(say(edit session, "go").replace("\n ", " "))  // A long row is wrapped.
   expect rows.size == promises.size
   for turn, promise in promises {
     food = number_in(rows[turn][3])
@@ -389,7 +386,7 @@ test "a raid with no number has prey to find, and no more ants than that prey ca
   game = Game.new(seed)
   var session = Session.new(game), rng = random.new(seed)
   for order in crowded_orders(game, edit rng) {
-    [promise, ..] = read_promises(session.say(order)) else continue
+    [promise, ..] = read_promises(say(edit session, order)) else continue
     if order.words().count() == 2 { check_usual_size(game, session, promise) }
   }
 }
@@ -402,13 +399,15 @@ fn check_usual_size(game: Game, take session: Session, promise: Promise) {
   if promise.ants <= plain { return }
 
   name = cell_name(promise.target)
-  [smaller, ..] = read_promises(session.say("raid {name} {plain}")) else panic("it's accepted")
-  expect rows_in(session.say("go")).any(row => row[0] == name and number_in(row[3]) < smaller.prey)
+  [smaller, ..] =
+    read_promises(say(edit session, "raid {name} {plain}")) else panic("it's accepted")
+  expect rows_in(say(edit session, "go"))
+    .any(row => row[0] == name and number_in(row[3]) < smaller.prey)
 }
 
 // Follows two of the scouts' leads, and then changes its mind about the jobs on their ways.
 fn fickle_orders(edit session: Session, edit rng: Rng) -> List<Text> {
-  leads = rows_in(session.say("scout").replace("\n ", " "))  // A long row is wrapped.
+  leads = rows_in(say(edit session, "scout").replace("\n ", " "))  // A long row is wrapped.
   var jobs = List<(Text, Text)>(), orders = List<Text>()
   for _ in 0..2 {
     lead = rng.choice(leads) else return []
@@ -437,7 +436,7 @@ fn fickle_orders(edit session: Session, edit rng: Rng) -> List<Text> {
 }
 
 fn Session.food_lacking(edit self) -> Int {
-  evening = @say("tonight")
+  evening = say(edit self, "tonight")
   got = number_after("The brood got ", evening)
   number_after("The brood got {got.with_commas()} of the ", evening) - got
 }
@@ -446,8 +445,8 @@ fn Session.food_lacking(edit self) -> Int {
 fn check_replies(edit session: Session, orders: [Text]) {
   var shown = Map<Cell, Text>(), lacked = session.food_lacking()
   for order in orders {
-    reply = session.say(order)
-    jobs = session.say("jobs")
+    reply = say(edit session, order)
+    jobs = say(edit session, "jobs")
     raids = read_promises(jobs)
     lacking = session.food_lacking()
     if reply.contains(" ants = ") {  // It was accepted.
@@ -496,7 +495,7 @@ test "after any order, the last lines shown for each raid are true, and a lost m
   for _ in 0..4 {
     orders = fickle_orders(edit session, edit rng)
     check_replies(edit session, orders)
-    session.say("go")
+    say(edit session, "go")
   }
 }
 

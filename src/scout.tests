@@ -1,15 +1,15 @@
-import random { Rng }
-import ./sketch { at, sketch }
+import random
+import ./sketch { at, build_on, game_in }
 
 test "scouts rank near and rich ground first, and skip what's being raided" {
-  var game = Game.starting_in(sketch(["..*......*"]), at("A1"))
+  var game = game_in(["..*......*"])
   expect raids(game).map(found => found.target) == [at("A1"), at("E1"), at("I1")]
   game.raid(at("C1"), :usual)
   expect raids(game).map(found => found.target) == [at("H1")]
 }
 
 test "scouts find what to build, in an order that it can be built in" {
-  var game = Game.starting_in(sketch([".~.=*X"]), at("A1"))
+  var game = game_in([".~.=*X"])
   expect raids(game).is_empty()
   [found] = shortcuts(game) else panic("there's one patch")
   expect found.works == [at("B1"), at("D1")] and found.nests == [at("F1")]
@@ -28,25 +28,18 @@ fn scented_game(seed: u64) -> Game {
 
   var game = Game.starting_in(forest, fresh.home)
   if rng.choice(shortcuts(game)) is some(found) {
-    build_all(edit game, (found.works + found.nests).first_items(rng.below(4)))
+    for cell in (found.works + found.nests).first_items(rng.below(4)) { build_on(edit game, cell) }
   }
 
   if rng.choice(raids(game)) is some(found) { game.raid(found.target, :exactly(rng.below(3000))) }
   game
 }
 
-fn build_all(edit game: Game, cells: [Cell]) {
-  for cell in cells {
-    structure = structure_for(game.forest.tiles[cell].terrain) else panic("the scouts chose it")
-    _ = game.build(structure, cell, :usual)
-  }
-}
-
 // Builds what a lead advises, and sends one raider as the day's only raid.
 fn check_lead(take game: Game, found: Lead) {
   game.shelter(:exactly(0))
   for target in game.colony.raids() { _ = game.release(target) }
-  build_all(edit game, found.works)
+  for cell in found.works { build_on(edit game, cell) }
   game.raid(found.target, :exactly(1))
 
   trail = game.traffic().columns[0].trail
@@ -56,7 +49,7 @@ fn check_lead(take game: Game, found: Lead) {
 
   var attackers = List<Cell>()
   while game.expected_hauls()[0].killed_by.keys() is [nest] {
-    build_all(edit game, [nest])
+    build_on(edit game, nest)
     attackers.push(nest)
   }
 

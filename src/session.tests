@@ -1,14 +1,11 @@
-import ./sketch { at, sketch }
-
-fn session_in(lines: [Str]) -> Session { Session.new(Game.starting_in(sketch(lines), at("A1"))) }
-
-fn Session.say(edit self, line: Str) -> ignorable Text { @reply(line).join("\n") }
+import ./sketch { at, game_in }
+import ./transcript { say }
 
 test "a bridge is reported, drawn and given up" {
-  var session = session_in([".~.~*"])
-  expect session.say("bridge b1").contains("has 400 ants. It takes 2,400 raiders a day.")
-  expect session.say("bridge d1 399").contains("It needs 400, so it doesn't hold.")
-  expect session.say("map").contains(" 1 (@)[B]   [b] * ###")
+  var session = Session.new(game_in([".~.~*"]))
+  expect say(edit session, "bridge b1").contains("has 400 ants. It takes 2,400 raiders a day.")
+  expect say(edit session, "bridge d1 399").contains("It needs 400, so it doesn't hold.")
+  expect say(edit session, "map").contains(" 1 (@)[B]   [b] * ###")
   expect session.reply("release b1")[..2] == [
     "The bridge at D1 comes apart, and 399 ants walk home.",
     "The bridge at B1 comes apart, and 400 ants walk home.",
@@ -16,17 +13,18 @@ test "a bridge is reported, drawn and given up" {
 }
 
 test "a mistake is explained, and a blank line is ignored" {
-  var session = session_in([".~.~*"])
-  expect session.say("bridge d1") == "The ants have no way to get there."
-  expect session.say("bridge") == "Name a square from A1 to X16, such as K7."
+  var session = Session.new(game_in([".~.~*"]))
+  expect say(edit session, "bridge d1") == "The ants have no way to get there."
+  expect say(edit session, "bridge") == "Name a square from A1 to X16, such as K7."
   expect session.reply("").is_empty()
 }
 
 test "a jam is foretold, counted in the evening, and leaves its scent" {
-  var session = session_in([".+..*"])
-  expect session.say("raid e1 3000").contains("1,800 ants will jam at B1.")
-  expect session.say("jobs").contains("3,000 ants will raid E1, 60 minutes away, for 280 prey.")
-  expect session.say("map").contains(" 1 (@)-o- o  o >R<###")
+  var session = Session.new(game_in([".+..*"]))
+  expect say(edit session, "raid e1 3000").contains("1,800 ants will jam at B1.")
+  expect say(edit session, "jobs")
+    .contains("3,000 ants will raid E1, 60 minutes away, for 280 prey.")
+  expect say(edit session, "map").contains(" 1 (@)-o- o  o >R<###")
   expect session.reply("go")[..7] == [
     "--- Evening of day 1 ---",
     "Raid   Ants  Minutes  Food  Died",
@@ -36,29 +34,29 @@ test "a jam is foretold, counted in the evening, and leaves its scent" {
     "Hungry nights here: 1 of 3. The brood will force a move:",
     "  on day 4 at today's haul, or on day 4 if no more food comes.",
   ]
-  expect session.say("scent").contains(" 1 (@)(3)(3)(3)   ###")
+  expect say(edit session, "scent").contains(" 1 (@)(3)(3)(3)   ###")
 }
 
 test "a raid that carries off exactly all of its prey has stripped it" {
   var session = Session.new(Game.new(1))
-  expect session.say("raid m9").contains("for 1,337 prey")
+  expect say(edit session, "raid m9").contains("for 1,337 prey")
   expect session.reply("go")[2] == "M9    3,343        0  1,337    33  stripped"
 }
 
 test "the game is over after the last evening" {
-  var session = session_in(["."])
-  for _ in 0..35 { session.say("go") }
+  var session = Session.new(game_in(["."]))
+  for _ in 0..35 { say(edit session, "go") }
   expect not session.is_over()
-  expect session.say("go").contains("short of the 20,000")
+  expect say(edit session, "go").contains("short of the 20,000")
   expect session.is_over()
 }
 
 test "a move is told in the order that it happens" {
-  var session = session_in([".~.~*"])
-  expect session.say("move") == "There's no site within reach. Build a way out first."
-  session.say("bridge b1")
-  session.say("bridge d1")
-  expect session.say("move").ends_with("E1            280              285")
+  var session = Session.new(game_in([".~.~*"]))
+  expect say(edit session, "move") == "There's no site within reach. Build a way out first."
+  say(edit session, "bridge b1")
+  say(edit session, "bridge d1")
+  expect say(edit session, "move").ends_with("E1            280              285")
   expect session.reply("move e1") == [
     "The shelter unlinks, and the column carries the brood by B1 C1 D1 E1.",
     "The bridge at B1 comes apart, and 400 ants walk home.",
@@ -69,42 +67,42 @@ test "a move is told in the order that it happens" {
 }
 
 test "a forced move is announced, and told if the ants make it themselves" {
-  var session = session_in(["....*"])
-  for _ in 0..2 { session.say("go") }
-  expect session.say("go").contains("The brood forces a move tomorrow.")
-  expect session.say("go").starts_with("The shelter unlinks")
+  var session = Session.new(game_in(["....*"]))
+  for _ in 0..2 { say(edit session, "go") }
+  expect say(edit session, "go").contains("The brood forces a move tomorrow.")
+  expect say(edit session, "go").starts_with("The shelter unlinks")
 }
 
 test "rain is announced a day ahead, and so is what it does" {
-  var session = Session.new(Game.starting_in(sketch([".~.~*"]), at("A1"), rainy_days: [2]))
+  var session = Session.new(game_in([".~.~*"], rainy_days: [2]))
   expect session.opening().has("It will rain tomorrow.")
-  session.say("bridge b1")
-  session.say("bridge d1")
+  say(edit session, "bridge b1")
+  say(edit session, "bridge d1")
   lines = session.reply("go")
   expect lines.has("The bridge at D1 comes apart, and 400 ants walk home.")
   expect lines.has("The bridge at B1 has 400 ants. It needs 600, so it doesn't hold.")
-  expect session.say("map").contains(" 1 (@)[b]   ~6~ * ")
+  expect say(edit session, "map").contains(" 1 (@)[b]   ~6~ * ")
 }
 
 test "an attack is foretold until the nest is walled in" {
-  var session = session_in(["...*", "#X"])
-  expect session.say("raid d1 3000").contains("Rivals from B2 will kill 300 ants")
-  expect session.say("wall b2").starts_with("The wall at B2 has 300 ants. It holds.")
-  expect not session.say("jobs").contains("Rivals")
-  session.say("release b2")
-  expect session.say("go").contains("attacked from B2")
+  var session = Session.new(game_in(["...*", "#X"]))
+  expect say(edit session, "raid d1 3000").contains("Rivals from B2 will kill 300 ants")
+  expect say(edit session, "wall b2").starts_with("The wall at B2 has 300 ants. It holds.")
+  expect not say(edit session, "jobs").contains("Rivals")
+  say(edit session, "release b2")
+  expect say(edit session, "go").contains("attacked from B2")
 }
 
 test "a raid that's attacked on two ways is told what each nest does" {
-  var session = session_in([".+...*", ".##X#.", ".####.", "......", "###X"])
-  reply = session.say("raid f1 1800")
+  var session = Session.new(game_in([".+...*", ".##X#.", ".####.", "......", "###X"]))
+  reply = say(edit session, "raid f1 1800")
   expect reply.contains("Rivals from D2 will kill 120 ants")
   expect reply.contains("Rivals from D5 will kill 60 ants")
-  expect session.say("go").contains("attacked from D2 and D5")
+  expect say(edit session, "go").contains("attacked from D2 and D5")
 }
 
 test "the scouts' advice is in the words of the orders" {
-  var session = session_in([".~*X"])
+  var session = Session.new(game_in([".~*X"]))
   expect session.reply("scout") == [
     "On the roads that you have:",
     "The scouts found nothing.",
@@ -115,7 +113,7 @@ test "the scouts' advice is in the words of the orders" {
 }
 
 test "a lead with much to build keeps to its columns" {
-  var session = session_in([".~.~.~.~*"])
+  var session = Session.new(game_in([".~.~.~.~*"]))
   expect session.reply("scout")[3..] == [
     "Raid  Prey  Minutes  Ants to strip  Room for",
     "I1     280       80          2,567     2,400  bridge B1, bridge D1, bridge F1,",
@@ -124,33 +122,33 @@ test "a lead with much to build keeps to its columns" {
 }
 
 test "the opening gives the goal, and the rules can be asked for" {
-  var session = session_in(["."])
+  var session = Session.new(game_in(["."]))
   expect session.opening().join(" ").contains("end day 36 with 20,000 ants")
-  expect session.say("rules").starts_with("THE SEASON")
+  expect say(edit session, "rules").starts_with("THE SEASON")
 }
 
 test "the opening's advice and the help name the orders that plan a meal" {
   var session = Session.new(Game.new(1))
   expect session.opening()
     .has("Try scout, then feed M9, then tonight, then go. Type help or rules for more.")
-  expect session.say("help").contains("\n  {each("feed K7", "tonight", "try")} ")
+  expect say(edit session, "help").contains("\n  {each("feed K7", "tonight", "try")} ")
 }
 
 test "the help lists release idle" {
-  var session = session_in(["."])
-  expect session.say("help").contains("\n  release idle  Call home ")
+  var session = Session.new(game_in(["."]))
+  expect say(edit session, "help").contains("\n  release idle  Call home ")
 }
 
 test "a thin wall is said to leak, and a lone ant is one ant" {
-  var session = session_in([".X"])
+  var session = Session.new(game_in([".X"]))
   expect session.reply("wall b1 1")[0]
     == "The wall at B1 has 1 ant. It needs 300, so some rivals get out."
   expect session.reply("release b1")[0] == "The wall at B1 comes apart, and 1 ant walks home."
 }
 
 test "a colony that has to move is told why it didn't" {
-  var session = session_in(["..~.*"])
-  for _ in 0..3 { expect session.say("go").starts_with("--- Evening") }
+  var session = Session.new(game_in(["..~.*"]))
+  for _ in 0..3 { expect say(edit session, "go").starts_with("--- Evening") }
   expect session.reply("go")[0] == "There's no site within reach. Build a way out first."
 }
 
@@ -167,18 +165,18 @@ test "a refused order is answered with its reason, and changes nothing" {
     ("move c1", "A new home has to be at least 4 steps away."),
     ("go on", "That order has too many words. Type help to see how it goes."),
   )
-  var session = session_in([".~*~*", ".", ".", ".", "."])
-  session.say("bridge b1")
-  session.say("raid c1 100")
+  var session = Session.new(game_in([".~*~*", ".", ".", ".", "."]))
+  say(edit session, "bridge b1")
+  say(edit session, "raid c1 100")
   before = session.game
-  expect session.say(order) == reason
+  expect say(edit session, order) == reason
   expect session.game == before
 }
 
 test "everyone who's called back is named, whatever order did it" {
   order = each("bridge b1 399", "release b1", "move e1")
-  var session = session_in([".~.~*"])
-  for line in ["bridge b1", "bridge d1", "raid a1 100", "raid e1 100"] { session.say(line) }
+  var session = Session.new(game_in([".~.~*"]))
+  for line in ["bridge b1", "bridge d1", "raid a1 100", "raid e1 100"] { say(edit session, line) }
   lines = session.reply(order)
   expect lines.has("The bridge at D1 comes apart, and 400 ants walk home.")
   expect lines.has("The raid on E1 is called off.")
@@ -186,8 +184,8 @@ test "everyone who's called back is named, whatever order did it" {
 }
 
 test "a forced move tells of its crews too, from the rear" {
-  var session = session_in([".~.~*"])
-  for line in ["bridge b1", "bridge d1", "go", "go", "go"] { session.say(line) }
+  var session = Session.new(game_in([".~.~*"]))
+  for line in ["bridge b1", "bridge d1", "go", "go", "go"] { say(edit session, line) }
   expect session.reply("go")[..4] == [
     "The shelter unlinks, and the column carries the brood by B1 C1 D1 E1.",
     "The bridge at B1 comes apart, and 400 ants walk home.",
@@ -197,14 +195,14 @@ test "a forced move tells of its crews too, from the rear" {
 }
 
 test "a shelter that's one ant short is said to be cold" {
-  var session = session_in(["."])
-  expect session.say("shelter 2999").starts_with("The shelter has 2,999 ants but needs 3,000")
-  expect session.say("shelter 3000").contains("the brood will be warm")
+  var session = Session.new(game_in(["."]))
+  expect say(edit session, "shelter 2999").starts_with("The shelter has 2,999 ants but needs 3,000")
+  expect say(edit session, "shelter 3000").contains("the brood will be warm")
 }
 
 test "the morning warns of a shelter that crews have left short" {
   var session = Session.new(Game.new(1))
-  for line in ["shelter 0", "bridge h9 9000"] { session.say(line) }
+  for line in ["shelter 0", "bridge h9 9000"] { say(edit session, line) }
   expect session.reply("go").last_items(2) == [
     "10,000 ants = 1,000 sheltering + 9,000 in bridges + 0 resting",
     "The shelter has 1,000 ants but needs 1,950, so some larvae will die of cold.",
@@ -216,14 +214,17 @@ test "that warning comes before the weather, and only if an ant is missing" {
     (8050, "It will rain tomorrow."),
     (8051, "The shelter has 1,949 ants but needs 1,950, so some larvae will die of cold."),
   )
-  var session = Session.new(Game.starting_in(sketch([".~"]), at("A1"), rainy_days: [3]))
-  for line in ["shelter 0", "bridge b1 {crew}"] { session.say(line) }
-  expect session.say("go").contains(" + 0 resting\n{next_line}")
+  var session = Session.new(game_in([".~"], rainy_days: [3]))
+  for line in ["shelter 0", "bridge b1 {crew}"] { say(edit session, line) }
+  expect say(edit session, "go").contains(" + 0 resting\n{next_line}")
 }
 
 test "each hundredth raider of the day dies, in its own raid's row" {
   var session = Session.new(Game.new(1))
-  for target in each(["m8", "m9", "m10"], ["m10", "m9", "m8"]) { session.say("raid {target} 99") }
+  for target in each(["m8", "m9", "m10"], ["m10", "m9", "m8"]) {
+    say(edit session, "raid {target} 99")
+  }
+
   lines = session.reply("go")
   expect lines[1..5] == [
     "Raid  Ants  Minutes  Food  Died",
@@ -257,31 +258,33 @@ test "a raid that would find nothing left is refused, unless it's given a number
   expect session.reply("raid l10")[0]
     == "5,142 ants will raid L10, 20 minutes away, for 1,234 prey."
   refusal = "Today's other raids will take all the prey around there."
-  expect session.say("raid m11") == refusal
+  expect say(edit session, "raid m11") == refusal
   expect session.reply("raid m11 50") == [
     "50 ants will raid M11, 19 minutes away, for 0 prey.",
     "10,000 ants = 3,000 sheltering + 5,192 raiding + 1,808 resting",
   ]
-  expect session.say("raid m11") == refusal and session.game.colony.ants(:raid(at("M11"))) == 50
-  expect session.say("raid m11 all").starts_with("1,858 ants will raid M11")
+  expect say(edit session, "raid m11") == refusal
+    and session.game.colony.ants(:raid(at("M11"))) == 50
+  expect say(edit session, "raid m11 all").starts_with("1,858 ants will raid M11")
 
   // That's still the reason if no ants are free.
-  for line in ["release m11", "raid l10 all"] { session.say(line) }
-  expect session.say("raid m11") == refusal
+  for line in ["release m11", "raid l10 all"] { say(edit session, line) }
+  expect say(edit session, "raid m11") == refusal
 }
 
 test "a raid's size allows for what its own scent helps an earlier raid to take" {
   var session = Session.new(Game.new(11))
-  session.say("raid l11 1481")
-  expect session.say("raid m12 1").contains("for 454 prey")
-  session.say("raid m12 {each("0", "1", "all")}")
-  reply = session.say("raid m12")
+  say(edit session, "raid l11 1481")
+  expect say(edit session, "raid m12 1").contains("for 454 prey")
+  say(edit session, "raid m12 {each("0", "1", "all")}")
+  reply = say(edit session, "raid m12")
   expect reply.starts_with("2,115 ants will raid M12") and reply.contains("for 423 prey")
 }
 
 test "a raid with no number gets extra ants only for the prey that it would leave" {
   var session = Session.new(Game.new(2))
-  expect session.say("move j8").contains("M8 L8 K8 J8.\nEvery ant has reached J8, with 560 minutes")
+  expect say(edit session, "move j8")
+    .contains("M8 L8 K8 J8.\nEvery ant has reached J8, with 560 minutes")
   expect session.reply("raid j8") == [
     "3,785 ants will raid J8, 0 minutes away, for 1,059 prey.",
     "  Rivals from H8 will kill 379 ants, unless they're walled in.",
@@ -300,24 +303,24 @@ test "a raid with no number gets no extra ants for a jam" {
 
 test "a raid with no number gets no extra ants if its prey's size just fills the ways" {
   var session = Session.new(Game.new(19))
-  session.say("bridge j9")
-  expect session.say("raid h9").starts_with("2,400 ants will raid H9")
-  expect session.say("go").contains("Food brought home: 321.")
+  say(edit session, "bridge j9")
+  expect say(edit session, "raid h9").starts_with("2,400 ants will raid H9")
+  expect say(edit session, "go").contains("Food brought home: 321.")
 }
 
 // A raid of 3,650 would add to no jam here, so it's only the raid's own jam that holds it back.
 test "a raid with no number gets no extra ants once it jams, even if they would add to no jam" {
   var session = Session.new(Game.new(42))
-  session.say("raid c6 1429")
+  say(edit session, "raid c6 1429")
   expect session.reply("raid e7")[..2]
     == ["2,613 ants will raid E7, 157 minutes away, for 165 prey.", "  2,089 ants will jam at F7."]
 }
 
 test "a raid with no number may get extra ants whose detour outlasts the daylight" {
   var session = Session.new(Game.new(38))
-  session.say("move u8")
+  say(edit session, "move u8")
   expect session.reply("raid x8")[0] == "7,000 ants will raid X8, 70 minutes away, for 135 prey."
-  expect session.say("tonight").contains("Food brought home: 116.")
+  expect say(edit session, "tonight").contains("Food brought home: 116.")
 }
 
 test "the sites' minutes are for the way around a narrow place, if that's quicker" {
@@ -330,7 +333,7 @@ test "the sites' minutes are for the way around a narrow place, if that's quicke
     "S8          2,437              500",
     "K11         2,299              160",
   ]
-  expect session.say("move p5").contains("with {720 - 210} minutes of daylight left")
+  expect say(edit session, "move p5").contains("with {720 - 210} minutes of daylight left")
 }
 
 test "the column queues if the way around is too long for the brood" {
