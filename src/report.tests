@@ -2,28 +2,14 @@
 import random { Rng }
 import ./forest { Forest, Tile }
 import ./grid { cells_within, parse_cell }
+import ./readers {
+  Promise, ants_walking_home, count_of, larvae_in, number_after, number_in, read_census,
+  read_losses, read_promises, read_warning, rows_in,
+}
 import ./rivals
 import ./session { Session }
 import ./sketch { at, game_in }
 import ./transcript { say }
-
-fn number_in(text: Str) -> Int {
-  text.replace(",", "").to_int() else panic("it's not a number")
-}
-
-// Reads a line such as "10,000 ants = 3,000 sheltering + 7,000 resting".
-fn read_census(reply: Str) -> (Int, List<(Int, Text)>) {
-  from_the_end = reply.lines().reversed()
-  start = from_the_end.find_where(line => line.contains(" ants = ")) else panic("it has no census")
-  line = from_the_end[..=start].reversed().join(" ")  // A long one is wrapped.
-  (total, some(parts)) = line.cut_text(" ants = ") else panic("it was found above")
-  shares = parts.split_text(" + ").map(part => {
-    (count, some(job)) = part.cut(' ') else panic("a share has no job")
-    (number_in(count), "{job}")
-  })
-
-  (number_in(total), shares)
-}
 
 type Squad = Int where 0 <= it <= 1000
 
@@ -68,21 +54,6 @@ test "a raid can take the whole colony" {
   say(edit session, "shelter 0")
   expect say(edit session, "raid a1 all")
     .ends_with("\n10,000 ants = 0 sheltering + 10,000 raiding + 0 resting")
-}
-
-// The two days in an evening's warning. A day that's "not this season" is none.
-data Warning { at_this_haul: Int?, with_no_food: Int? }
-
-fn read_warning(reply: Str) -> Warning {
-  (_, some(warning)) = reply.cut_text("will force a move:\n  ") else panic("it has no warning")
-  (likely, some(rest)) = warning.cut_text(" at today's haul, or ") else panic("a day is missing")
-  (soonest, some(_)) = rest.cut_text(" if no more food comes.") else panic("a day is missing")
-  Warning { at_this_haul: read_day(likely), with_no_food: read_day(soonest) }
-}
-
-fn read_day(words: Str) -> Int? {
-  if words == "not this season" { return none }
-  number_in(words.strip_prefix("on day ") else panic("it's not a day"))
 }
 
 // The ground at home lasts for weeks here, so the same raid brings the same haul every day.
@@ -155,27 +126,6 @@ test "a move is foretold up to the season's last day, and not beyond it" {
   expect foretold.has(36) and foretold.has(none)
 }
 
-// Reads the number that follows some words, or 0 if the words aren't there.
-fn number_after(words: Str, reply: Str) -> Int {
-  unwrapped = reply.replace("\n", " ")
-  (_, some(rest)) = unwrapped.cut_text(words) else return 0
-  number_in((rest.words().first() else panic("no number follows")).trim_suffix("."))
-}
-
-// Returns the words in each row of a table, whose rows begin with a square.
-fn rows_in(reply: Str) -> List<List<Text>> {
-  rows = reply.lines().map(line => line.words().map(word => "{word.trim_suffix(",")}"))
-  rows.filter(row => row.size >= 3 and parse_cell(row[0]) is not none and row[1][0].is_digit())
-}
-
-fn count_of(job: Str, reply: Str) -> Int {
-  read_census(reply).1.sum(share => if share.1.starts_with(job) { share.0 } else { 0 })
-}
-
-fn ants_walking_home(reply: Str) -> Int {
-  reply.lines().sum(line => number_after(" comes apart, and ", line))
-}
-
 // Follows a few of the scouts' leads, and now and then moves or thins the shelter.
 fn give_orders(edit session: Session, edit rng: Rng) {
   if rng.below(5) == 0 and rng.choice(rows_in(say(edit session, "move"))) is some(site) {
@@ -187,7 +137,7 @@ fn give_orders(edit session: Session, edit rng: Rng) {
   if rng.below(4) == 0 { say(edit session, "shelter {rng.below(3000)}") }
   for _ in 0..rng.below(5) {
     lead = rng.choice(rows_in(say(edit session, "scout"))) else return
-    for at in 5..lead.size - 1 by 2 { say(edit session, "{lead[at]} {lead[at + 1]}") }
+    for at in 5..lead.size by 2 { say(edit session, "{lead[at]} {lead[at + 1]}") }
 
     say(edit session, "raid {lead[0]}")
   }
@@ -243,20 +193,6 @@ fn check_larvae(day: Int, morning: Str, reply: Str) {
   } else {
     expect larvae_in(reply) == living
   }
-}
-
-fn larvae_in(morning: Str) -> Int {
-  line = morning.lines().first_where(line => line.contains(" larvae hatch")) else panic("no larvae")
-  number_in(line.cut(' ').0)
-}
-
-// Reads the square and the number of ants from each line that has these words.
-fn read_losses(words: Str, reply: Str) -> Map<Cell, Int> {
-  Map.of(reply.lines().filter(line => line.contains(words)), line => {
-    square = line.words().filter_map(word => parse_cell(word.trim_suffix("."))).first()
-    count = line.words().first_where(word => word[0].is_digit())
-    (square else panic("it names no square"), number_in(count else panic("it has no number")))
-  })
 }
 
 test "each jam and each nest is foretold with its own ants, and named in the evening" {
@@ -327,26 +263,6 @@ test "the evening says stripped exactly when a raid brought all of the prey" {
   expect evening.contains("stripped") == (number_after("Food brought home: ", evening) == 280)
 }
 
-// What a reply says of one raid. Its text includes the lines on jams and rivals.
-data Promise { target: Cell, ants: Int, prey: Int, text: Text }
-
-fn read_promises(reply: Str) -> List<Promise> {
-  var promises = List<Promise>()
-  for line in reply.lines() {
-    if line.starts_with("  ") { promises[promises.size - 1].text.add("\n{line}") }
-    [count, _, "will", "raid", square, ..] = line.words().list() else continue
-    target = parse_cell(square.trim_suffix(",")) else panic("it names no square")
-    promises.push(Promise {
-      target,
-      ants: number_in(count),
-      prey: number_after(" for ", line),
-      text: line,
-    })
-  }
-
-  promises
-}
-
 // Orders raids so close together that they share prey, and often a trail and its narrow places.
 fn crowded_orders(game: Game, edit rng: Rng) -> List<Text> {
   from_home = game.ways()
@@ -370,7 +286,7 @@ test "each raid is shown the prey at its turn, and brings it all only if it stri
   for order in crowded_orders(game, edit rng) { say(edit session, order) }
 
   promises = read_promises(say(edit session, "jobs"))
-  rows = rows_in(say(edit session, "go").replace("\n ", " "))  // A long row is wrapped.
+  rows = rows_in(say(edit session, "go"))
   expect rows.size == promises.size
   for turn, promise in promises {
     food = number_in(rows[turn][3])
@@ -407,7 +323,7 @@ fn check_usual_size(game: Game, take session: Session, promise: Promise) {
 
 // Follows two of the scouts' leads, and then changes its mind about the jobs on their ways.
 fn fickle_orders(edit session: Session, edit rng: Rng) -> List<Text> {
-  leads = rows_in(say(edit session, "scout").replace("\n ", " "))  // A long row is wrapped.
+  leads = rows_in(say(edit session, "scout"))
   var jobs = List<(Text, Text)>(), orders = List<Text>()
   for _ in 0..2 {
     lead = rng.choice(leads) else return []
