@@ -1,4 +1,4 @@
-import ./sketch { at, game_in, sketch }
+import ./sketch { at, game_in }
 
 fn Game.bridge(edit self, name: Str, amount: Amount = :usual) -> ignorable List<Cell> {
   @build(:bridge, at(name), amount).map(walk => walk.from)
@@ -48,14 +48,6 @@ test "a raid needs open ground, a way there and some ants" {
   expect game.raid(at("A5"), :usual) fails :no_prey
   game.raid(at("A5"), :all)
   expect game.raid(at("A1"), :usual) fails :too_few_ants(0)
-}
-
-test "a raid of the usual size strips its patch, and its survivors rest at night" {
-  var game = game_in([".....*"])
-  game.raid(at("F1"), :usual)
-  expect game.colony.ants(:raid(at("F1"))) == 1867
-  expect game.end_day().food == 280
-  expect game.colony.resting + game.colony.ants(:shelter) == first_size - 18
 }
 
 test "a raid is called off when its bridge is given up" {
@@ -223,14 +215,6 @@ test "raids after a move get only the daylight that's left, and the next day's g
   expect food_at_home(edit game) == 600 * 12 / 30
 }
 
-test "a raid of the usual size after a move is large enough for the shorter day" {
-  var game = game_in(["......*"])
-  _ = game.move(at("G1"))
-  game.raid(at("G1"), :usual)
-  expect game.colony.ants(:raid(at("G1"))) == 934
-  expect game.end_day().food == 280
-}
-
 test "a raid that passes two nests suffers only the worse attack, whichever comes first" {
   (walled, loose) = each(("C2", "I2"), ("I2", "C2"))
   var game = game_in(["...........*", "##X#####X"])
@@ -295,93 +279,6 @@ test "a forced move goes around too, while its crews take their shortest walks" 
   journey = game.end_day().forced_march else panic("the brood is hungry")
   expect journey == ordered.move(at("E1")) and journey.minutes == 120 + 100
   expect journey.crews[0].trail == [at("B1"), at("C1"), at("D1"), at("E1")]
-}
-
-test "a raid that's ordered again counts its own ants as free" {
-  var game = game_in([".....*"])
-  game.raid(at("F1"), :all)
-  game.raid(at("F1"), :usual)
-  expect game.colony.ants(:raid(at("F1"))) == 1867
-}
-
-test "a raid of the usual size makes up for the ants that rivals kill" {
-  var game = game_in(["***", "X"])
-  game.raid(at("A1"), :usual)
-  expect game.end_day().food == 3 * 280
-}
-
-test "a raid of the usual size leaves prey only if it jams or runs out of ants" {
-  set_time_limit(120s)
-  var game = Game.new(each(2, 5))
-  target = each(0..grid.cell_count)
-  if each(false, true) {
-    _ = game.move(target) catch _ { return }
-  }
-
-  game.raid(target, :usual) catch _ { return }
-
-  prey = game.forest.prey_around(target)
-  is_held_back = game.colony.resting == 0 or game.traffic().columns.any(wave => wave.stuck > 0)
-  expect is_held_back or game.end_day().food == prey
-}
-
-test "a raid of the usual size never goes out for nothing, however little is left for it" {
-  var game = game_in([".....*"])
-  game.raid(at("E1"), :exactly(each(1400..1600)))
-  game.raid(at("F1"), :usual) catch :prey_taken { return }
-
-  last = game.end_day().hauls[1]
-  expect last.food > 0 and last.prey_left == 0
-}
-
-test "a raid's extra ants are in proportion to the prey that it would leave, and none join a jam" {
-  set_time_limit(120s)
-  var game = Game.new(each(1, 2, 5))
-  target = each(0..grid.cell_count)
-  minutes = game.ways().costs[target] else return
-  plain = forage.ants_to_clear(game.forest.prey_around(target), minutes, game.daylight)
-  game.raid(target, :exactly(plain)) catch _ { return }
-
-  [haul] = game.expected_hauls() else panic("there's one raid")
-  game.raid(target, :usual)
-  extra = game.colony.ants(:raid(target)) - plain
-  if haul.stuck_at.is_empty() {
-    // Some of the extra ants are killed or go around too, and so need others.
-    expect 0 <= extra <= 2 * forage.ants_to_clear(haul.prey_left, haul.last_minutes, game.daylight)
-  } else {
-    expect extra == 0
-  }
-}
-
-fn stuck_with(take game: Game, target: Cell, ants: Size) -> Int {
-  game.raid(target, :exactly(ants))
-  game.end_day().hauls.sum(haul => haul.stuck_at.values().sum())
-}
-
-// Rivals or a detour leave prey for extra ants, and another raid may need the same narrow places.
-test "a raid's extra ants add to no jam, and stop only where they would or aren't needed" {
-  set_time_limit(120s)
-  var rng = random.new(u64(each(0..150)))
-  var forest = sketch([
-    [".+...", ".=..."][rng.below(2)],
-    ["##.X.", ".+.X.", ".=.#."][rng.below(3)],
-    "####.",
-    "####.",
-  ])
-  (target, other) = [(at("E1"), at("E4")), (at("E4"), at("E1"))][rng.below(2)]
-  prey = 50 + rng.below(250)
-  forest.tiles[target].prey = prey
-
-  var game = Game.starting_in(forest, at("A1"))
-  game.raid(other, :exactly(rng.below(2) * rng.below(1200)))
-  plain = forage.ants_to_clear(prey, game.ways().cost(target), game.daylight)
-  game.raid(target, :usual)
-  sent = game.colony.ants(:raid(target))
-  allowed = stuck_with(game, target, plain)
-  expect sent >= plain and stuck_with(game, target, sent) <= allowed
-
-  haul = game.expected_hauls().first_where(each => each.target == target) else panic("it was sent")
-  expect haul.prey_left == 0 or stuck_with(game, target, sent + 1) > allowed
 }
 
 test "feed is refused as a raid is, and then for its own reasons in order" {

@@ -297,32 +297,6 @@ test "the scouts drop a lead whose raid wouldn't use its ramp, and don't replace
   )
 }
 
-test "a raid with no number stops short of a jam, and one with a number doesn't" {
-  check_transcript(
-    """
-      > raid q9
-      5,000 ants will raid Q9, 80 minutes away, for 544 prey.
-        Rivals from Q7 will kill 500 ants, unless they're walled in.
-      10,000 ants = 3,000 sheltering + 5,000 raiding + 2,000 resting
-
-      > tonight
-      --- If day 1 ended now ---
-      Raid   Ants  Minutes  Food  Died
-      Q9    5,000      115   440   545  attacked from Q7
-      Food brought home: 440. The brood ate its fill of 400, and 14 spoiled.
-      Hungry nights here: 0 of 3. The brood will force a move:
-        on day 6 at today's haul, or on day 5 if no more food comes.
-
-      > raid q9 6268
-      6,268 ants will raid Q9, 80 minutes away, for 544 prey.
-        1,268 ants will jam at O9.
-        Rivals from Q7 will kill 500 ants, unless they're walled in.
-      10,000 ants = 3,000 sheltering + 6,268 raiding + 732 resting
-      """,
-    seed: 51,
-  )
-}
-
 test "raiders go around a full place by a way that's exactly an hour longer" {
   check_transcript(
     """

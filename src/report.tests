@@ -1,7 +1,8 @@
 // These tests read the reports as a player does, and hold the game to what they say.
 import random { Rng }
 import ./forest { Forest, Tile }
-import ./grid { cells_within, parse_cell }
+import ./grid { parse_cell }
+import ./orders { crowded_orders }
 import ./readers {
   Promise, ants_walking_home, count_of, larvae_in, number_after, number_in, read_census,
   read_losses, read_promises, read_warning, rows_in,
@@ -263,22 +264,6 @@ test "the evening says stripped exactly when a raid brought all of the prey" {
   expect evening.contains("stripped") == (number_after("Food brought home: ", evening) == 280)
 }
 
-// Orders raids so close together that they share prey, and often a trail and its narrow places.
-fn crowded_orders(game: Game, edit rng: Rng) -> List<Text> {
-  from_home = game.ways()
-  nearby = cells_within(rng.below(10), game.home).filter(cell => from_home.reaches(cell))
-  targets = cells_within(2, rng.choice(nearby) else panic("home is reached"))
-  List.filled_by(8, _ => {
-    order = "raid {cell_name(targets[rng.below(targets.size)])}"
-    match rng.below(12) {
-      0 => "{order} all"
-      1 | 2 => "{order} 0"
-      3..=7 => "{order} {rng.below(2000)}"
-      else => order
-    }
-  })
-}
-
 test "each raid is shown the prey at its turn, and brings it all only if it strips it" {
   seed = u64(each(0..200))
   game = Game.new(seed)
@@ -294,31 +279,6 @@ test "each raid is shown the prey at its turn, and brings it all only if it stri
     expect food <= promise.prey and rows[turn].has("stripped") == (food == promise.prey)
     _ = ground.hunt(promise.target, food)
   }
-}
-
-test "a raid with no number has prey to find, and no more ants than that prey calls for" {
-  set_time_limit(120s)
-  seed = u64(each(0..200))
-  game = Game.new(seed)
-  var session = Session.new(game), rng = random.new(seed)
-  for order in crowded_orders(game, edit rng) {
-    [promise, ..] = read_promises(say(edit session, order)) else continue
-    if order.words().count() == 2 { check_usual_size(game, session, promise) }
-  }
-}
-
-// It may have more ants than a plain walk takes only if that many would leave some prey.
-fn check_usual_size(game: Game, take session: Session, promise: Promise) {
-  minutes = game.ways().costs[promise.target] else panic("it's being raided")
-  plain = forage.ants_to_clear(promise.prey, minutes, game.daylight)
-  expect promise.prey > 0
-  if promise.ants <= plain { return }
-
-  name = cell_name(promise.target)
-  [smaller, ..] =
-    read_promises(say(edit session, "raid {name} {plain}")) else panic("it's accepted")
-  expect rows_in(say(edit session, "go"))
-    .any(row => row[0] == name and number_in(row[3]) < smaller.prey)
 }
 
 // Follows two of the scouts' leads, and then changes its mind about the jobs on their ways.

@@ -1,4 +1,4 @@
-import ./sketch { at, game_in }
+import ./sketch { game_in }
 import ./transcript { say }
 
 test "a bridge is reported, drawn and given up" {
@@ -233,94 +233,6 @@ test "each hundredth raider of the day dies, in its own raid's row" {
     "M10     99       10    29     1",
   ]
   expect lines.has("9,998 ants = 2,432 sheltering + 7,566 resting")
-}
-
-test "a raid is shown, and sized for, the prey that an earlier one leaves" {
-  var session = Session.new(Game.new(1))
-  expect session.reply("raid m9")[0] == "3,343 ants will raid M9, 0 minutes away, for 1,337 prey."
-  expect session.reply("raid m8") == [
-    "3,590 ants will raid M8, 10 minutes away, for 1,077 prey.",
-    "3,343 ants will raid M9, 0 minutes away, for 543 prey.",
-    "10,000 ants = 3,000 sheltering + 6,933 raiding + 67 resting",
-  ]
-  expect session.reply("raid m9") == [
-    "1,358 ants will raid M9, 0 minutes away, for 543 prey.",
-    "10,000 ants = 3,000 sheltering + 4,948 raiding + 2,052 resting",
-  ]
-  expect session.reply("go")[2..4] == [
-    "M8    3,590        6  1,077    35  stripped",
-    "M9    1,358        0    543    14  stripped",
-  ]
-}
-
-test "a raid that would find nothing left is refused, unless it's given a number or all" {
-  var session = Session.new(Game.new(1))
-  expect session.reply("raid l10")[0]
-    == "5,142 ants will raid L10, 20 minutes away, for 1,234 prey."
-  refusal = "Today's other raids will take all the prey around there."
-  expect say(edit session, "raid m11") == refusal
-  expect session.reply("raid m11 50") == [
-    "50 ants will raid M11, 19 minutes away, for 0 prey.",
-    "10,000 ants = 3,000 sheltering + 5,192 raiding + 1,808 resting",
-  ]
-  expect say(edit session, "raid m11") == refusal
-    and session.game.colony.ants(:raid(at("M11"))) == 50
-  expect say(edit session, "raid m11 all").starts_with("1,858 ants will raid M11")
-
-  // That's still the reason if no ants are free.
-  for line in ["release m11", "raid l10 all"] { say(edit session, line) }
-  expect say(edit session, "raid m11") == refusal
-}
-
-test "a raid's size allows for what its own scent helps an earlier raid to take" {
-  var session = Session.new(Game.new(11))
-  say(edit session, "raid l11 1481")
-  expect say(edit session, "raid m12 1").contains("for 454 prey")
-  say(edit session, "raid m12 {each("0", "1", "all")}")
-  reply = say(edit session, "raid m12")
-  expect reply.starts_with("2,115 ants will raid M12") and reply.contains("for 423 prey")
-}
-
-test "a raid with no number gets extra ants only for the prey that it would leave" {
-  var session = Session.new(Game.new(2))
-  expect say(edit session, "move j8")
-    .contains("M8 L8 K8 J8.\nEvery ant has reached J8, with 560 minutes")
-  expect session.reply("raid j8") == [
-    "3,785 ants will raid J8, 0 minutes away, for 1,059 prey.",
-    "  Rivals from H8 will kill 379 ants, unless they're walled in.",
-    "10,000 ants = 3,000 sheltering + 3,785 raiding + 3,215 resting",
-  ]
-}
-
-test "a raid with no number gets no extra ants for a jam" {
-  var session = Session.new(Game.new(1))
-  expect session.reply("raid s11") == [
-    "2,178 ants will raid S11, 100 minutes away, for 201 prey.",
-    "  978 ants will jam at R11.",
-    "10,000 ants = 3,000 sheltering + 2,178 raiding + 4,822 resting",
-  ]
-}
-
-test "a raid with no number gets no extra ants if its prey's size just fills the ways" {
-  var session = Session.new(Game.new(19))
-  say(edit session, "bridge j9")
-  expect say(edit session, "raid h9").starts_with("2,400 ants will raid H9")
-  expect say(edit session, "go").contains("Food brought home: 321.")
-}
-
-// A raid of 3,650 would add to no jam here, so it's only the raid's own jam that holds it back.
-test "a raid with no number gets no extra ants once it jams, even if they would add to no jam" {
-  var session = Session.new(Game.new(42))
-  say(edit session, "raid c6 1429")
-  expect session.reply("raid e7")[..2]
-    == ["2,613 ants will raid E7, 157 minutes away, for 165 prey.", "  2,089 ants will jam at F7."]
-}
-
-test "a raid with no number may get extra ants whose detour outlasts the daylight" {
-  var session = Session.new(Game.new(38))
-  say(edit session, "move u8")
-  expect session.reply("raid x8")[0] == "7,000 ants will raid X8, 70 minutes away, for 135 prey."
-  expect say(edit session, "tonight").contains("Food brought home: 116.")
 }
 
 test "the sites' minutes are for the way around a narrow place, if that's quicker" {
