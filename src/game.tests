@@ -4,6 +4,9 @@ fn Game.bridge(edit self, name: Str, amount: Amount = :usual) -> ignorable List<
   @build(:bridge, at(name), amount).map(walk => walk.from)
 }
 
+// Adds resting ants. Other files' tests can't reach the colony to do that.
+pub fn add_workers(edit game: Game, workers: Size) { game.colony.hatch(workers) }
+
 test "a bridge takes its ants from the resting ones" {
   var game = game_in([".~."])
   resting = game.colony.resting
@@ -279,36 +282,6 @@ test "a forced move goes around too, while its crews take their shortest walks" 
   journey = game.end_day().forced_march else panic("the brood is hungry")
   expect journey == ordered.move(at("E1")) and journey.minutes == 120 + 100
   expect journey.crews[0].trail == [at("B1"), at("C1"), at("D1"), at("E1")]
-}
-
-test "feed is refused as a raid is, and then for its own reasons in order" {
-  var game = game_in(["**~*", ".", ".", ".", "."])
-  expect game.feed(at("A5")) fails :adds_no_food
-  game.raid(at("A1"), :all)
-  expect game.feed(at("C1")) fails :not_open_ground
-  expect game.feed(at("D1")) fails :no_way_there
-  expect game.feed(at("A5")) fails :already_fed
-
-  game.raid(at("A1"), :exactly(999))
-  game.shelter(:all)
-  expect game.feed(at("A5")) fails :too_few_ants(0)
-  expect game.feed(at("A1")) == 1 and game.colony.ants(:raid(at("A1"))) == 998
-}
-
-test "a forced move or a lack of daylight is feed's first reason" {
-  var game = game_in([".=..*"])
-  game.colony.hatch(20_000)
-  for _ in 0..3 { _ = game.end_day() }
-  expect game.feed(at("B1")) fails :must_move
-  _ = game.move(at("E1"))
-  expect game.feed(at("B1")) fails :no_daylight
-}
-
-test "feed isn't put off by a jam that's there without it" {
-  var game = game_in(["*+..*", "*"])
-  game.raid(at("E1"), :exactly(3000))
-  expect game.feed(at("A1")) == 0 and game.colony.ants(:raid(at("E1"))) == 3000
-  expect game.end_day().food == 400
 }
 
 // A march over the vine leaves 280 minutes, which is just one trip to a square 110 minutes away.

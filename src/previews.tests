@@ -1,4 +1,4 @@
-// Plans the night's meal as a player does, and holds the game to what it showed.
+// `tonight` and `try`, which show what would happen and change nothing.
 import random { Rng }
 import ./game { Game }
 import ./grid { cell_count, cell_name }
@@ -33,257 +33,6 @@ test "tonight shows the evening that go then gives, whatever happens in it" {
   }
 
   expect season.any(line => line.starts_with(event))
-}
-
-test "a hungry night is foreseen, and feed sends just enough to prevent it" {
-  check_transcript("""
-    > tonight
-    --- If day 1 ended now ---
-    Food brought home: 0. The brood got 0 of the 400 it needed.
-    Larvae lost to hunger: 1,000.
-    Hungry nights here: 1 of 3. The brood will force a move:
-      on day 4 at today's haul, or on day 4 if no more food comes.
-
-    > feed m9
-    1,000 ants will raid M9, 0 minutes away, for 1,337 prey.
-    The brood will be fed tonight.
-    10,000 ants = 3,000 sheltering + 1,000 raiding + 6,000 resting
-
-    > tonight
-    --- If day 1 ended now ---
-    Raid   Ants  Minutes  Food  Died
-    M9    1,000        0   400    10
-    Food brought home: 400. The brood ate its fill of 400, and 0 spoiled.
-    Hungry nights here: 0 of 3. The brood will force a move:
-      on day 5 at today's haul, or on day 5 if no more food comes.
-
-    > go
-    --- Evening of day 1 ---
-    Raid   Ants  Minutes  Food  Died
-    M9    1,000        0   400    10
-    Food brought home: 400. The brood ate its fill of 400, and 0 spoiled.
-    Hungry nights here: 0 of 3. The brood will force a move:
-      on day 5 at today's haul, or on day 5 if no more food comes.
-
-    --- Day 2 of 36, at M9 ---
-    4,000 larvae hatch on day 12. They need 440 food tonight, and 0 is stored.
-    9,990 ants = 3,000 sheltering + 6,990 resting
-    """)
-}
-
-test "feed replaces a raid, and counts the other raids and the stored food" {
-  check_transcript("""
-    > raid m9
-    3,343 ants will raid M9, 0 minutes away, for 1,337 prey.
-    10,000 ants = 3,000 sheltering + 3,343 raiding + 3,657 resting
-
-    > feed m8
-    The brood will be fed without that raid.
-
-    > feed m9
-    1,000 ants will raid M9, 0 minutes away, for 1,337 prey.
-    The brood will be fed tonight.
-    10,000 ants = 3,000 sheltering + 1,000 raiding + 6,000 resting
-
-    > raid m9 1500
-    1,500 ants will raid M9, 0 minutes away, for 1,337 prey.
-    10,000 ants = 3,000 sheltering + 1,500 raiding + 5,500 resting
-
-    > go
-    --- Evening of day 1 ---
-    Raid   Ants  Minutes  Food  Died
-    M9    1,500        0   600    15
-    Food brought home: 600. The brood ate its fill of 400, and 67 spoiled.
-    Hungry nights here: 0 of 3. The brood will force a move:
-      on day 11 at today's haul, or on day 5 if no more food comes.
-
-    --- Day 2 of 36, at M9 ---
-    4,000 larvae hatch on day 12. They need 440 food tonight, and 133 is stored.
-    9,985 ants = 3,000 sheltering + 6,985 resting
-
-    > feed m10
-    1,011 ants will raid M10, 10 minutes away, for 673 prey.
-    The brood will be fed tonight.
-    9,985 ants = 3,000 sheltering + 1,011 raiding + 5,974 resting
-
-    > go
-    --- Evening of day 2 ---
-    Raid   Ants  Minutes  Food  Died
-    M10   1,011        9   307    10
-    Food brought home: 307. The brood ate its fill of 440, and 0 spoiled.
-    Hungry nights here: 0 of 3. The brood will force a move:
-      on day 6 at today's haul, or on day 6 if no more food comes.
-
-    --- Day 3 of 36, at M9 ---
-    4,000 larvae hatch on day 12. They need 480 food tonight, and 0 is stored.
-    9,975 ants = 3,000 sheltering + 6,975 resting
-    """)
-}
-
-test "feed fills a bridge and no more, and a second raid makes up the rest" {
-  check_transcript("""
-    > bridge h9
-    The bridge at H9 has 400 ants. It takes 2,400 raiders a day.
-    10,000 ants = 3,000 sheltering + 400 in bridges + 6,600 resting
-
-    > feed f9
-    2,400 ants will raid F9, 70 minutes away, for 551 prey.
-    The brood will still be 70 food short.
-    10,000 ants = 3,000 sheltering + 400 in bridges + 2,400 raiding + 4,200 resting
-
-    > feed m9
-    175 ants will raid M9, 0 minutes away, for 1,337 prey.
-    The brood will be fed tonight.
-    10,000 ants = 3,000 sheltering + 400 in bridges + 2,575 raiding + 4,025 resting
-
-    > tonight
-    --- If day 1 ended now ---
-    Raid   Ants  Minutes  Food  Died
-    F9    2,400       42   330    24
-    M9      175        0    70     1
-    Food brought home: 400. The brood ate its fill of 400, and 0 spoiled.
-    Hungry nights here: 0 of 3. The brood will force a move:
-      on day 5 at today's haul, or on day 5 if no more food comes.
-    """)
-}
-
-test "feed is refused where it would only jam, or isn't needed" {
-  check_transcript("""
-    > feed s11
-    1,200 ants will raid S11, 100 minutes away, for 201 prey.
-    The brood will still be 283 food short.
-    10,000 ants = 3,000 sheltering + 1,200 raiding + 5,800 resting
-
-    > feed s10
-    A raid there would only jam, or add no food.
-
-    > feed h9
-    That has to be open ground.
-
-    > feed m9 500
-    That order has too many words. Type help to see how it goes.
-
-    > raid n3 all
-    5,800 ants will raid N3, 70 minutes away, for 1,148 prey.
-    1,200 ants will raid S11, 99 minutes away, for 201 prey.
-    10,000 ants = 3,000 sheltering + 7,000 raiding + 0 resting
-
-    > feed m9
-    The brood will be fed without that raid.
-
-    > tonight
-    --- If day 1 ended now ---
-    Raid   Ants  Minutes  Food  Died
-    N3    5,800       42   874    58
-    S11   1,200       78   120    12
-    Food brought home: 994. The brood ate its fill of 400, and 198 spoiled.
-    Hungry nights here: 0 of 3. The brood will force a move:
-      on day 31 at today's haul, or on day 5 if no more food comes.
-    """)
-}
-
-test "feed strips thin ground with the fewest ants, and tonight warns of the rain" {
-  check_transcript("""
-    > raid m9
-    3,343 ants will raid M9, 0 minutes away, for 1,337 prey.
-    10,000 ants = 3,000 sheltering + 3,343 raiding + 3,657 resting
-
-    > go
-    --- Evening of day 1 ---
-    Raid   Ants  Minutes   Food  Died
-    M9    3,343        0  1,337    33  stripped
-    Food brought home: 1,337. The brood ate its fill of 400, and 313 spoiled.
-    Hungry nights here: 0 of 3. The brood will force a move:
-      not this season at today's haul, or on day 6 if no more food comes.
-
-    --- Day 2 of 36, at M9 ---
-    4,000 larvae hatch on day 12. They need 440 food tonight, and 624 is stored.
-    9,967 ants = 3,000 sheltering + 6,967 resting
-
-    > go
-    --- Evening of day 2 ---
-    Food brought home: 0. The brood ate its fill of 440, and 62 spoiled.
-    Hungry nights here: 0 of 3. The brood will force a move:
-      on day 6 at today's haul, or on day 6 if no more food comes.
-
-    --- Day 3 of 36, at M9 ---
-    4,000 larvae hatch on day 12. They need 480 food tonight, and 122 is stored.
-    9,967 ants = 3,000 sheltering + 6,967 resting
-
-    > feed j10
-    1,941 ants will raid J10, 40 minutes away, for 817 prey.
-    The brood will be fed tonight.
-    9,967 ants = 3,000 sheltering + 1,941 raiding + 5,026 resting
-
-    > go
-    --- Evening of day 3 ---
-    Raid   Ants  Minutes  Food  Died
-    J10   1,941       28   358    19
-    Food brought home: 358. The brood ate its fill of 480, and 0 spoiled.
-    Hungry nights here: 0 of 3. The brood will force a move:
-      on day 7 at today's haul, or on day 7 if no more food comes.
-
-    --- Day 4 of 36, at M9 ---
-    4,000 larvae hatch on day 12. They need 520 food tonight, and 0 is stored.
-    9,948 ants = 3,000 sheltering + 6,948 resting
-
-    > feed m10
-    1,072 ants will raid M10, 9 minutes away, for 340 prey.
-    The brood will still be 180 food short.
-    9,948 ants = 3,000 sheltering + 1,072 raiding + 5,876 resting
-
-    > go
-    --- Evening of day 4 ---
-    Raid   Ants  Minutes  Food  Died
-    M10   1,072        7   340    10  stripped
-    Food brought home: 340. The brood got 340 of the 520 it needed.
-    Larvae lost to hunger: 346.
-    Hungry nights here: 1 of 3. The brood will force a move:
-      on day 7 at today's haul, or on day 7 if no more food comes.
-
-    --- Day 5 of 36, at M9 ---
-    3,654 larvae hatch on day 12. They need 512 food tonight, and 0 is stored.
-    9,938 ants = 2,740 sheltering + 7,198 resting
-    It will rain tomorrow.
-
-    > bridge j12
-    The bridge at J12 has 600 ants. It takes 3,600 raiders a day.
-    9,938 ants = 2,740 sheltering + 600 in bridges + 6,598 resting
-
-    > ramp k13
-    The ramp at K13 has 200 ants. It takes 2,200 raiders a day.
-    9,938 ants = 2,740 sheltering + 600 in bridges + 200 in ramps + 6,398 resting
-
-    > tonight
-    --- If day 5 ended now ---
-    Food brought home: 0. The brood got 0 of the 512 it needed.
-    Larvae lost to hunger: 913.
-    The streams are rising, and the outlying crews leave while they can.
-    The ramp at K13 comes apart, and 200 ants walk home.
-    Hungry nights here: 2 of 3. The brood will force a move:
-      on day 7 at today's haul, or on day 7 if no more food comes.
-
-    > jobs
-    The shelter has 2,740 ants, and the brood will be warm.
-    The bridge at J12 has 600 ants. It takes 3,600 raiders a day.
-    The ramp at K13 has 200 ants. It takes 2,200 raiders a day.
-    9,938 ants = 2,740 sheltering + 600 in bridges + 200 in ramps + 6,398 resting
-
-    > go
-    --- Evening of day 5 ---
-    Food brought home: 0. The brood got 0 of the 512 it needed.
-    Larvae lost to hunger: 913.
-    The streams are rising, and the outlying crews leave while they can.
-    The ramp at K13 comes apart, and 200 ants walk home.
-    Hungry nights here: 2 of 3. The brood will force a move:
-      on day 7 at today's haul, or on day 7 if no more food comes.
-
-    --- Day 6 of 36, at M9 ---
-    2,741 larvae hatch on day 12. They need 412 food tonight, and 0 is stored.
-    9,938 ants = 2,055 sheltering + 600 in bridges + 7,283 resting
-    Rain has washed the scent away, and bridges need half as many ants again.
-    The bridge at J12 has 600 ants. It needs 900, so it doesn't hold.
-    """)
 }
 
 test "a move and a bridge are tried, and neither is kept" {
