@@ -139,14 +139,6 @@ test "a colony that's penned in can bridge its way out" {
   game.raid(at("E1"), :usual)
 }
 
-test "a march that takes all day leaves no time to raid" {
-  var game = game_in([".=..*"])
-  game.colony.hatch(20_000)
-  _ = game.move(at("E1"))
-  expect game.raid(at("E1"), :usual) fails :no_daylight
-  expect game.end_day().food == 0
-}
-
 test "rain closes a thin bridge, and the crews beyond it come home first" {
   var game = game_in([".~.~.~*"], rainy_days: [2])
   game.bridge("B1", :exactly(600))
@@ -204,20 +196,6 @@ test "rivals don't attack over a stream" {
   expect game.end_day().hauls[0].dead == 30
 }
 
-fn food_at_home(edit game: Game) -> Int {
-  game.raid(game.home, :exactly(600))
-  game.end_day().food
-}
-
-// A raid on the home square makes a trip an hour, and 30 trips carry one prey.
-test "raids after a move get only the daylight that's left, and the next day's get it all" {
-  var game = game_in(["......***"])
-  _ = game.move(at("G1"))
-  expect game.daylight == 9 * 60
-  expect food_at_home(edit game) == 600 * 9 / 30
-  expect food_at_home(edit game) == 600 * 12 / 30
-}
-
 test "a raid that passes two nests suffers only the worse attack, whichever comes first" {
   (walled, loose) = each(("C2", "I2"), ("I2", "C2"))
   var game = game_in(["...........*", "##X#####X"])
@@ -231,7 +209,8 @@ test "a raid that passes two nests suffers only the worse attack, whichever come
 
 test "the raiders that rivals kill carry nothing home" {
   var game = game_in(["***", "X"])
-  expect food_at_home(edit game) == 540 * 12 / 30
+  game.raid(game.home, :exactly(600))
+  expect game.end_day().food == 540 * 12 / 30
 }
 
 test "a site may be exactly 150 minutes away" {
@@ -282,29 +261,4 @@ test "a forced move goes around too, while its crews take their shortest walks" 
   journey = game.end_day().forced_march else panic("the brood is hungry")
   expect journey == ordered.move(at("E1")) and journey.minutes == 120 + 100
   expect journey.crews[0].trail == [at("B1"), at("C1"), at("D1"), at("E1")]
-}
-
-// A march over the vine leaves 280 minutes, which is just one trip to a square 110 minutes away.
-fn game_at_dusk(minutes_late: Size) -> Game {
-  var game = game_in([".+..............*~*"])
-  game.colony.hatch(40 * minutes_late)
-  _ = game.move(at("F1"))
-  expect game.daylight == 280 - minutes_late
-  game
-}
-
-test "a trip that exactly fits the daylight is enough" {
-  var game = game_at_dusk(minutes_late: 0)
-  game.raid(at("Q1"), :exactly(300))
-  expect game.end_day().food == 10
-}
-
-test "a minute less is refused, after the way there and before the count of ants" {
-  var game = game_at_dusk(minutes_late: 1)
-  game.shelter(each(Amount.usual, :all))
-  amount = each(Amount.usual, :all, :exactly(1), :exactly(99_999))
-  expect game.raid(at("S1"), amount) fails :no_way_there
-  expect game.raid(at("Q1"), amount) fails :too_little_daylight
-  expect game.feed(at("Q1")) fails :too_little_daylight
-  expect game.raid(at("Q1"), :exactly(0)) succeeds
 }

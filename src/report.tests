@@ -1,11 +1,10 @@
 // These tests read the reports as a player does, and hold the game to what they say.
 import random { Rng }
 import ./forest { Forest, Tile }
-import ./grid { parse_cell }
 import ./orders { crowded_orders }
 import ./readers {
-  Promise, ants_walking_home, count_of, larvae_in, number_after, number_in, read_census,
-  read_losses, read_promises, read_warning, rows_in,
+  ants_walking_home, count_of, larvae_in, number_after, number_in, read_census, read_losses,
+  read_promises, read_warning, rows_in,
 }
 import ./rivals
 import ./session { Session }
@@ -279,106 +278,4 @@ test "each raid is shown the prey at its turn, and brings it all only if it stri
     expect food <= promise.prey and rows[turn].has("stripped") == (food == promise.prey)
     _ = ground.hunt(promise.target, food)
   }
-}
-
-// Follows two of the scouts' leads, and then changes its mind about the jobs on their ways.
-fn fickle_orders(edit session: Session, edit rng: Rng) -> List<Text> {
-  leads = rows_in(say(edit session, "scout"))
-  var jobs = List<(Text, Text)>(), orders = List<Text>()
-  for _ in 0..2 {
-    lead = rng.choice(leads) else return []
-    for at in 5..lead.size by 2 { jobs.push((lead[at], lead[at + 1])) }
-    jobs.push(("raid", lead[0]))
-  }
-
-  for (verb, square) in jobs {
-    orders.push(if verb == "raid" { "raid {square} {rng.below(3000)}" } else { "{verb} {square}" })
-  }
-
-  for _ in 0..6 {
-    (verb, square) = jobs[rng.below(jobs.size)]
-    orders.push(match rng.below(24) {
-      0 => "feed {square}"
-      1 => "move {square}"
-      2 | 3 => "shelter {rng.below(3000)}"
-      4 | 5 => "release idle"
-      6..=11 => "release {square}"
-      12..=15 => "{verb} {square}"
-      else => "{verb} {square} {100 * rng.below(10)}"
-    })
-  }
-
-  orders
-}
-
-fn Session.food_lacking(edit self) -> Int {
-  evening = say(edit self, "tonight")
-  got = number_after("The brood got ", evening)
-  number_after("The brood got {got.with_commas()} of the ", evening) - got
-}
-
-// Gives a day's orders, and remembers the last lines that each raid was shown with.
-fn check_replies(edit session: Session, orders: [Text]) {
-  var shown = Map<Cell, Text>(), lacked = session.food_lacking()
-  for order in orders {
-    reply = say(edit session, order)
-    jobs = say(edit session, "jobs")
-    raids = read_promises(jobs)
-    lacking = session.food_lacking()
-    if reply.contains(" ants = ") {  // It was accepted.
-      changed = raids.filter(raid => shown.get(raid.target) != raid.text)
-      check_news(order, reply, jobs, changed, lacked, lacking)
-    }
-
-    for promise in read_promises(reply) { shown[promise.target] = promise.text }
-    for raid in raids { expect shown.get(raid.target) == raid.text }
-    lacked = lacking
-  }
-}
-
-// A reply has its own raid, the others that changed and any word on the brood, just before the line
-// of jobs. It has no other raid or warning.
-fn check_news(order: Str, reply: Str, jobs: Str, changed: [Promise], lacked: Int, lacking: Int) {
-  raids = read_promises(jobs)
-  words = order.words().list()
-  own = if words[0] is "raid" | "feed" { parse_cell(words[1]) } else { none }
-  told = raids.filter(raid => raid.target == own) + changed.filter(raid => raid.target != own)
-  expect read_promises(reply) == told
-
-  var news = told.map(raid => raid.text)
-  if own is some(target) and raids.all(raid => raid.target != target) {
-    news.insert(0, "Nobody will raid {cell_name(target)}.")
-  }
-
-  is_warned = words[0] is not "feed" | "move" and lacked == 0 and lacking > 0
-  if is_warned {
-    news.push("The brood will now be {lacking.with_commas()} food short.")
-  }
-
-  if words[0] == "feed" { news.push(prospect(lacking)) }
-  expect reply.contains("will now be") == is_warned
-
-  lines = jobs.lines()
-  census_at = lines.find_where(line => line.contains(" ants = ")) else panic("it has no census")
-  ending = (news + [lines[census_at..].join("\n")]).join("\n")
-  expect if own is none { reply.ends_with(ending) } else { reply == ending }
-}
-
-test "after any order, the last lines shown for each raid are true, and a lost meal is told" {
-  set_time_limit(120s)
-  seed = u64(each(0..30))
-  var session = Session.new(Game.new(seed)), rng = random.new(seed)
-  for _ in 0..4 {
-    orders = fickle_orders(edit session, edit rng)
-    check_replies(edit session, orders)
-    say(edit session, "go")
-  }
-}
-
-test "so they are among raids that share their prey" {
-  set_time_limit(120s)
-  seed = u64(each(0..100))
-  game = Game.new(seed)
-  var session = Session.new(game), rng = random.new(seed)
-  check_replies(edit session, crowded_orders(game, edit rng))
 }

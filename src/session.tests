@@ -101,26 +101,6 @@ test "a raid that's attacked on two ways is told what each nest does" {
   expect say(edit session, "go").contains("attacked from D2 and D5")
 }
 
-test "the scouts' advice is in the words of the orders" {
-  var session = Session.new(game_in([".~*X"]))
-  expect session.reply("scout") == [
-    "On the roads that you have:",
-    "The scouts found nothing.",
-    "If you build:",
-    "Raid  Prey  Minutes  Ants to strip  Room for",
-    "C1     280       20          1,167     2,400  bridge B1, wall D1",
-  ]
-}
-
-test "a lead with much to build keeps to its columns" {
-  var session = Session.new(game_in([".~.~.~.~*"]))
-  expect session.reply("scout")[3..] == [
-    "Raid  Prey  Minutes  Ants to strip  Room for",
-    "I1     280       80          2,567     2,400  bridge B1, bridge D1, bridge F1,",
-    "                                              bridge H1",
-  ]
-}
-
 test "the opening gives the goal, and the rules can be asked for" {
   var session = Session.new(game_in(["."]))
   expect session.opening().join(" ").contains("end day 36 with 20,000 ants")

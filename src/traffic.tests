@@ -2,6 +2,7 @@ import random
 import ./game { Game }
 import ./grid { cells_where }
 import ./sketch { at, sketch }
+import ./transcript { check_transcript }
 
 fn raid_on(forest: Forest, target: Str, ants: Size, bridge: Str = "A1", crew: Size = 0) -> Traffic {
   var colony = Colony.new(20_000)
@@ -71,7 +72,7 @@ test "raiders take the quickest way with room, and jam only if there's none with
   check_ways(with_random_raids(u64(each(0..200))))
 }
 
-test "so they do where old scent makes the ways around just about an hour longer" {
+test "raiders jam only if they must, where old scent makes a detour just about an hour longer" {
   var rng = random.new(u64(each(0..100)))
   var forest = sketch([each(".+.", ".=."), ".#.", each(".#.", ".+."), ".#.", "..."])
   for edit tile in forest.tiles { tile.scent = rng.below(51) }
@@ -129,4 +130,37 @@ fn quickest_with_room(
   }
 
   ways.cheapest(game.home, tolls).costs[target]
+}
+
+test "raiders go around a full place by a way that's exactly an hour longer" {
+  check_transcript(
+    """
+      > raid s8 1200
+      1,200 ants will raid S8, 130 minutes away, for 318 prey.
+      10,000 ants = 3,000 sheltering + 1,200 raiding + 5,800 resting
+
+      > tonight
+      --- If day 1 ended now ---
+      Raid   Ants  Minutes  Food  Died
+      S8    1,200      164    91    12
+      Food brought home: 91. The brood got 91 of the 400 it needed.
+      Larvae lost to hunger: 772.
+      Hungry nights here: 1 of 3. The brood will force a move:
+        on day 4 at today's haul, or on day 4 if no more food comes.
+
+      > raid s8 2400
+      2,400 ants will raid S8, 130 minutes away, for 318 prey.
+      10,000 ants = 3,000 sheltering + 2,400 raiding + 4,600 resting
+
+      > tonight
+      --- If day 1 ended now ---
+      Raid   Ants  Minutes  Food  Died
+      S8    2,400      178   154    24
+      Food brought home: 154. The brood got 154 of the 400 it needed.
+      Larvae lost to hunger: 615.
+      Hungry nights here: 1 of 3. The brood will force a move:
+        on day 4 at today's haul, or on day 4 if no more food comes.
+      """,
+    seed: 30,
+  )
 }
