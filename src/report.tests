@@ -203,7 +203,7 @@ test "each jam and each nest is foretold with its own ants, and named in the eve
   check_losses(game, target)
 }
 
-test "so are the two jams of a raid that other raids draw onto a second way" {
+test "both jams are foretold and named, when other raids draw a raid onto a second way" {
   var game = Game.new(5125)
   game.shelter(:exactly(0))
   game.raid(at("H4"), :exactly(1036))

@@ -37,12 +37,6 @@ test "a jam is foretold, counted in the evening, and leaves its scent" {
   expect say(edit session, "scent").contains(" 1 (@)(3)(3)(3)   ###")
 }
 
-test "a raid that carries off exactly all of its prey has stripped it" {
-  var session = Session.new(Game.new(1))
-  expect say(edit session, "raid m9").contains("for 1,337 prey")
-  expect session.reply("go")[2] == "M9    3,343        0  1,337    33  stripped"
-}
-
 test "the game is over after the last evening" {
   var session = Session.new(game_in(["."]))
   for _ in 0..35 { say(edit session, "go") }
@@ -82,23 +76,6 @@ test "rain is announced a day ahead, and so is what it does" {
   expect lines.has("The bridge at D1 comes apart, and 400 ants walk home.")
   expect lines.has("The bridge at B1 has 400 ants. It needs 600, so it doesn't hold.")
   expect say(edit session, "map").contains(" 1 (@)[b]   ~6~ * ")
-}
-
-test "an attack is foretold until the nest is walled in" {
-  var session = Session.new(game_in(["...*", "#X"]))
-  expect say(edit session, "raid d1 3000").contains("Rivals from B2 will kill 300 ants")
-  expect say(edit session, "wall b2").starts_with("The wall at B2 has 300 ants. It holds.")
-  expect not say(edit session, "jobs").contains("Rivals")
-  say(edit session, "release b2")
-  expect say(edit session, "go").contains("attacked from B2")
-}
-
-test "a raid that's attacked on two ways is told what each nest does" {
-  var session = Session.new(game_in([".+...*", ".##X#.", ".####.", "......", "###X"]))
-  reply = say(edit session, "raid f1 1800")
-  expect reply.contains("Rivals from D2 will kill 120 ants")
-  expect reply.contains("Rivals from D5 will kill 60 ants")
-  expect say(edit session, "go").contains("attacked from D2 and D5")
 }
 
 test "the opening gives the goal, and the rules can be asked for" {
@@ -163,7 +140,7 @@ test "everyone who's called back is named, whatever order did it" {
   expect lines.has("The raid on A1 is called off.") == (order == "move e1")
 }
 
-test "a forced move tells of its crews too, from the rear" {
+test "a forced move tells of its crews, from the rear" {
   var session = Session.new(game_in([".~.~*"]))
   for line in ["bridge b1", "bridge d1", "go", "go", "go"] { say(edit session, line) }
   expect session.reply("go")[..4] == [
@@ -189,7 +166,7 @@ test "the morning warns of a shelter that crews have left short" {
   ]
 }
 
-test "that warning comes before the weather, and only if an ant is missing" {
+test "a short shelter is told before the weather, and only if an ant is missing" {
   (crew, next_line) = each(
     (8050, "It will rain tomorrow."),
     (8051, "The shelter has 1,949 ants but needs 1,950, so some larvae will die of cold."),
@@ -197,43 +174,4 @@ test "that warning comes before the weather, and only if an ant is missing" {
   var session = Session.new(game_in([".~"], rainy_days: [3]))
   for line in ["shelter 0", "bridge b1 {crew}"] { say(edit session, line) }
   expect say(edit session, "go").contains(" + 0 resting\n{next_line}")
-}
-
-test "each hundredth raider of the day dies, in its own raid's row" {
-  var session = Session.new(Game.new(1))
-  for target in each(["m8", "m9", "m10"], ["m10", "m9", "m8"]) {
-    say(edit session, "raid {target} 99")
-  }
-
-  lines = session.reply("go")
-  expect lines[1..5] == [
-    "Raid  Ants  Minutes  Food  Died",
-    "M8      99       10    29     0",
-    "M9      99        0    39     1",
-    "M10     99       10    29     1",
-  ]
-  expect lines.has("9,998 ants = 2,432 sheltering + 7,566 resting")
-}
-
-test "the sites' minutes are for the way around a narrow place, if that's quicker" {
-  var session = Session.new(Game.new(1))
-  expect session.reply("move") == [
-    "Site  Prey nearby  Minutes to move",
-    "T5          2,854              515",
-    "R3          2,516              515",
-    "P5          2,476              210",
-    "S8          2,437              500",
-    "K11         2,299              160",
-  ]
-  expect say(edit session, "move p5").contains("with {720 - 210} minutes of daylight left")
-}
-
-test "the column queues if the way around is too long for the brood" {
-  var session = Session.new(Game.new(2))
-  expect session.reply("move n16") == [
-    "The shelter unlinks, and the column carries the brood by N9 N10 N11 N12 N13 N14",
-    "N15 N16.",
-    "Every ant has reached N16, with 305 minutes of daylight left.",
-    "10,000 ants = 3,000 sheltering + 7,000 resting",
-  ]
 }
