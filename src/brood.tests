@@ -45,7 +45,7 @@ test "whatever happens next, no move comes sooner than the one foretold for no f
 }
 
 // The proof of this rule leaves out a colony that's too small to lay a brood.
-test "nor does it in a colony of under three ants" {
+test "no move comes sooner than foretold in a colony of under three ants" {
   var workers: Size = each(0..fewest_to_lay)
   var brood = Brood { larvae: each(0..6), age: each(0, 9, 10, 11), larder: each(0..4) }
   soonest = brood.nights_until_move(0, workers, 36) else 36
