@@ -77,17 +77,15 @@ Each numbered rule must always hold. Any points below it say how that part of th
       with one that jams.
 
 ## Other rules
-The game tells the player its main rules, which are in src/rules.txt. These are the rest.
+These are the rules that aren't in README.md, or in src/rules.txt, which the game shows the player.
 
 ### The ground
-- A forest needn't be winnable.
 - Ants never step diagonally, and nothing crosses a trunk or a nest of rivals.
 - A square takes 10 minutes to cross if it's open or built on. Bare roots take 25, a vine 30 and a
   bare log 50. Scent saves up to 40% of that, halves each night, and is washed away by rain.
 - In a day, roots take 1,500 raiders, a vine 1,200, a log 1,000 and a stream none. A bridge or a
   ramp adds room for six with each of its ants, but does nothing if it's short of ants that day.
 - Building and releasing take no time.
-- Nothing is saved. The same seed and the same orders give the same game.
 
 ### Raids
 - A raid hunts over open ground only, so its patch stops at a stream, a log or roots.
@@ -95,8 +93,7 @@ The game tells the player its main rules, which are in src/rules.txt. These are 
 - An order gives the minutes of a raid's first wave, and the evening gives those of its last.
 - A jam is named at the full place on its way that's farthest from home. Its raiders take up no room
   on the rest of the trail, lay no scent and meet no rivals.
-- A wave that passes several nests suffers only the worst attack. Rivals attack nobody but raiders.
-- A nest's tenth is rounded up, once for the whole raid.
+- Rivals attack nobody but raiders.
 
 ### The brood
 - The shelter forms again at its full size each dawn and after a move, if enough ants are free.
@@ -114,6 +111,5 @@ The game tells the player its main rules, which are in src/rules.txt. These are 
   out and moved.
 - The scouts choose their leads, and give "Minutes" and "Ants to strip", for a whole day with no
   scent. Their "Prey" takes no account of other raids.
-- A lead's walls, bridges, ramps and "Room for" are for the way that its first raiders would take,
-  with today's scent, as the day's only raid, once the works that it was chosen for are built. An
-  "If you build" row whose way then uses none of those is dropped, and isn't replaced.
+- The way that a lead describes goes by today's scent, once the works that it was chosen for are
+  built. An "If you build" row whose way then uses none of those is dropped, and isn't replaced.

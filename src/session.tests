@@ -1,5 +1,5 @@
 import ./sketch { game_in }
-import ./transcript { say }
+import ./transcript { check_transcript, say }
 
 test "a bridge is reported, drawn and given up" {
   var session = Session.new(game_in([".~.~*"]))
@@ -174,4 +174,51 @@ test "a short shelter is told before the weather, and only if an ant is missing"
   var session = Session.new(game_in([".~"], rainy_days: [3]))
   for line in ["shelter 0", "bridge b1 {crew}"] { say(edit session, line) }
   expect say(edit session, "go").contains(" + 0 resting\n{next_line}")
+}
+
+test "the day in README.md plays as it's shown there" {
+  check_transcript("""
+    > scout
+    On the roads that you have:
+    Raid   Prey  Minutes  Ants to strip  Room for
+    M9    1,337        0          3,343       any
+    J10   1,013       40          5,910       any
+    N3    1,148       70          9,567       any
+    P10     783       40          4,568       any
+    L6      465       40          2,713       any
+    If you build:
+    Raid   Prey  Minutes  Ants to strip  Room for
+    F5    1,197      110         13,965     1,800  bridge H8, wall E5
+    S7      979       80          8,975     4,200  bridge Q7, wall T6
+    C10   1,083      110         12,635     2,400  bridge H9
+    D7    1,007      110         11,749     1,800  bridge H8, wall E5
+    U5    1,001      140         14,181     1,200  ramp O5, wall T6
+
+    > bridge h9
+    The bridge at H9 has 400 ants. It takes 2,400 raiders a day.
+    10,000 ants = 3,000 sheltering + 400 in bridges + 6,600 resting
+
+    > feed f9
+    2,400 ants will raid F9, 70 minutes away, for 551 prey.
+    The brood will still be 70 food short.
+    10,000 ants = 3,000 sheltering + 400 in bridges + 2,400 raiding + 4,200 resting
+
+    > feed m9
+    175 ants will raid M9, 0 minutes away, for 1,337 prey.
+    The brood will be fed tonight.
+    10,000 ants = 3,000 sheltering + 400 in bridges + 2,575 raiding + 4,025 resting
+
+    > go
+    --- Evening of day 1 ---
+    Raid   Ants  Minutes  Food  Died
+    F9    2,400       42   330    24
+    M9      175        0    70     1
+    Food brought home: 400. The brood ate its fill of 400, and 0 spoiled.
+    Hungry nights here: 0 of 3. The brood will force a move:
+      on day 5 at today's haul, or on day 5 if no more food comes.
+
+    --- Day 2 of 36, at M9 ---
+    4,000 larvae hatch on day 12. They need 440 food tonight, and 0 is stored.
+    9,975 ants = 3,000 sheltering + 400 in bridges + 6,575 resting
+    """)
 }
