@@ -68,7 +68,7 @@ fewest that will feed the brood tonight.
     10,000 ants = 3,000 sheltering + 400 in bridges + 2,575 raiding + 4,025 resting
 
 The bridge has room for only 2,400 raiders, so a second raid, at home on M9, makes up the rest of
-the meal. Each reply ends with the *line of jobs*, which shows what the whole colony is doing.
+the meal. These replies end with the *line of jobs*, which shows what the whole colony is doing.
 
 **Finally, end the day.** If you'd like to look first, `tonight` shows the evening that `go` would
 bring, and `try release h9; feed m9` plays those orders out without keeping them.
@@ -137,8 +137,8 @@ before it's put into words.
 - If the day ends straight after `feed`, the brood lacks just the food that `feed` worked out.
 - Going by the food and the jams that were counted for each size, `feed` sends the fewest ants that
   bring as much of the meal as its raid can without adding to the day's jams.
-- Going by those counts, a raid with no number sends as many of the extra ants that were proposed
-  for it as add to no jam.
+- When extra ants are proposed for a raid with no number, as to make up for rivals, the search among
+  them picks the most that add to no jam, going by those counts.
 - `release idle` calls home every bridge and ramp that doesn't hold, or that's on no raider's way,
   except a wall's only way home. It changes no other job, and takes no daylight. Each raid then
   brings the same food, and loses the same ants, as it would have without it.
@@ -168,7 +168,8 @@ a player does, and check these things:
 - Each size's food and jams are counted rightly, so that `feed` chooses or refuses as a slow model
   does that ends the day with every number of ants.
 - A raid with no number strips the place unless it jams, runs out of ants or would add to the jams.
-  Extra ants are proposed only for prey that it would leave, and not once it jams.
+  Extra ants are proposed only for prey that it would leave, and not once it jams, and it sends the
+  number that was picked.
 - The nests along a trail are found, and their kills are counted among the raid's dead.
 
 **The rest of the game.** Tests check these things:

@@ -264,7 +264,8 @@ fn walkable_from(start: Cell, game: Game, standing: [Cell]) -> List<Cell> {
   cells_where(cell => is_reached[cell])
 }
 
-// Returns how many raiders may cross a square that isn't open ground, by the numbers in NOTES.md.
+// Returns how many raiders may cross a square that isn't open ground, by the numbers in NOTES.md
+// and rules.txt.
 fn room(game: Game, cell: Cell) -> Int {
   crew = game.colony.ants(:crew(cell))
   dry = Int(game.forest.tiles[cell].crew_needed)
