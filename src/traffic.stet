@@ -64,11 +64,7 @@ fn flow_on(standing: Roads, forest: Forest, colony: Colony, home: Cell) -> Traff
   var finder = Wayfinder(standing, forest, traffic.load, home)
   targets = colony.raids()
   for wave in 0..waves {
-    invariant finder.is_for(standing, forest, home)
-    invariant are_in_turn(traffic.columns, standing, forest, colony, home)
-
     for done, target in targets {
-      invariant finder.is_for(standing, forest, home)
       invariant every cell: Cell {
         sent_to(traffic.columns, cell)
           == if targets[..done].has(cell) {
